@@ -1,0 +1,65 @@
+// Judges one answer against one wish. Names have already been turned into numbers here, since this
+// runs for every wish of every pair.
+
+// A perfect score. Scores are whole numbers so that they compare exactly, on any machine.
+pub const perfect = 10_000
+
+pub type Score = Int where 0 <= it <= perfect
+
+// An answer is a list of values: the positions of the options that were chosen, or a single number.
+pub type Criterion =
+  | any_of(List<Int>)
+  | all_of(List<Int>)
+  | none_of(List<Int>)
+  | between(Int, Int)
+  | near(Int, Size)
+
+// Whether an answer is good enough for a firm requirement.
+pub fn Criterion.accepts(self, answer: [Int]) -> Bool {
+  claim never panics
+  claim result == match self {
+    :any_of(options) => any option in options { answer.has(option) }
+    :all_of(options) => every option in options { answer.has(option) }
+    :none_of(options) => every option in options { not answer.has(option) }
+    :between(low, high) => any value in answer { low <= value <= high }
+    :near(target, reach) => any value in answer { target - reach <= value <= target + reach }
+  }
+
+  match self {
+    :any_of(options) => answer.any(value => options.has(value))
+    :all_of(options) => options.all(option => answer.has(option))
+    :none_of(options) => not answer.any(value => options.has(value))
+    :between(low, high) => answer.any(value => low <= value <= high)
+    :near(target, reach) => answer.any(value => distance(value, target) <= reach)
+  }
+}
+
+// How well an answer meets a preference. Only all_of and near can be partly met.
+pub fn Criterion.credit(self, answer: [Int]) -> Score {
+  claim never panics
+
+  match self {
+    :all_of(options) => share_chosen(options, answer)
+    :near(target, reach) => {
+      var best: Score = 0
+      for value in answer { best = max(best, closeness(value, target, reach)) }
+      best
+    }
+    :any_of(_) | :none_of(_) | :between(_, _) => if @accepts(answer) { perfect } else { 0 }
+  }
+}
+
+fn share_chosen(options: [Int], answer: [Int]) -> Score {
+  chosen = options.count(option => answer.has(option))
+  if chosen == options.size { perfect } else { chosen * perfect / options.size }
+}
+
+// Falls in equal steps from perfect at the target to 0 just beyond the reach.
+fn closeness(value: Int, target: Int, reach: Size) -> Score {
+  steps = i128(reach) + 1
+  steps_left = steps - distance(value, target)
+  if steps_left <= 0 { 0 } else { Int(steps_left * perfect / steps) }
+}
+
+// Two Ints can be further apart than an Int can hold.
+fn distance(a: Int, b: Int) -> i128 { i128(max(a, b)) - i128(min(a, b)) }
