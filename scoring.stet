@@ -1,6 +1,8 @@
 // Combines the two directions of a pair into one score, with a range for what's still unknown.
+part scoring_laws
+
 import ./criteria { Score, perfect }
-import ./profiles { Profile, Tally, meets_requirements }
+import ./profiles { Profile, Tally, earned_by, left_open_by, meets_requirements }
 
 pub type Standing =
   | eligible     // Both have given answers that meet all of the other's requirements.
@@ -77,25 +79,3 @@ fn harmonic_mean(a: Score, b: Score) -> Score {
 
   if a + b == 0 { 0 } else { 2 * a * b / (a + b) }
 }
-
-spec fn is_in_order(fit: Fit) -> Bool { fit.low <= fit.score <= fit.high }
-
-proof fn harmonic_mean_rises(a: Score, b: Score, larger_a: Score, larger_b: Score) {
-  require a <= larger_a, b <= larger_b
-  claim harmonic_mean(a, b) <= harmonic_mean(larger_a, larger_b)
-
-  harmonic_mean_rises_with_one(a, larger_a, b)
-  harmonic_mean_rises_with_one(b, larger_b, larger_a)
-}
-
-proof fn harmonic_mean_rises_with_one(a: Score, larger_a: Score, b: Score) {
-  require a <= larger_a
-  claim harmonic_mean(a, b) <= harmonic_mean(larger_a, b)
-
-  spec mean = harmonic_mean(a, b)
-  prove mean * (a + b) <= 2 * a * b
-  prove mean * (larger_a - a) <= 2 * b * (larger_a - a)
-  prove mean * (larger_a + b) <= 2 * larger_a * b
-}
-
-pub proof fn fit_is_symmetric(a: Profile, b: Profile) { claim mutual_fit(a, b) == mutual_fit(b, a) }

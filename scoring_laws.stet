@@ -1,0 +1,85 @@
+// The rules that compare two scores, and the lemmas behind them.
+part of scoring
+
+spec fn is_in_order(fit: Fit) -> Bool { fit.low <= fit.score <= fit.high }
+
+proof fn harmonic_mean_rises(a: Score, b: Score, larger_a: Score, larger_b: Score) {
+  require a <= larger_a, b <= larger_b
+  claim harmonic_mean(a, b) <= harmonic_mean(larger_a, larger_b)
+
+  harmonic_mean_rises_with_one(a, larger_a, b)
+  harmonic_mean_rises_with_one(b, larger_b, larger_a)
+}
+
+proof fn harmonic_mean_rises_with_one(a: Score, larger_a: Score, b: Score) {
+  require a <= larger_a
+  claim harmonic_mean(a, b) <= harmonic_mean(larger_a, b)
+
+  spec mean = harmonic_mean(a, b)
+  prove mean * (a + b) <= 2 * a * b
+  prove mean * (larger_a - a) <= 2 * b * (larger_a - a)
+  prove mean * (larger_a + b) <= 2 * larger_a * b
+}
+
+pub proof fn fit_is_symmetric(a: Profile, b: Profile) { claim mutual_fit(a, b) == mutual_fit(b, a) }
+
+pub spec fn is_within(inner: Fit, outer: Fit) -> Bool {
+  outer.low <= inner.low and inner.high <= outer.high
+}
+
+// Whether the later profile differs only by answering questions that were unanswered.
+pub spec fn only_adds_answers(earlier: Profile, later: Profile) -> Bool {
+  later.requirements == earlier.requirements
+    and later.preferences == earlier.preferences
+    and every question: Size {
+      earlier.answer_to(question) is none
+        or later.answer_to(question) == earlier.answer_to(question)
+    }
+}
+
+pub proof fn answers_never_widen(earlier: Profile, later: Profile, other: Profile) {
+  require only_adds_answers(earlier, later)
+  claim is_within(mutual_fit(later, other), mutual_fit(earlier, other))
+
+  answers_settle_tally(earlier, later, other)
+  settling_narrows(other.tally(earlier), other.tally(later))
+  prove later.tally(other) == earlier.tally(other)
+  combine_keeps_within(
+    rate(earlier.tally(other)),
+    rate(other.tally(later)),
+    rate(other.tally(earlier)),
+  )
+}
+
+spec fn is_more_settled(later: Tally, earlier: Tally) -> Bool {
+  later.weight == earlier.weight
+    and later.unchecked <= earlier.unchecked
+    and (later.is_broken or not earlier.is_broken)
+    and (earlier.unchecked > 0 or later.is_broken == earlier.is_broken)
+    and later.earned >= earlier.earned
+    and later.earned + later.open * perfect <= earlier.earned + earlier.open * perfect
+}
+
+proof fn answers_settle_tally(earlier: Profile, later: Profile, wisher: Profile) {
+  require only_adds_answers(earlier, later)
+  claim is_more_settled(wisher.tally(later), wisher.tally(earlier))
+
+  prove every wish in wisher.preferences { earned_by(earlier, wish) <= earned_by(later, wish) }
+  prove every wish in wisher.preferences {
+    earned_by(later, wish) + left_open_by(later, wish) * perfect
+      <= earned_by(earlier, wish) + left_open_by(earlier, wish) * perfect
+  }
+}
+
+proof fn settling_narrows(earlier: Tally, later: Tally) {
+  require is_more_settled(later, earlier)
+  claim is_within(rate(later), rate(earlier))
+}
+
+proof fn combine_keeps_within(same: Fit, inner: Fit, outer: Fit) {
+  require is_within(inner, outer)
+  claim is_within(combine(same, inner), combine(same, outer))
+
+  harmonic_mean_rises(same.low, outer.low, same.low, inner.low)
+  harmonic_mean_rises(same.high, inner.high, same.high, outer.high)
+}
