@@ -1,0 +1,144 @@
+// Checks answers and wishes against the declared questions, and turns their names into positions.
+// Without that check, a misspelled option in `:none_of` would be a requirement that stops nobody.
+import ./criteria { Criterion }
+
+pub data Question { name: Text, kind: Kind }
+
+pub type Kind =
+  | pick_one(List<Text>)
+  | pick_many(List<Text>)  // Any number of the options, including none.
+  | number(Int, Int)       // The lowest and the highest that are allowed.
+
+pub type Answer = choice(Text) | choices(List<Text>) | number(Int)
+
+// What someone wishes the other's answer to be.
+pub type Want =
+  | any_of(List<Text>)
+  | all_of(List<Text>)  // As a preference, it earns the share of the options that were chosen.
+  | none_of(List<Text>)
+  | between(Int, Int)  // Both ends are included.
+  | near(Int, Size)    // A target and a reach. As a preference, it earns more for being closer.
+
+// A question, an answer or a wish that can't be used.
+pub data Invalid { question: Text, reason: Reason }
+
+pub type Reason =
+  | unknown_question
+  | declared_twice
+  | answered_twice
+  | unknown_option(Text)
+  | no_options
+  | empty_range
+  | out_of_range(Int)
+  | needs_one_option
+  | needs_options
+  | needs_number
+
+Invalid is Shown {
+  fn text(self) -> Text {
+    problem = match @reason {
+      :unknown_question => "isn't in the questionnaire"
+      :declared_twice => "is declared twice"
+      :answered_twice => "is answered twice"
+      :unknown_option(option) => "has no option \"{option}\""
+      :no_options => "was given an empty list of options"
+      :empty_range => "was given a range that ends before it starts"
+      :out_of_range(number) => "doesn't allow the number {number}"
+      :needs_one_option => "takes exactly one option"
+      :needs_options => "takes options, and not a number"
+      :needs_number => "takes a number, and not options"
+    }
+
+    "the question \"{@question}\" {problem}"
+  }
+}
+
+pub type Questionnaire { pub readonly questions: List<Question>, positions: Map<Text, Size> }
+
+pub fn Questionnaire.new(questions: [Question]) -> Questionnaire {
+  var positions = Map<Text, Size>()
+  for position, question in questions {
+    if positions.has(question.name) { question.refuse(:declared_twice) }
+    match question.kind {
+      :pick_one(options) | :pick_many(options) => if options.is_empty() {
+        question.refuse(:no_options)
+      }
+      :number(low, high) => if low > high { question.refuse(:empty_range) }
+    }
+
+    positions[question.name] = position
+  }
+
+  Questionnaire { questions: copy questions, positions }
+}
+
+pub fn Questionnaire.position_of(self, name: Str) -> Size {
+  @positions.get(name) else fail Invalid { question: name, reason: :unknown_question }
+}
+
+// Returns the question's position, and the answer's values.
+pub fn Questionnaire.read_answer(self, name: Str, answer: Answer) -> (Size, List<Int>) {
+  position = @position_of(name)
+  question = @questions[position]
+  values = match answer {
+    :choice(option) => question.read_options([option])
+    :choices(options) => question.read_options(options)
+    :number(number) => question.read_number(number)
+  }
+
+  if question.kind is :pick_one(_) and values.size != 1 { question.refuse(:needs_one_option) }
+  (position, values)
+}
+
+// Returns the question's position, and the test for its answers.
+pub fn Questionnaire.read_want(self, name: Str, want: Want) -> (Size, Criterion) {
+  position = @position_of(name)
+  (position, @questions[position].read_want(want))
+}
+
+fn Question.read_want(self, want: Want) -> Criterion {
+  match want {
+    :any_of(options) => :any_of(@read_wanted_options(options))
+    :none_of(options) => :none_of(@read_wanted_options(options))
+    :all_of(options) => {
+      wanted = @read_wanted_options(options)
+      if @kind is :pick_one(_) and wanted.size > 1 { @refuse(:needs_one_option) }
+      :all_of(wanted)
+    }
+    :between(low, high) => {
+      if @kind is not :number(_, _) { @refuse(:needs_options) }
+      if low > high { @refuse(:empty_range) }
+      :between(low, high)
+    }
+    :near(target, reach) => {
+      if @kind is not :number(_, _) { @refuse(:needs_options) }
+      :near(target, reach)
+    }
+  }
+}
+
+// An empty list could mean "anyone" or "nobody", and a wrong guess would change who is suggested.
+fn Question.read_wanted_options(self, names: [Text]) -> List<Int> {
+  wanted = @read_options(names)
+  if wanted.is_empty() { @refuse(:no_options) }
+  wanted
+}
+
+// An option that's named twice counts once.
+fn Question.read_options(self, names: [Text]) -> List<Int> {
+  :pick_one(options) | :pick_many(options) = @kind else @refuse(:needs_number)
+  var positions = List<Int>()
+  for name in names {
+    positions.push_unique(options.find(name) else @refuse(:unknown_option(name)))
+  }
+
+  positions
+}
+
+fn Question.read_number(self, number: Int) -> List<Int> {
+  :number(low, high) = @kind else @refuse(:needs_options)
+  if not low <= number <= high { @refuse(:out_of_range(number)) }
+  [number]
+}
+
+fn Question.refuse(self, take reason: Reason) -> never { fail Invalid { question: @name, reason } }
