@@ -3,10 +3,12 @@
 
 pub module
 
+part pool_laws
+
 import ./criteria
 import ./profiles { Profile, meets_requirements }
 import ./questionnaire { Questionnaire }
-import ./scoring { mutual_fit, one_way_fit }
+import ./scoring { is_within, mutual_fit, one_way_fit }
 
 // A score is in hundredths of a percent, from 0 to `perfect`.
 pub const perfect = criteria.perfect

@@ -142,3 +142,5 @@ fn Question.read_number(self, number: Int) -> List<Int> {
 }
 
 fn Question.refuse(self, take reason: Reason) -> never { fail Invalid { question: @name, reason } }
+
+pub spec fn Questionnaire.find(self, name: Str) -> Size? { @positions.get(name) }
