@@ -1,0 +1,97 @@
+// The lists of one side while they're being filled. A viewer is someone who gets a list, and a
+// candidate is someone from the other side who may be put on it. Both are known by position.
+import ./criteria { Score }
+
+// The fields can only be changed here, so no way of choosing can break the claims below.
+pub type Board {
+  // A row for each viewer, with a column for each candidate. 0 bars the pair.
+  pub readonly scores: List<List<u16>>,
+  pub readonly limits: List<Size>,
+  // How much less a candidate is worth for each list that they're already on.
+  spread: Score,
+  // The candidates on each viewer's list, and the viewers who have each candidate on theirs.
+  pub readonly lists: List<List<Size>>,
+  pub readonly audiences: List<List<Size>>,
+}
+  claim @lists.size == @scores.size and @audiences.size == @limits.size
+  claim every row in @scores { row.size == @limits.size }
+  claim every viewer, list in @lists {
+    every candidate in list { candidate < @limits.size and @scores[viewer][candidate] > 0 }
+  }
+  claim every list in @lists { has_no_repeats(list) }
+  claim every candidate, audience in @audiences {
+    @lists.count(list => list.has(candidate)) == audience.size <= @limits[candidate]
+  }
+
+pub data Pick { viewer: Size, candidate: Size, worth: Int }
+
+pub fn Board.new(take scores: List<List<u16>>, take limits: List<Size>, spread: Score) -> Board {
+  require every row in scores { row.size == limits.size }
+  claim result.scores == old scores and result.limits == old limits
+  claim every list in result.lists { list.is_empty() }
+
+  lists = List.filled(scores.size, List<Size>())
+  audiences = List.filled(limits.size, List<Size>())
+  Board { scores, limits, spread, lists, audiences }
+}
+
+pub fn Board.has_room(self, candidate: Size) -> Bool {
+  @audiences[candidate].size < @limits[candidate]
+}
+
+// The candidate who would be worth the most as the next on a viewer's list. A tie goes to the
+// first.
+pub fn Board.best_pick(self, viewer: Size) -> Pick? {
+  claim if result is some(pick) { pick.viewer == viewer and @can_add(viewer, pick.candidate) }
+  claim if result is none {
+    every candidate in 0..@limits.size { not @can_add(viewer, candidate) }
+  }
+
+  // Striking out a copy of the row is cheaper than searching the list for each candidate.
+  var row = copy @scores[viewer]
+  for at, listed in @lists[viewer] {
+    invariant row.size == @limits.size
+    invariant every candidate, score in row {
+      score == if @lists[viewer][..at].has(candidate) { 0 } else { @scores[viewer][candidate] }
+    }
+
+    row[listed] = 0
+  }
+
+  var best: Pick? = none
+  for candidate, score in row {
+    invariant if best is some(pick) { pick.viewer == viewer and @can_add(viewer, pick.candidate) }
+    invariant if best is none {
+      every earlier in 0..candidate { not @can_add(viewer, earlier) }
+    }
+
+    if score == 0 or not @has_room(candidate) { continue }
+    worth = Int(score) - @spread * @audiences[candidate].size
+    if best is some(pick) and pick.worth >= worth { continue }
+    best = Pick { viewer, candidate, worth }
+  }
+
+  best
+}
+
+pub fn Board.add(edit self, viewer: Size, candidate: Size) {
+  proved require @can_add(viewer, candidate)
+  claim @lists == (old @lists).with_item_at(viewer, old @lists[viewer] + [candidate])
+
+  @lists[viewer].push(candidate)
+  @audiences[candidate].push(viewer)
+}
+
+pub spec fn Board.can_add(self, viewer: Size, candidate: Int) -> Bool {
+  viewer < @lists.size
+    and 0 <= candidate < @limits.size
+    and @scores[viewer][candidate] > 0
+    and @audiences[candidate].size < @limits[candidate]
+    and not @lists[viewer].has(candidate)
+}
+
+pub spec fn has_no_repeats(list: [Size]) -> Bool {
+  every i in 0..list.size {
+    every j in 0..i { list[i] != list[j] }
+  }
+}
