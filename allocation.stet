@@ -1,0 +1,44 @@
+// Decides who goes on whose list. The lists grow in rounds of one name each, so that nobody uses up
+// the best candidates before the others have had a turn.
+import ./board { Board }
+import ./criteria { Score }
+
+// Returns the candidates for each viewer, who has a row of scores. A score of 0 bars the pair.
+pub fn allocate(
+  take scores: List<List<u16>>,
+  limits: [Size],
+  length: Size,
+  spread: Score,
+) -> List<List<Size>> {
+  require every row in scores { row.size == limits.size }
+  claim result.size == old scores.size
+  claim every viewer, list in result {
+    every candidate in list {
+      candidate < limits.size and (old scores)[viewer][candidate] > 0
+    }
+  }
+
+  claim every candidate, limit in limits { result.count(list => list.has(candidate)) <= limit }
+
+  var board = Board(scores, limits, spread)
+  for _ in 0..length {
+    if not play_round(edit board) { break }
+  }
+
+  board.lists
+}
+
+// Gives each viewer one more name, if there's one left for them. Returns whether any list grew.
+fn play_round(edit board: Board) -> Bool {
+  // Those with the most to gain go first, so a scarce candidate tends to go where they fit best.
+  var turns =
+    List.filled_by(board.lists.size, viewer => board.best_pick(viewer)).filter_map(pick => pick)
+  turns.sort_by_int(pick => -pick.worth)
+
+  for turn in turns {
+    // Earlier turns may have filled or devalued the candidate that this viewer had in mind.
+    if board.best_pick(turn.viewer) is some(pick) { board.add(pick.viewer, pick.candidate) }
+  }
+
+  not turns.is_empty()
+}
