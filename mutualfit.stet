@@ -1,10 +1,11 @@
 // Ranks pairs from two sides, such as mentors and students, by how well each meets the other's
-// wishes. Declare the questions with `Pool.new`, and `add` the participants.
+// wishes. Declare the questions with `Pool.new`, `add` the participants, and ask for `shortlists`.
 
 pub module
 
-part pool_laws
+part shortlists, pool_laws
 
+import ./allocation { allocate }
 import ./criteria
 import ./profiles { Profile, meets_requirements }
 import ./questionnaire { Questionnaire }

@@ -81,3 +81,52 @@ test "someone whose form has a fault isn't added" {
 
   expect pool.add(cy) succeeds
 }
+
+fn names(lists: [Shortlist]) -> Text {
+  lists.map(list => "{list.id}: {list.suggestions.map(each => each.id).join(" ")}").join(", ")
+}
+
+test "a pair is held back until an answer meets the requirement" {
+  var pool = ann_and_bo()
+  expect names(pool.shortlists()) == "ann: , bo: "
+  pool.answer("ann", "years", :number(4))
+  expect names(pool.shortlists()) == "ann: , bo: "
+  pool.answer("ann", "years", :number(5))
+  expect names(pool.shortlists()) == "ann: bo, bo: ann"
+  expect pool.shortlists()[0].suggestions[0].fit == pool.fit("ann", "bo")
+}
+
+// Both students want 20 years. Ann has them, Bo is close, and Cy is far off.
+fn three_mentors(limit: Size) -> Pool {
+  var pool = empty_pool()
+  for (id, years) in [("cy", 1), ("bo", 18), ("ann", 20)] {
+    pool.add(Participant { id, side: :first, limit, answers: [("years", :number(years))] })
+  }
+
+  wish = Preference { question: "years", want: :near(20, 9) }
+  for id in ["di", "ed"] {
+    pool.add(Participant { id, side: :second, limit: 9, preferences: [wish] })
+  }
+
+  pool
+}
+
+test "a list has the highest score first, and keeps to its options" {
+  pool = three_mentors(9)
+  expect names(pool.shortlists_for(:second)) == "di: ann bo, ed: ann bo"
+  expect names(pool.shortlists_for(:second, Options { length: 1 })) == "di: ann, ed: ann"
+  expect names(pool.shortlists_for(:second, Options { length: 1, spread: 2000 }))
+    == "di: ann, ed: bo"
+  expect names(pool.shortlists_for(:second, Options { min_score: 8888 }))
+    == "di: ann bo, ed: ann bo"
+  expect names(pool.shortlists_for(:second, Options { min_score: 8889 })) == "di: ann, ed: ann"
+  expect names(pool.shortlists_for(:second, Options { min_score: 0 }))
+    == "di: ann bo cy, ed: ann bo cy"
+}
+
+test "a limit counts the lists that someone is on, and not the length of their own" {
+  expect names(three_mentors(1).shortlists()) == "cy: , bo: di ed, ann: di ed, di: ann, ed: bo"
+  expect names(three_mentors(0).shortlists()) == "cy: , bo: di ed, ann: di ed, di: , ed: "
+}
+
+test "an empty pool has no lists" { expect empty_pool().shortlists().is_empty() }

@@ -1,4 +1,4 @@
-// The rules that compare two calls on a Pool. They carry the laws of scoring up to what users call.
+// The rules that compare two calls on a Pool, and the lemmas that its other claims need.
 part of mutualfit
 
 pub proof fn pool_fit_is_symmetric(pool: Pool, a: Str, b: Str) {
@@ -45,4 +45,19 @@ spec fn Pool.has_answered(self, id: Str, question: Str) -> Bool {
   @members.get(id) is some(member)
     and @form.find(question) is some(position)
     and member.profile.answer_to(position) is not none
+}
+
+spec fn has_distinct_ids(members: [Member]) -> Bool {
+  every i in 0..members.size {
+    every j in 0..i { members[i].id != members[j].id }
+  }
+}
+
+proof fn names_count_no_more(lists: [Shortlist], id: Str, chosen: [List<Size>], position: Size) {
+  require lists.size == chosen.size
+  require every at in 0..lists.size {
+    if lists[at].has(id) { chosen[at].has(position) }
+  }
+
+  claim lists.count(list => list.has(id)) <= chosen.count(list => list.has(position))
 }
