@@ -11,4 +11,4 @@
 3. Answering a missing question never widens a pair's range.
 4. I never appear on more lists than my limit allows.
 5. A pair that suits only one of us scores low.
-6. My list is short only if it can't be lengthened without passing someone's limit, or taking from a list that would end up shorter than mine.
+6. As many of us as the limits allow get at least one name, and my list is short only if everyone else that I could be suggested is at their limit.

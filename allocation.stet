@@ -2,6 +2,7 @@
 // the best candidates before the others have had a turn.
 import ./board { Board }
 import ./criteria { Score }
+import ./rescue { fill_empty_lists }
 
 // Returns the candidates for each viewer, who has a row of scores. A score of 0 bars the pair.
 pub fn allocate(
@@ -21,8 +22,11 @@ pub fn allocate(
   claim every candidate, limit in limits { result.count(list => list.has(candidate)) <= limit }
 
   var board = Board(scores, limits, spread)
-  for _ in 0..length {
+  for round in 0..length {
     if not play_round(edit board) { break }
+
+    // Taking a name away from someone is worth it to fill an empty list, but not to lengthen one.
+    if round == 0 { fill_empty_lists(edit board) }
   }
 
   board.lists

@@ -1,3 +1,5 @@
+import random
+
 test "without competition, each viewer gets their best candidates" {
   expect allocate([[100, 300, 200], [300, 0, 100]], [2, 2, 2], 2, 0) == [[1, 2], [0, 2]]
 }
@@ -28,4 +30,56 @@ test "there may be no viewers, no candidates or no places" {
 
 test "a huge length ends when the candidates run out" {
   expect allocate([[500]], [1], 1 << 56, 0) == [[0]]
+}
+
+test "viewers move along to free the only candidate that another could have" {
+  scores: List<List<u16>> = [[900, 500, 0], [0, 900, 500], [400, 0, 0]]
+  expect allocate(scores, [1, 1, 1], 2, 0) == [[1], [2], [0]]
+}
+
+test "a rescued viewer gets the best candidate who can be freed" {
+  scores: List<List<u16>> = [[900, 0, 800], [0, 900, 800], [300, 400, 0]]
+  expect allocate(scores, [1, 1, 1], 1, 0) == [[0], [2], [1]]
+}
+
+test "nobody loses a name just to give another a second one" {
+  scores: List<List<u16>> = [[900, 0, 800, 100], [0, 900, 700, 0]]
+  expect allocate(scores, [1, 1, 1, 1], 2, 0) == [[0, 2], [1]]
+}
+
+// The most viewers who can each have a name, found by trying every way.
+fn most_served(scores: [List<u16>], edit room: List<Int>) -> Int {
+  row = scores.first() else return 0
+  var most = most_served(scores[1..], edit room)
+  for candidate, score in row {
+    if score == 0 or room[candidate] == 0 { continue }
+    room[candidate] -= 1
+    most = max(most, 1 + most_served(scores[1..], edit room))
+    room[candidate] += 1
+  }
+
+  most
+}
+
+test "the lists are as full as the rules say, under tight limits" (seed: u64) {
+  var rng = random.new(seed)
+  limits = List<Size>.filled_by(rng.below(7), _ => rng.below(3))
+  scores = List.filled_by(rng.below(8), _ => {
+    List.filled_by(limits.size, _ => if rng.below(5) < 3 { u16(0) } else { u16(1 + rng.below(4)) })
+  })
+
+  length = 1 + rng.below(3)
+  lists = allocate(scores, limits, length, rng.below(3))
+  var room = limits.map(limit => Int(limit))
+  expect lists.count(list => not list.is_empty()) == most_served(scores, edit room)
+
+  for viewer, list in lists {
+    expect list.size <= length and Set.of(list).size == list.size
+    if list.size == length { continue }
+    for candidate, limit in limits {
+      expect scores[viewer][candidate] == 0
+        or list.has(candidate)
+        or lists.count(other => other.has(candidate)) == limit
+    }
+  }
 }

@@ -82,6 +82,22 @@ pub fn Board.add(edit self, viewer: Size, candidate: Size) {
   @audiences[candidate].push(viewer)
 }
 
+// Empties a list that has at most one name, and returns that name.
+pub fn Board.withdraw(edit self, viewer: Size) -> Size? {
+  require @lists[viewer].size <= 1
+  claim result == (old @lists)[viewer].first()
+  claim @lists == (old @lists).with_item_at(viewer, [])
+  claim if result is some(candidate) { @has_room(candidate) }
+  claim every candidate, audience in @audiences {
+    audience.size <= (old @audiences)[candidate].size
+  }
+
+  candidate = try @lists[viewer].pop()
+  seat = @audiences[candidate].find(viewer) else panic("the audiences mirror the lists")
+  _ = @audiences[candidate].swap_remove(seat)
+  candidate
+}
+
 pub spec fn Board.can_add(self, viewer: Size, candidate: Int) -> Bool {
   viewer < @lists.size
     and 0 <= candidate < @limits.size

@@ -1,0 +1,96 @@
+// After the first round, a viewer's list is empty if all of their candidates went to others. One of
+// those others may be able to take someone else, perhaps by displacing a third, and so on.
+// Following such chains (augmenting paths) leaves as few lists empty as the limits allow.
+import ./board { Board, Pick }
+
+// What the searches have learned so far. It's kept between them, so that none repeats a dead end.
+type Search {
+  // For each candidate that has been reached, the viewer who would take over one of their places.
+  wanted_by: List<Size?>,
+  // The viewers who have no other candidate with room. Nothing here makes more room.
+  is_cornered: List<Bool>,
+}
+
+// Each list has at most one name, both before and after.
+pub fn fill_empty_lists(edit board: Board) {
+  var search = Search {
+    wanted_by: List.filled(board.limits.size, none),
+    is_cornered: List.filled(board.lists.size, false),
+  }
+
+  for viewer in 0..board.lists.size {
+    invariant search.is_sound(board.scores)
+
+    if not board.lists[viewer].is_empty() { continue }
+    var reached = List<Size>()
+    last_move = search.find_chain(board, viewer, edit reached) else continue
+    search.follow_chain(edit board, last_move)
+    search.forget(reached)
+  }
+}
+
+// Searches breadth first, so that the fewest viewers are moved. Returns the move that ends the
+// chain.
+fn Search.find_chain(edit self, board: Board, start: Size, edit reached: List<Size>) -> Pick? {
+  claim if (old self).is_sound(board.scores) { @is_sound(board.scores) }
+  claim if result is some(pick) { board.can_add(pick.viewer, pick.candidate) }
+
+  var waiting = Deque<Size>()
+  waiting.push_back(start)
+  while waiting.pop_front() is some(viewer) {
+    for candidate in @unreached_candidates(board.scores[viewer]) {
+      @wanted_by[candidate] = viewer
+      reached.push(candidate)
+      for holder in board.audiences[candidate] {
+        if not @is_cornered[holder] and board.best_pick(holder) is some(pick) { return pick }
+        @is_cornered[holder] = true
+        waiting.push_back(holder)
+      }
+    }
+  }
+
+  none
+}
+
+// The best come first, so that the viewer gets the best one that can be freed.
+fn Search.unreached_candidates(self, row: [u16]) -> List<Size> {
+  claim every candidate in result { candidate < row.size and row[candidate] > 0 }
+
+  var candidates = List<Size>()
+  for candidate, score in row {
+    if score > 0 and @wanted_by[candidate] is none { candidates.push(candidate) }
+  }
+
+  candidates.sort_by_int(candidate => -Int(row[candidate]))
+  candidates
+}
+
+// Works back from the end of the chain, so that each move frees the place that the next one takes.
+fn Search.follow_chain(self, edit board: Board, last_move: Pick) {
+  proved require @is_sound(board.scores), board.can_add(last_move.viewer, last_move.candidate)
+
+  var viewer = last_move.viewer, candidate = last_move.candidate
+  loop {
+    invariant viewer < board.lists.size and candidate < board.limits.size
+    invariant board.scores[viewer][candidate] > 0 and board.has_room(candidate)
+
+    given_up = board.withdraw(viewer)
+    board.add(viewer, candidate)
+    candidate = given_up else return
+    viewer = @wanted_by[candidate] else panic("the search came through this candidate")
+  }
+}
+
+// A chain changes who holds what, so the candidates on the way to it have to be searched again.
+fn Search.forget(edit self, reached: [Size]) {
+  for candidate in reached { @wanted_by[candidate] = none }
+}
+
+// No viewer is set to take over a candidate who is barred for them.
+spec fn Search.is_sound(self, scores: [List<u16>]) -> Bool {
+  every candidate, wanted in @wanted_by {
+    if wanted is some(viewer) {
+      viewer < scores.size and candidate < scores[viewer].size and scores[viewer][candidate] > 0
+    }
+  }
+}
