@@ -3,13 +3,14 @@
 
 pub module
 
-part shortlists, pool_laws
+part shortlists, prompts, pool_laws
 
 import ./allocation { allocate }
 import ./criteria
 import ./profiles { Profile, meets_requirements }
 import ./questionnaire { Questionnaire }
 import ./scoring { is_within, mutual_fit, one_way_fit }
+import ./uncertainty { Judge, best_question }
 
 // A score is in hundredths of a percent, from 0 to `perfect`.
 pub const perfect = criteria.perfect

@@ -130,3 +130,36 @@ test "a limit counts the lists that someone is on, and not the length of their o
 }
 
 test "an empty pool has no lists" { expect empty_pool().shortlists().is_empty() }
+
+test "the question that holds a pair back is the one to ask, until it's answered" {
+  var pool = ann_and_bo()
+  prompt = Prompt { id: "ann", question: "years", settles: 8571 }
+  expect pool.next_question() == prompt and pool.next_question_for("ann") == prompt
+  expect pool.next_question_between("bo", "ann") == prompt
+  expect pool.next_question_for("bo") is none
+
+  pool.answer("ann", "years", :number(9))
+  expect pool.next_question() is none and pool.next_question_between("ann", "bo") is none
+}
+
+test "a question is worth the sum over its pairs" {
+  var pool = three_mentors(1)
+  pool.add(Participant { id: "flo", side: :first, limit: 1 })
+  expect pool.next_question_between("flo", "di")?.settles == perfect
+  expect pool.next_question() == Prompt { id: "flo", question: "years", settles: 2 * perfect }
+}
+
+test "a tie between two people goes to the first side, however they're named" {
+  var pool = empty_pool()
+  wish = Preference { question: "field", want: :any_of(["art"]) }
+  pool.add(Participant { id: "bo", side: :second, limit: 1, preferences: [wish] })
+  pool.add(Participant { id: "ann", side: :first, limit: 1, preferences: [wish] })
+  expect pool.next_question()?.id == "ann"
+  expect pool.next_question_between("ann", "bo")?.id == "ann"
+  expect pool.next_question_between("bo", "ann")?.id == "ann"
+}
+
+test "a question can only be found for people in the pool" {
+  expect ann_and_bo().next_question_for("cy") fails IdProblem.unknown("cy")
+  expect ann_and_bo().next_question_between("bo", "bo") fails IdProblem.same_side("bo", "bo")
+}

@@ -1,0 +1,59 @@
+// Names the question to ask next. Each call returns none if no answer would narrow any range.
+part of mutualfit
+
+// Ask the participant with this id this question. `settles` estimates how much width the answer
+// will take off the ranges, in the units of a Score and added up over the pairs that were
+// considered.
+pub data Prompt { id: Text, question: Text, settles: Int }
+
+// The best question to ask anyone, over all pairs.
+pub fn Pool.next_question(self) -> Prompt? {
+  better(@best_prompt_on(:first), @best_prompt_on(:second))
+}
+
+// The best question to ask one participant, over all of their pairs.
+pub fn Pool.next_question_for(self, id: Str) -> Prompt? fails IdProblem {
+  asked = @member(id)
+  @prompt(asked, @judges_of(asked.side))
+}
+
+// The best question to ask either of two people, about just their own fit.
+pub fn Pool.next_question_between(self, a: Str, b: Str) -> Prompt? fails IdProblem {
+  @check_pair(a, b)
+  for_a = @prompt(@members[a], [Judge(@members[b].profile)])
+  for_b = @prompt(@members[b], [Judge(@members[a].profile)])
+  if @members[a].side is :first { better(for_a, for_b) } else { better(for_b, for_a) }
+}
+
+fn Pool.best_prompt_on(self, side: Side) -> Prompt? {
+  judges = @judges_of(side)
+  var best: Prompt? = none
+  for _, member in @members {
+    if member.side == side { best = better(best, @prompt(member, judges)) }
+  }
+
+  best
+}
+
+fn Pool.judges_of(self, side: Side) -> List<Judge> {
+  var judges = List<Judge>()
+  for _, member in @members {
+    if member.side != side { judges.push(Judge(member.profile)) }
+  }
+
+  judges
+}
+
+fn Pool.prompt(self, asked: Member, judges: [Judge]) -> Prompt? {
+  finding = try best_question(asked.profile, judges, @form.questions.size)
+  Prompt {
+    id: asked.id,
+    question: @form.questions[finding.question].name,
+    settles: finding.settles,
+  }
+}
+
+// A tie goes to the earlier one.
+fn better(take earlier: Prompt?, take later: Prompt?) -> Prompt? {
+  if (later?.settles else 0) > (earlier?.settles else 0) { later } else { earlier }
+}
