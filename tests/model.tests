@@ -1,0 +1,221 @@
+// Compares the package, as a user sees it, with a slow model that works on the names themselves.
+import mutualfit {
+  Answer, Fit, Options, Participant, Pool, Preference, Prompt, Question, Requirement, Side, Want,
+}
+import random { Rng }
+
+const colors: List<Text> = ["red", "green", "blue"]
+const question_names: List<Text> = ["favorite", "wears", "age"]
+
+fn pool_of(people: [Participant]) -> Pool {
+  var pool = Pool([
+    Question { name: "favorite", kind: :pick_one(colors) },
+    Question { name: "wears", kind: :pick_many(colors) },
+    Question { name: "age", kind: :number(0, 5) },
+  ])
+
+  for person in people { pool.add(person) }
+  pool
+}
+
+// Random participants.
+
+fn some_colors(edit rng: Rng, count: Int) -> List<Text> {
+  var shuffled = copy colors
+  rng.shuffle(edit shuffled)
+  copy shuffled[..count]
+}
+
+fn random_answer(edit rng: Rng, question: Str) -> Answer {
+  match question {
+    "favorite" => :choice(colors[rng.below(3)])
+    "wears" => :choices(some_colors(edit rng, rng.below(4)))
+    else => :number(rng.below(6))
+  }
+}
+
+fn random_want(edit rng: Rng, question: Str) -> Want {
+  if question == "age" {
+    (age, span) = (rng.below(6), rng.below(5))
+    return if rng.below(2) == 0 { :between(age, age + span) } else { :near(age, span) }
+  }
+
+  count = 1 + rng.below(2)
+  match rng.below(3) {
+    0 => :any_of(some_colors(edit rng, count))
+    1 => :none_of(some_colors(edit rng, count))
+    else => :all_of(some_colors(edit rng, if question == "wears" { count } else { 1 }))
+  }
+}
+
+fn random_people(edit rng: Rng) -> List<Participant> {
+  List.filled_by(2 + rng.below(7), n => {
+    var person = Participant { id: "p{n}", side: Side.all[rng.below(2)], limit: rng.below(4) }
+    for question in question_names {
+      if rng.below(3) > 0 {
+        person.answers.push((question, random_answer(edit rng, question)))
+      }
+
+      while rng.below(7) == 0 {
+        person.requirements.push(Requirement { question, want: random_want(edit rng, question) })
+      }
+
+      while rng.below(2) == 0 {
+        want = random_want(edit rng, question)
+        person.preferences.push(Preference { question, want, weight: 1 + rng.below(9) })
+      }
+    }
+
+    person
+  })
+}
+
+// The model.
+
+// What we pretend that one person has answered, for the sake of weighing a question.
+data Guess { id: Text, question: Text, credit: Int }
+
+fn answer_of(person: Participant, question: Str) -> Answer? {
+  person.answers.first_where(((name, _)) => name == question).map(((_, answer)) => answer)
+}
+
+fn credit(want: Want, answer: Answer) -> Int {
+  chose = match answer {
+    :choice(color) => Set.of([color])
+    :choices(several) => Set.of(several)
+    :number(_) => Set<Text>()
+  }
+
+  match (want, answer) {
+    (:any_of(wanted), _) => 10_000 * Int(wanted.any(color => chose.has(color)))
+    (:none_of(wanted), _) => 10_000 * Int(wanted.all(color => not chose.has(color)))
+    (:all_of(wanted), _) => 10_000 * wanted.count(color => chose.has(color)) / wanted.size
+    (:between(low, high), :number(age)) => 10_000 * Int(low <= age <= high)
+    (:near(target, reach), :number(age)) =>
+      10_000 * max(0, reach + 1 - (age - target).abs()) / (reach + 1)
+    else => panic("a range is only wished of a number")
+  }
+}
+
+fn known_credit(other: Participant, question: Str, want: Want, guess: Guess?) -> Int? {
+  if guess is some(it) and it.id == other.id and it.question == question { return it.credit }
+  credit(want, try answer_of(other, question))
+}
+
+// Whether each requirement is met, or none if that isn't known.
+fn verdicts(wisher: Participant, other: Participant, guess: Guess?) -> List<Bool?> {
+  wisher.requirements.map(wish => {
+    earned = try known_credit(other, wish.question, wish.want, guess)
+    if wish.want is :near(_, _) { earned > 0 } else { earned == 10_000 }
+  })
+}
+
+fn liking(wisher: Participant, other: Participant, guess: Guess?, if_unknown: Int) -> Int {
+  wishes = wisher.preferences
+  if wishes.is_empty() { return 10_000 }
+  wishes.sum(
+    wish => wish.weight * (known_credit(other, wish.question, wish.want, guess) else if_unknown)
+  ) / wishes.sum(wish => wish.weight)
+}
+
+fn both_ways(a: Participant, b: Participant, guess: Guess?, if_unknown: Int) -> Int {
+  (x, y) = (liking(a, b, guess, if_unknown), liking(b, a, guess, if_unknown))
+  if x == 0 or y == 0 { 0 } else { 2 * x * y / (x + y) }
+}
+
+fn model_fit(a: Participant, b: Participant, guess: Guess? = none) -> Fit {
+  all = verdicts(a, b, guess) + verdicts(b, a, guess)
+  if all.has(false) {
+    return Fit { standing: :ruled_out, low: 0, score: 0, high: 0 }
+  }
+
+  (score, high) = (both_ways(a, b, guess, 5000), both_ways(a, b, guess, 10_000))
+  if all.has(none) { return Fit { standing: :unconfirmed, low: 0, score, high } }
+  Fit { standing: :eligible, low: both_ways(a, b, guess, 0), score, high }
+}
+
+fn model_prompts(asked: Participant, people: [Participant]) -> List<Prompt> {
+  others = people.filter(other => other.side != asked.side)
+  question_names.filter(question => answer_of(asked, question) is none).map(question => {
+    sum = [0, 10_000].sum(credit => {
+      guess = Guess { id: asked.id, question, credit }
+      others.sum(other => model_fit(asked, other).width() - model_fit(asked, other, guess).width())
+    })
+
+    Prompt { id: asked.id, question, settles: (sum + 1) / 2 }
+  })
+}
+
+fn is_best_of(prompt: Prompt?, prompts: [Prompt]) -> Bool {
+  best = prompt else return prompts.all(other => other.settles == 0)
+  best.settles > 0 and prompts.has(best) and prompts.all(other => other.settles <= best.settles)
+}
+
+// The comparisons.
+
+test "every pair's fit and next question are the model's" (seed: u64) {
+  var rng = random.new(seed)
+  people = random_people(edit rng)
+  pool = pool_of(people)
+  expect is_best_of(pool.next_question(), people.flat_map(asked => model_prompts(asked, people)))
+  for a in people {
+    expect is_best_of(pool.next_question_for(a.id), model_prompts(a, people))
+    for b in people.filter(other => other.side != a.side) {
+      expect pool.fit(a.id, b.id) == model_fit(a, b)
+      prompts = model_prompts(a, [b]) + model_prompts(b, [a])
+      expect is_best_of(pool.next_question_between(a.id, b.id), prompts)
+    }
+  }
+}
+
+test "everyone gets a list that's allowed, in order and as full as it can be" (seed: u64) {
+  var rng = random.new(seed)
+  people = random_people(edit rng)
+  options = Options {
+    length: rng.below(4),
+    min_score: 2500 * rng.below(3),
+    spread: rng.below(3000),
+  }
+
+  lists = pool_of(people).shortlists(options)
+  viewers = people.sorted_by(person => Int(person.side))
+  expect lists.map(list => list.id) == viewers.map(person => person.id)
+
+  for at, list in lists {
+    expect list.suggestions.size <= options.length
+    expect list.suggestions.map(suggestion => -suggestion.fit.score).is_sorted()
+    for other in people {
+      fit = model_fit(viewers[at], other)
+      is_allowed = other.side != viewers[at].side
+        and fit.standing == :eligible
+        and fit.score >= options.min_score
+      appearances = lists.count(each => each.has(other.id))
+      expect appearances <= other.limit
+      if list.has(other.id) {
+        expect is_allowed
+          and list.suggestions.filter(it => it.id == other.id).map(it => it.fit) == [fit]
+      } else if is_allowed {
+        expect list.suggestions.size == options.length or appearances == other.limit
+      }
+    }
+  }
+}
+
+test "as the answers come in, each range closes in on the final score" (seed: u64) {
+  var rng = random.new(seed)
+  people = random_people(edit rng)
+  var pool = pool_of(people)
+  for asked in people {
+    for question in question_names.filter(name => answer_of(asked, name) is none) {
+      before = copy pool
+      pool.answer(asked.id, question, random_answer(edit rng, question))
+      for other in people.filter(person => person.side != asked.side) {
+        (was, now) = (before.fit(asked.id, other.id), pool.fit(asked.id, other.id))
+        expect was.low <= now.low <= now.score <= now.high <= was.high
+      }
+    }
+  }
+
+  expect pool.next_question() is none
+  expect people.all(a => people.all(b => a.side == b.side or pool.fit(a.id, b.id).width() == 0))
+}
