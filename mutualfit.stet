@@ -65,6 +65,12 @@ pub fn Pool.new(questions: [Question]) -> Pool fails Invalid {
 }
 
 pub fn Pool.add(edit self, participant: Participant) fails IdProblem | Invalid {
+  claim if succeeds {
+    @members.get(participant.id) is some(member)
+      and member.side == participant.side
+      and member.limit == participant.limit
+  }
+
   claim if fails { identical(self, old self) }
 
   Participant { id, side, limit, .. } = participant
@@ -98,6 +104,13 @@ pub fn Pool.fit(self, a: Str, b: Str) -> Fit fails IdProblem {
   }
 
   claim if succeeds { result.low <= result.score <= result.high }
+  claim if succeeds {
+    result.score <= 2 * min(@one_way(a, b).score, @one_way(b, a).score)
+  }
+
+  claim if succeeds {
+    result == mutual_fit(@members[a].profile, @members[b].profile)
+  }
 
   @check_pair(a, b)
   mutual_fit(@members[a].profile, @members[b].profile)
