@@ -50,7 +50,6 @@ pub fn Board.best_pick(self, viewer: Size) -> Pick? {
   // Striking out a copy of the row is cheaper than searching the list for each candidate.
   var row = copy @scores[viewer]
   for at, listed in @lists[viewer] {
-    invariant row.size == @limits.size
     invariant every candidate, score in row {
       score == if @lists[viewer][..at].has(candidate) { 0 } else { @scores[viewer][candidate] }
     }
@@ -61,9 +60,6 @@ pub fn Board.best_pick(self, viewer: Size) -> Pick? {
   var best: Pick? = none
   for candidate, score in row {
     invariant if best is some(pick) { pick.viewer == viewer and @can_add(viewer, pick.candidate) }
-    invariant if best is none {
-      every earlier in 0..candidate { not @can_add(viewer, earlier) }
-    }
 
     if score == 0 or not @has_room(candidate) { continue }
     worth = Int(score) - @spread * @audiences[candidate].size

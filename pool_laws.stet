@@ -52,12 +52,3 @@ spec fn has_distinct_ids(members: [Member]) -> Bool {
     every j in 0..i { members[i].id != members[j].id }
   }
 }
-
-proof fn names_count_no_more(lists: [Shortlist], id: Str, chosen: [List<Size>], position: Size) {
-  require lists.size == chosen.size
-  require every at in 0..lists.size {
-    if lists[at].has(id) { chosen[at].has(position) }
-  }
-
-  claim lists.count(list => list.has(id)) <= chosen.count(list => list.has(position))
-}

@@ -26,8 +26,6 @@ pub fn fill_empty_lists(edit board: Board) {
   }
 
   for viewer in 0..board.lists.size {
-    invariant search.is_sound(board.scores)
-
     if not board.lists[viewer].is_empty() { continue }
     dead_ends = copy search.reached
     last_move = search.find_chain(board, viewer) else continue

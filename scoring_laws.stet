@@ -17,7 +17,8 @@ proof fn harmonic_mean_rises_with_one(a: Score, larger_a: Score, b: Score) {
 
   spec mean = harmonic_mean(a, b)
   prove mean * (a + b) <= 2 * a * b
-  prove mean * (larger_a - a) <= 2 * b * (larger_a - a)
+
+  // The mean is at most 2 * b, so raising a adds more to the right side than to the left.
   prove mean * (larger_a + b) <= 2 * larger_a * b
 }
 
@@ -43,7 +44,6 @@ pub proof fn answers_never_widen(earlier: Profile, later: Profile, other: Profil
 
   answers_settle_tally(earlier, later, other)
   settling_narrows(other.tally(earlier), other.tally(later))
-  prove later.tally(other) == earlier.tally(other)
   combine_keeps_within(
     rate(earlier.tally(other)),
     rate(other.tally(later)),

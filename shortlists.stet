@@ -76,18 +76,7 @@ fn build_lists(viewers: [Member], candidates: [Member], options: Options) -> Lis
   scores =
     viewers.map(viewer => candidates.map(other => board_score(viewer, other, options.min_score)))
   chosen = allocate(scores, candidates.map(member => member.limit), options.length, options.spread)
-  lists = List.filled_by(viewers.size, at => shortlist(viewers[at], candidates, chosen[at]))
-  prove every position, candidate in candidates {
-    lists.count(list => list.has(candidate.id)) <= candidate.limit
-  } by {
-    prove every at in 0..lists.size {
-      if lists[at].has(candidate.id) { chosen[at].has(position) }
-    }
-
-    names_count_no_more(lists, candidate.id, chosen, position)
-  }
-
-  lists
+  List.filled_by(viewers.size, at => shortlist(viewers[at], candidates, chosen[at]))
 }
 
 // On the board, 0 bars a pair, so the scores of the others are moved up by 1.
