@@ -12,3 +12,18 @@
 4. I never appear on more lists than my limit allows.
 5. A pair that suits only one of us scores low.
 6. As many of us as the limits allow get at least one name, and my list is short only if everyone else that I could be suggested is at their limit.
+
+## Other rules
+- Someone with no preferences is fully content with anyone who meets their requirements.
+- A ruled-out pair's score and range are 0. An unconfirmed pair's range starts at 0, and its score supposes that the requirement will be met.
+- A requirement waits for an answer even if every possible answer would meet it.
+- Two wishes about one question are weighed separately, so if they conflict, the range is wider than any answer could reach.
+- As a requirement, `:near` accepts anything within its reach, and `:all_of` needs every option.
+- Choosing no options of a `:pick_many` is an answer. A wish with no options is refused.
+- `answer` replaces an earlier answer. Such a change can move a score outside its old range.
+- Each division in a score rounds down.
+- In a round, those with the best pick open to them choose first. Other ties go to whoever was added first.
+- On a list, of two equal scores the one with the higher `low` comes first.
+- Nobody is moved to lengthen a list that already has a name.
+- Between equally good questions, the first side wins, then whoever was added first, then the question declared first.
+- The next question counts every pair that isn't ruled out, whether or not it would make a list.
