@@ -163,3 +163,104 @@ test "a question can only be found for people in the pool" {
   expect ann_and_bo().next_question_for("cy") fails IdProblem.unknown("cy")
   expect ann_and_bo().next_question_between("bo", "bo") fails IdProblem.same_side("bo", "bo")
 }
+
+// The ties that NOTES.md describes. The ids are out of alphabetical order, so that can't decide.
+
+test "of two equal scores on a list, the higher low comes first, and then whoever was added first" {
+  var pool = empty_pool()
+  pool.add(Participant { id: "al", side: :first, limit: 1 })
+  for (id, years) in [("cy", 19), ("bo", 21)] {
+    pool.add(Participant { id, side: :first, limit: 1, answers: [("years", :number(years))] })
+  }
+
+  // Cy and Bo meet this by half, and Al's missing answer counts as half.
+  wish = Preference { question: "years", want: :near(20, 1) }
+  pool.add(Participant { id: "di", side: :second, limit: 0, preferences: [wish] })
+  lists = pool.shortlists_for(:second)
+  expect names(lists) == "di: cy bo al"
+  expect lists[0].suggestions.map(each => (each.fit.score, each.fit.low))
+    == [(6666, 6666), (6666, 6666), (6666, 0)]
+}
+
+test "a tie for a place goes to whoever was added first" {
+  var pool = empty_pool()
+  for id in ["cy", "al", "bo"] { pool.add(Participant { id, side: :first, limit: 1 }) }
+  for id in ["ed", "di"] { pool.add(Participant { id, side: :second, limit: 1 }) }
+  expect names(pool.shortlists(Options { length: 1 })) == "cy: ed, al: di, bo: , ed: cy, di: al"
+}
+
+test "a tie between two people on one side goes to whoever was added first" {
+  var pool = empty_pool()
+  for id in ["bo", "cy", "al"] { pool.add(Participant { id, side: :first, limit: 1 }) }
+  wish = Preference { question: "field", want: :any_of(["art"]) }
+  pool.add(Participant { id: "di", side: :second, limit: 1, preferences: [wish] })
+  expect pool.next_question()?.id == "bo"
+
+  // Someone who comes back counts as added last.
+  pool.remove("bo")
+  pool.add(Participant { id: "bo", side: :first, limit: 1 })
+  expect pool.next_question()?.id == "cy"
+}
+
+test "a tie between two questions goes to the one that was declared first" {
+  for declared in [["x", "y", "z"], ["y", "z", "x"], ["z", "x", "y"]] {
+    var pool = Pool(declared.map(name => Question { name, kind: :number(0, 9) }))
+    preferences = ["z", "y", "x"].map(question => Preference { question, want: :between(0, 4) })
+    pool.add(Participant { id: "ann", side: :first, limit: 1 })
+    pool.add(Participant { id: "bo", side: :second, limit: 1, preferences })
+    expect pool.next_question()?.question == declared[0]
+    expect pool.next_question_for("ann")?.question == declared[0]
+    expect pool.next_question_between("bo", "ann")?.question == declared[0]
+  }
+}
+
+// The defaults that README.md gives.
+
+test "the options default to what README.md says" {
+  expect Options {} == Options { length: 5, min_score: 1, spread: 200 }
+}
+
+test "by default a list has five names" {
+  var pool = empty_pool()
+  for n in 1..=6 { pool.add(Participant { id: "{n}", side: :first, limit: 1 }) }
+  pool.add(Participant { id: "di", side: :second, limit: 0 })
+  expect names(pool.shortlists_for(:second)) == "di: 1 2 3 4 5"
+  expect names(pool.shortlists()[6..]) == "di: 1 2 3 4 5"
+}
+
+// Di and Ed have room for five of six mentors. Five score 10,000, and the sixth scores `gap` less,
+// since both directions of that pair are `gap` steps from a target.
+fn nearly_equal_mentors(gap: Int) -> Pool {
+  var pool = Pool([Question { name: "grade", kind: :number(0, perfect) }])
+  for n in 1..=6 {
+    steps = if n == 6 { gap } else { 0 }
+    pool.add(Participant {
+      id: "{n}",
+      side: :first,
+      limit: 2,
+      answers: [("grade", :number(perfect - steps))],
+      preferences: [Preference { question: "grade", want: :near(steps, perfect - 1) }],
+    })
+  }
+
+  for id in ["di", "ed"] {
+    pool.add(Participant {
+      id,
+      side: :second,
+      limit: 0,
+      answers: [("grade", :number(0))],
+      preferences: [Preference { question: "grade", want: :near(perfect, perfect - 1) }],
+    })
+  }
+
+  pool
+}
+
+test "by default each list that someone is on counts 200 against them" {
+  for (gap, is_suggested) in [(199, true), (200, false)] {
+    pool = nearly_equal_mentors(gap)
+    expect pool.fit("6", "di").score == perfect - gap
+    expect pool.shortlists().any(list => list.has("6")) == is_suggested
+    expect pool.shortlists_for(:second).any(list => list.has("6")) == is_suggested
+  }
+}

@@ -146,9 +146,15 @@ fn model_prompts(asked: Participant, people: [Participant]) -> List<Prompt> {
   })
 }
 
-fn is_best_of(prompt: Prompt?, prompts: [Prompt]) -> Bool {
-  best = prompt else return prompts.all(other => other.settles == 0)
-  best.settles > 0 and prompts.has(best) and prompts.all(other => other.settles <= best.settles)
+// The best question for any of those asked, judged by their pairs with the others. A tie goes to
+// the first side, then to whoever was added first, then to the question declared first.
+fn model_question(asked: [Participant], others: [Participant]) -> Prompt? {
+  prompts = by_side(asked).flat_map(person => model_prompts(person, others))
+  prompts.first_where(it => it.settles > 0 and prompts.all(other => other.settles <= it.settles))
+}
+
+fn by_side(people: [Participant]) -> List<Participant> {
+  people.sorted_by(person => Int(person.side))
 }
 
 // The comparisons.
@@ -157,13 +163,12 @@ test "every pair's fit and next question are the model's" (seed: u64) {
   var rng = random.new(seed)
   people = random_people(edit rng)
   pool = pool_of(people)
-  expect is_best_of(pool.next_question(), people.flat_map(asked => model_prompts(asked, people)))
+  expect pool.next_question() == model_question(people, people)
   for a in people {
-    expect is_best_of(pool.next_question_for(a.id), model_prompts(a, people))
+    expect pool.next_question_for(a.id) == model_question([a], people)
     for b in people.filter(other => other.side != a.side) {
       expect pool.fit(a.id, b.id) == model_fit(a, b)
-      prompts = model_prompts(a, [b]) + model_prompts(b, [a])
-      expect is_best_of(pool.next_question_between(a.id, b.id), prompts)
+      expect pool.next_question_between(a.id, b.id) == model_question([a, b], [a, b])
     }
   }
 }
@@ -178,12 +183,17 @@ test "everyone gets a list that's allowed, in order and as full as it can be" (s
   }
 
   lists = pool_of(people).shortlists(options)
-  viewers = people.sorted_by(person => Int(person.side))
+  viewers = by_side(people)
   expect lists.map(list => list.id) == viewers.map(person => person.id)
 
   for at, list in lists {
     expect list.suggestions.size <= options.length
-    expect list.suggestions.map(suggestion => -suggestion.fit.score).is_sorted()
+    expect list.suggestions
+      .map(it => {
+        (-it.fit.score, -it.fit.low, people.find_where(person => person.id == it.id) else -1)
+      })
+      .is_sorted()
+
     for other in people {
       fit = model_fit(viewers[at], other)
       is_allowed = other.side != viewers[at].side
