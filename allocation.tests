@@ -1,4 +1,5 @@
 import random
+import ./plain_lists { Market }
 
 test "without competition, each viewer gets their best candidates" {
   expect allocate([[100, 300, 200], [300, 0, 100]], [2, 2, 2], 2, 0) == [[1, 2], [0, 2]]
@@ -37,6 +38,30 @@ test "viewers move along to free the only candidate that another could have" {
   expect allocate(scores, [1, 1, 1], 2, 0) == [[1], [2], [0]]
 }
 
+// Viewer 1 can't be served. Viewers 4 and 5 both can, through the same candidate.
+test "a search that fails doesn't stop two later ones from succeeding" {
+  scores: List<List<u16>> = [
+    [900, 0, 0],
+    [100, 0, 0],
+    [0, 900, 500],
+    [0, 900, 500],
+    [0, 100, 0],
+    [0, 100, 0],
+  ]
+  expect allocate(scores, [1, 2, 2], 1, 0) == [[0], [], [2], [2], [1], [1]]
+}
+
+test "the fewest viewers are moved to fill a list" {
+  // Candidate 0 suits the last viewer better, but takes two moves to free.
+  scores: List<List<u16>> = [
+    [900, 0, 800, 0, 0],
+    [0, 900, 0, 0, 800],
+    [0, 0, 900, 800, 0],
+    [400, 300, 0, 0, 0],
+  ]
+  expect allocate(scores, [1, 1, 1, 1, 1], 1, 0) == [[0], [4], [2], [1]]
+}
+
 test "a rescued viewer gets the best candidate who can be freed" {
   scores: List<List<u16>> = [[900, 0, 800], [0, 900, 800], [300, 400, 0]]
   expect allocate(scores, [1, 1, 1], 1, 0) == [[0], [2], [1]]
@@ -72,6 +97,7 @@ test "the lists are as full as the rules say, under tight limits" (seed: u64) {
   lists = allocate(scores, limits, length, rng.below(3))
   var room = limits.map(limit => Int(limit))
   expect lists.count(list => not list.is_empty()) == most_served(scores, edit room)
+  expect market(scores, limits, 0).most_served() == most_served(scores, edit room)
 
   for viewer, list in lists {
     expect list.size <= length and Set.of(list).size == list.size
@@ -82,4 +108,29 @@ test "the lists are as full as the rules say, under tight limits" (seed: u64) {
         or lists.count(other => other.has(candidate)) == limit
     }
   }
+}
+
+fn market(scores: [List<u16>], limits: [Size], spread: Score) -> Market {
+  rows = scores.map(row => row.map(score => if score == 0 { none } else { some(Int(score)) }))
+  Market { scores: rows, limits, spread }
+}
+
+// There are about as many places as viewers, and the early candidates suit everyone best. So the
+// first round uses those up, and many searches follow, of which some fail and some succeed.
+test "the lists are the model's on crowded boards" (seed: u64) {
+  var rng = random.new(seed)
+  limits = List<Size>.filled_by(4 + rng.below(12), _ => rng.below(4))
+  scores = List.filled_by(limits.sum() + rng.below(4), _ => {
+    var row = List.filled(limits.size, u16(0))
+    for _ in 0..=rng.below(3) {
+      candidate = rng.below(limits.size)
+      row[candidate] = u16(1 + rng.below(3) + limits.size - candidate)
+    }
+
+    row
+  })
+
+  (length, spread) = (rng.below(4), rng.below(3))
+  firsts = allocate(scores, limits, 1, spread)
+  market(scores, limits, spread).check(firsts, allocate(scores, limits, length, spread), length)
 }

@@ -1,8 +1,10 @@
 // Compares the package, as a user sees it, with a slow model that works on the names themselves.
 import mutualfit {
-  Answer, Fit, Options, Participant, Pool, Preference, Prompt, Question, Requirement, Side, Want,
+  Answer, Fit, Options, Participant, Pool, Preference, Prompt, Question, Requirement, Shortlist,
+  Side, Want,
 }
 import random { Rng }
+import ../plain_lists { Market }
 
 const colors: List<Text> = ["red", "green", "blue"]
 const question_names: List<Text> = ["favorite", "wears", "age"]
@@ -68,6 +70,10 @@ fn random_people(edit rng: Rng) -> List<Participant> {
 
     person
   })
+}
+
+fn random_options(edit rng: Rng) -> Options {
+  Options { length: rng.below(4), min_score: 2500 * rng.below(3), spread: rng.below(3000) }
 }
 
 // The model.
@@ -176,12 +182,7 @@ test "every pair's fit and next question are the model's" (seed: u64) {
 test "everyone gets a list that's allowed, in order and as full as it can be" (seed: u64) {
   var rng = random.new(seed)
   people = random_people(edit rng)
-  options = Options {
-    length: rng.below(4),
-    min_score: 2500 * rng.below(3),
-    spread: rng.below(3000),
-  }
-
+  options = random_options(edit rng)
   lists = pool_of(people).shortlists(options)
   viewers = by_side(people)
   expect lists.map(list => list.id) == viewers.map(person => person.id)
@@ -209,6 +210,40 @@ test "everyone gets a list that's allowed, in order and as full as it can be" (s
       }
     }
   }
+}
+
+test "each side's lists have the names that the model chooses" (seed: u64) {
+  var rng = random.new(seed)
+  people = random_people(edit rng)
+  check_choices(pool_of(people), people, random_options(edit rng))
+}
+
+fn check_choices(pool: Pool, people: [Participant], options: Options) {
+  for side in Side.all {
+    candidates = people.filter(person => person.side != side)
+    scores = people.filter(person => person.side == side).map(viewer => candidates.map(other => {
+      fit = model_fit(viewer, other)
+      if fit.standing == :eligible and fit.score >= options.min_score {
+        some(Int(fit.score))
+      } else {
+        none
+      }
+    }))
+
+    market = Market { scores, limits: candidates.map(it => it.limit), spread: options.spread }
+    firsts = pool.shortlists_for(side, Options { ..options, length: 1 })
+    lists = pool.shortlists_for(side, options)
+    market.check(positions(firsts, candidates), positions(lists, candidates), options.length)
+  }
+
+  expect pool.shortlists(options)
+    == pool.shortlists_for(:first, options) + pool.shortlists_for(:second, options)
+}
+
+fn positions(lists: [Shortlist], candidates: [Participant]) -> List<List<Size>> {
+  lists.map(list => list.suggestions.map(suggestion => {
+    candidates.find_where(it => it.id == suggestion.id) else panic("not a candidate")
+  }))
 }
 
 test "as the answers come in, each range closes in on the final score" (seed: u64) {
