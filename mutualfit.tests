@@ -65,6 +65,31 @@ test "someone who was removed can come back with other wishes" {
   expect pool.fit("ann", "bo").standing == :eligible
 }
 
+test "removing someone leaves the others as they were, in their order" {
+  var pool = three_mentors(9)
+  fit = pool.fit("bo", "di")
+  pool.remove("cy")
+  expect names(pool.shortlists()) == "bo: di ed, ann: di ed, di: ann bo, ed: ann bo"
+  expect pool.fit("bo", "di") == fit
+}
+
+test "each of a long list of requirements can rule a pair out, or hold it back" {
+  questions = List.filled_by(70, n => Question { name: "q{n}", kind: :number(0, 1) })
+  requirements = questions.map(it => Requirement { question: it.name, want: :between(1, 1) })
+  for skipped in questions {
+    var pool = Pool(questions)
+    others = questions.filter(it => it != skipped)
+    answers = others.map(it => (copy it.name, Answer.number(1)))
+    pool.add(Participant { id: "ann", side: :first, limit: 1, answers })
+    pool.add(Participant { id: "bo", side: :second, limit: 1, requirements })
+    expect pool.fit("ann", "bo").standing == :unconfirmed
+    pool.answer("ann", skipped.name, :number(0))
+    expect pool.fit("ann", "bo").standing == :ruled_out
+    pool.answer("ann", skipped.name, :number(1))
+    expect names(pool.shortlists()) == "ann: bo, bo: ann"
+  }
+}
+
 test "someone whose form has a fault isn't added" {
   var pool = empty_pool()
   cy = Participant { id: "cy", side: :first, limit: 1 }

@@ -1,7 +1,7 @@
 // Compares the package, as a user sees it, with a slow model that works on the names themselves.
 import mutualfit {
-  Answer, Fit, Options, Participant, Pool, Preference, Prompt, Question, Requirement, Shortlist,
-  Side, Want,
+  Answer, Fit, IdProblem, Options, Participant, Pool, Preference, Prompt, Question, Requirement,
+  Shortlist, Side, Want,
 }
 import random { Rng }
 import ../plain_lists { Market }
@@ -50,26 +50,35 @@ fn random_want(edit rng: Rng, question: Str) -> Want {
   }
 }
 
-fn random_people(edit rng: Rng) -> List<Participant> {
-  List.filled_by(2 + rng.below(7), n => {
-    var person = Participant { id: "p{n}", side: Side.all[rng.below(2)], limit: rng.below(4) }
-    for question in question_names {
-      if rng.below(3) > 0 {
-        person.answers.push((question, random_answer(edit rng, question)))
-      }
-
-      while rng.below(7) == 0 {
-        person.requirements.push(Requirement { question, want: random_want(edit rng, question) })
-      }
-
-      while rng.below(2) == 0 {
-        want = random_want(edit rng, question)
-        person.preferences.push(Preference { question, want, weight: 1 + rng.below(9) })
-      }
+fn random_person(edit rng: Rng, id: Str) -> Participant {
+  var person = Participant { id, side: Side.all[rng.below(2)], limit: rng.below(4) }
+  for question in question_names {
+    if rng.below(3) > 0 {
+      person.answers.push((question, random_answer(edit rng, question)))
     }
 
-    person
-  })
+    while rng.below(7) == 0 {
+      person.requirements.push(Requirement { question, want: random_want(edit rng, question) })
+    }
+
+    while rng.below(2) == 0 {
+      want = random_want(edit rng, question)
+      person.preferences.push(Preference { question, want, weight: 1 + rng.below(9) })
+    }
+  }
+
+  // Nothing may depend on these being in the questionnaire's order.
+  rng.shuffle(edit person.answers)
+  rng.shuffle(edit person.requirements)
+  rng.shuffle(edit person.preferences)
+  person
+}
+
+// The ids are shuffled, so that an order by id isn't taken for the order they were added in.
+fn random_people(edit rng: Rng) -> List<Participant> {
+  var people = List.filled_by(2 + rng.below(7), n => random_person(edit rng, "p{n}"))
+  rng.shuffle(edit people)
+  people
 }
 
 fn random_options(edit rng: Rng) -> Options {
@@ -140,6 +149,17 @@ fn model_fit(a: Participant, b: Participant, guess: Guess? = none) -> Fit {
   Fit { standing: :eligible, low: both_ways(a, b, guess, 0), score, high }
 }
 
+fn model_one_way(wisher: Participant, other: Participant) -> Fit {
+  all = verdicts(wisher, other, none)
+  if all.has(false) {
+    return Fit { standing: :ruled_out, low: 0, score: 0, high: 0 }
+  }
+
+  (score, high) = (liking(wisher, other, none, 5000), liking(wisher, other, none, 10_000))
+  if all.has(none) { return Fit { standing: :unconfirmed, low: 0, score, high } }
+  Fit { standing: :eligible, low: liking(wisher, other, none, 0), score, high }
+}
+
 fn model_prompts(asked: Participant, people: [Participant]) -> List<Prompt> {
   others = people.filter(other => other.side != asked.side)
   question_names.filter(question => answer_of(asked, question) is none).map(question => {
@@ -168,12 +188,16 @@ fn by_side(people: [Participant]) -> List<Participant> {
 test "every pair's fit and next question are the model's" (seed: u64) {
   var rng = random.new(seed)
   people = random_people(edit rng)
-  pool = pool_of(people)
+  check_pairs(pool_of(people), people)
+}
+
+fn check_pairs(pool: Pool, people: [Participant]) {
   expect pool.next_question() == model_question(people, people)
   for a in people {
     expect pool.next_question_for(a.id) == model_question([a], people)
     for b in people.filter(other => other.side != a.side) {
       expect pool.fit(a.id, b.id) == model_fit(a, b)
+      expect pool.one_way(a.id, b.id) == model_one_way(a, b)
       expect pool.next_question_between(a.id, b.id) == model_question([a, b], [a, b])
     }
   }
@@ -182,8 +206,11 @@ test "every pair's fit and next question are the model's" (seed: u64) {
 test "everyone gets a list that's allowed, in order and as full as it can be" (seed: u64) {
   var rng = random.new(seed)
   people = random_people(edit rng)
-  options = random_options(edit rng)
-  lists = pool_of(people).shortlists(options)
+  check_lists(pool_of(people), people, random_options(edit rng))
+}
+
+fn check_lists(pool: Pool, people: [Participant], options: Options) {
+  lists = pool.shortlists(options)
   viewers = by_side(people)
   expect lists.map(list => list.id) == viewers.map(person => person.id)
 
@@ -244,6 +271,51 @@ fn positions(lists: [Shortlist], candidates: [Participant]) -> List<List<Size>> 
   lists.map(list => list.suggestions.map(suggestion => {
     candidates.find_where(it => it.id == suggestion.id) else panic("not a candidate")
   }))
+}
+
+type Step = add | remove | answer
+
+test "the pool follows the model as people come, go and change their answers" (seed: u64) {
+  var rng = random.new(seed)
+  var people = random_people(edit rng)
+  var pool = pool_of(people)
+  for _ in 0..8 {
+    id = "p{rng.below(8)}"
+    found = people.find_where(person => person.id == id)
+    match Step.all[rng.below(3)] {
+      :add => {
+        person = random_person(edit rng, id)
+        if found is none {
+          pool.add(person)
+          people.push(person)
+        } else {
+          expect pool.add(person) fails IdProblem.taken(id)
+        }
+      }
+      :remove => if found is some(at) {
+        pool.remove(id)
+        _ = people.remove(at)
+      } else {
+        expect pool.remove(id) fails IdProblem.unknown(id)
+      }
+      :answer => {
+        question = question_names[rng.below(3)]
+        answer = random_answer(edit rng, question)
+        if found is some(at) {
+          pool.answer(id, question, answer)
+          people[at].answers.retain(((name, _)) => name != question)
+          people[at].answers.push((question, answer))
+        } else {
+          expect pool.answer(id, question, answer) fails IdProblem.unknown(id)
+        }
+      }
+    }
+
+    options = random_options(edit rng)
+    check_pairs(pool, people)
+    check_lists(pool, people, options)
+    check_choices(pool, people, options)
+  }
 }
 
 test "as the answers come in, each range closes in on the final score" (seed: u64) {
