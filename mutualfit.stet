@@ -61,6 +61,8 @@ pub type Pool { form: Questionnaire, members: Map<Text, Member> }
   claim every id, member in @members { member.id == id }
 
 pub fn Pool.new(questions: [Question]) -> Pool fails Invalid {
+  claim if succeeds { result.members.is_empty() }
+
   Pool { form: Questionnaire(questions), members: Map() }
 }
 
@@ -71,6 +73,12 @@ pub fn Pool.add(edit self, participant: Participant) fails IdProblem | Invalid {
       and member.limit == participant.limit
   }
 
+  // The newcomer goes last, and nobody else changes.
+  claim if succeeds {
+    @members.values() == (old @members).values() + [@members[participant.id]]
+  }
+
+  claim identical(@form, old @form)
   claim if fails { identical(self, old self) }
 
   Participant { id, side, limit, .. } = participant
@@ -83,12 +91,21 @@ pub fn Pool.add(edit self, participant: Participant) fails IdProblem | Invalid {
 pub fn Pool.remove(edit self, id: Str) fails IdProblem {
   claim fails == not (old @members).has(id)
 
+  // Everyone else stays as they were, and in their order.
+  claim @members.values() == (old @members).values().filter(member => member.id != id)
+  claim identical(@form, old @form)
+  claim if fails { identical(self, old self) }
+
   if not @members.has(id) { fail IdProblem.unknown(id) }
   @members.retain((other, _) => other != id)
 }
 
 // Records an answer, in place of any earlier one to that question.
 pub fn Pool.answer(edit self, id: Str, question: Str, answer: Answer) fails IdProblem | Invalid {
+  // Nobody else changes, and nor does anyone's place in the order.
+  claim @members.keys() == (old @members).keys()
+  claim every other, member in old @members { other == id or identical(@members[other], member) }
+  claim identical(@form, old @form)
   claim if fails { identical(self, old self) }
 
   edit member = @members.get(id) else fail IdProblem.unknown(id)
