@@ -1,5 +1,7 @@
 // Checks answers and wishes against the declared questions, and turns their names into positions.
 // Without that check, a misspelled option in `:none_of` would be a requirement that stops nobody.
+part questionnaire_laws
+
 import ./criteria { Criterion }
 
 pub data Question { name: Text, kind: Kind }
@@ -54,10 +56,21 @@ Invalid is Shown {
 }
 
 pub type Questionnaire { pub readonly questions: List<Question>, positions: Map<Text, Size> }
+  claim every name, position in @positions {
+    position < @questions.size and @questions[position].name == name
+  }
+  claim every position, question in @questions { @positions.get(question.name) == position }
 
 pub fn Questionnaire.new(questions: [Question]) -> Questionnaire {
+  claim succeeds == are_usable(questions)
+  claim if succeeds { result.questions == questions }
+
   var positions = Map<Text, Size>()
   for position, question in questions {
+    invariant are_usable(questions[..position])
+    invariant every name, at in positions { at < position and questions[at].name == name }
+    invariant every at in 0..position { positions.get(questions[at].name) == at }
+
     if positions.has(question.name) { question.refuse(:declared_twice) }
     match question.kind {
       :pick_one(options) | :pick_many(options) => if options.is_empty() {
@@ -78,6 +91,11 @@ pub fn Questionnaire.position_of(self, name: Str) -> Size {
 
 // Returns the question's position, and the answer's values.
 pub fn Questionnaire.read_answer(self, name: Str, answer: Answer) -> (Size, List<Int>) {
+  claim succeeds == @allows_answer(name, answer)
+  claim if succeeds {
+    @find(name) == result.0 and @stores_answer(result.0, answer, result.1)
+  }
+
   position = @position_of(name)
   question = @questions[position]
   values = match answer {
@@ -92,11 +110,19 @@ pub fn Questionnaire.read_answer(self, name: Str, answer: Answer) -> (Size, List
 
 // Returns the question's position, and the test for its answers.
 pub fn Questionnaire.read_want(self, name: Str, want: Want) -> (Size, Criterion) {
+  claim succeeds == @allows_want(name, want)
+  claim if succeeds {
+    @find(name) == result.0 and @stores_want(result.0, want, result.1)
+  }
+
   position = @position_of(name)
   (position, @questions[position].read_want(want))
 }
 
 fn Question.read_want(self, want: Want) -> Criterion {
+  claim succeeds == @allows_want(want)
+  claim if succeeds { @stores_want(want, result) }
+
   match want {
     :any_of(options) => :any_of(@read_wanted_options(options))
     :none_of(options) => :none_of(@read_wanted_options(options))
@@ -126,9 +152,17 @@ fn Question.read_wanted_options(self, names: [Text]) -> List<Int> {
 
 // An option that's named twice counts once.
 fn Question.read_options(self, names: [Text]) -> List<Int> {
+  claim succeeds == @offers(names)
+  claim if succeeds { @stores_options(names, result) }
+  claim if succeeds {
+    (result.size == 0) == (names.size == 0) and (result.size == 1) == is_one_option(names)
+  }
+
   :pick_one(options) | :pick_many(options) = @kind else @refuse(:needs_number)
   var positions = List<Int>()
-  for name in names {
+  for at, name in names {
+    invariant @stores_options(names[..at], positions)
+
     positions.push_unique(options.find(name) else @refuse(:unknown_option(name)))
   }
 
@@ -143,4 +177,27 @@ fn Question.read_number(self, number: Int) -> List<Int> {
 
 fn Question.refuse(self, take reason: Reason) -> never { fail Invalid { question: @name, reason } }
 
+// The claims are written in terms of these definitions, and those in questionnaire_laws.stet.
+
+pub spec fn are_usable(questions: [Question]) -> Bool {
+  questions.all_distinct(question => question.name)
+    and every question in questions { question.can_be_answered() }
+}
+
 pub spec fn Questionnaire.find(self, name: Str) -> Size? { @positions.get(name) }
+
+pub spec fn Questionnaire.allows_answer(self, name: Str, answer: Answer) -> Bool {
+  any question in @questions { question.name == name and question.allows_answer(answer) }
+}
+
+pub spec fn Questionnaire.allows_want(self, name: Str, want: Want) -> Bool {
+  any question in @questions { question.name == name and question.allows_want(want) }
+}
+
+pub spec fn Questionnaire.stores_answer(self, at: Size, answer: Answer, values: [Int]) -> Bool {
+  at < @questions.size and @questions[at].stores_answer(answer, values)
+}
+
+pub spec fn Questionnaire.stores_want(self, at: Size, want: Want, criterion: Criterion) -> Bool {
+  at < @questions.size and @questions[at].stores_want(want, criterion)
+}
