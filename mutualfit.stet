@@ -3,7 +3,7 @@
 
 pub module
 
-part shortlists, prompts, pool_laws
+part shortlists, prompts, given, pool_laws
 
 import ./allocation { allocate }
 import ./criteria
@@ -54,23 +54,29 @@ IdProblem is Shown {
   }
 }
 
-type Member { id: Text, side: Side, limit: Size, profile: Profile }
+type Member { id: Text, side: Side, limit: Size, profile: Profile, given: ProofOnly<Given> }
 
 // The questions, and the participants of both sides. A call that fails changes nothing.
 pub type Pool { form: Questionnaire, members: Map<Text, Member> }
   claim every id, member in @members { member.id == id }
+  claim every _, member in @members { is_stored(@form, member.given, member.profile) }
 
 pub fn Pool.new(questions: [Question]) -> Pool fails Invalid {
-  claim if succeeds { result.members.is_empty() }
+  claim succeeds == questionnaire.are_usable(questions)
+  claim if succeeds {
+    result.form.questions == questions and result.members.is_empty()
+  }
 
   Pool { form: Questionnaire(questions), members: Map() }
 }
 
 pub fn Pool.add(edit self, participant: Participant) fails IdProblem | Invalid {
+  claim succeeds == (not (old @members).has(participant.id) and is_valid(@form, participant))
   claim if succeeds {
     @members.get(participant.id) is some(member)
       and member.side == participant.side
       and member.limit == participant.limit
+      and identical(member.given, given_by(participant))
   }
 
   // The newcomer goes last, and nobody else changes.
@@ -84,7 +90,7 @@ pub fn Pool.add(edit self, participant: Participant) fails IdProblem | Invalid {
   Participant { id, side, limit, .. } = participant
   if @members.has(id) { fail IdProblem.taken(id) }
   profile = read_profile(@form, participant)
-  @members[id] = Member { id, side, limit, profile }
+  @members[id] = Member { id, side, limit, profile, given: proof_only(given_by(participant)) }
 }
 
 // Takes someone out. To change their wishes or their limit, remove them and add them again.
@@ -102,6 +108,14 @@ pub fn Pool.remove(edit self, id: Str) fails IdProblem {
 
 // Records an answer, in place of any earlier one to that question.
 pub fn Pool.answer(edit self, id: Str, question: Str, answer: Answer) fails IdProblem | Invalid {
+  claim succeeds == ((old @members).has(id) and @form.allows_answer(question, answer))
+  claim if succeeds {
+    spec was = (old @members)[id]
+    @members[id].side == was.side
+      and @members[id].limit == was.limit
+      and identical(@members[id].given, was.given.with_answer(question, answer))
+  }
+
   // Nobody else changes, and nor does anyone's place in the order.
   claim @members.keys() == (old @members).keys()
   claim every other, member in old @members { other == id or identical(@members[other], member) }
@@ -111,6 +125,7 @@ pub fn Pool.answer(edit self, id: Str, question: Str, answer: Answer) fails IdPr
   edit member = @members.get(id) else fail IdProblem.unknown(id)
   (position, values) = @form.read_answer(question, answer)
   member.profile.set_answer(position, values)
+  member.given = proof_only(member.given.with_answer(question, answer))
 }
 
 // How well two people from opposite sides suit each other. Their order doesn't matter.
@@ -130,6 +145,7 @@ pub fn Pool.fit(self, a: Str, b: Str) -> Fit fails IdProblem {
   }
 
   @check_pair(a, b)
+  proof eligible_as_given(self, a, b)
   mutual_fit(@members[a].profile, @members[b].profile)
 }
 
@@ -148,8 +164,16 @@ fn Pool.check_pair(self, a: Str, b: Str) {
 }
 
 fn read_profile(form: Questionnaire, participant: Participant) -> Profile {
+  claim succeeds == is_valid(form, participant)
+  claim if succeeds { is_stored(form, given_by(participant), result) }
+
   var profile = Profile {}
-  for (name, answer) in participant.answers {
+  for at, (name, answer) in participant.answers {
+    invariant are_answers_stored(form, participant.answers[..at], profile)
+    invariant participant.answers[..at].all_distinct(entry => entry.0)
+    invariant every entry in participant.answers[..at] { form.allows_answer(entry.0, entry.1) }
+    invariant profile.requirements.is_empty() and profile.preferences.is_empty()
+
     (question, values) = form.read_answer(name, answer)
     if profile.answer_to(question) is not none {
       fail Invalid { question: name, reason: :answered_twice }
@@ -158,12 +182,16 @@ fn read_profile(form: Questionnaire, participant: Participant) -> Profile {
     profile.set_answer(question, values)
   }
 
-  for wish in participant.requirements {
+  for at, wish in participant.requirements {
+    invariant are_requirements_stored(form, participant.requirements[..at], profile.requirements)
+
     (question, criterion) = form.read_want(wish.question, wish.want)
     profile.requirements.push(profiles.Requirement { question, criterion })
   }
 
-  for wish in participant.preferences {
+  for at, wish in participant.preferences {
+    invariant are_preferences_stored(form, participant.preferences[..at], profile.preferences)
+
     (question, criterion) = form.read_want(wish.question, wish.want)
     profile.preferences.push(profiles.Preference { question, criterion, weight: wish.weight })
   }
@@ -179,6 +207,6 @@ pub spec fn Pool.is_pair(self, a: Str, b: Str) -> Bool {
 
 pub spec fn Pool.meet_each_others_requirements(self, a: Str, b: Str) -> Bool {
   @is_pair(a, b)
-    and meets_requirements(@members[a].profile, @members[b].profile)
-    and meets_requirements(@members[b].profile, @members[a].profile)
+    and @members[a].given.meets_requirements_of(@members[b].given)
+    and @members[b].given.meets_requirements_of(@members[a].given)
 }

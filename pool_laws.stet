@@ -42,9 +42,7 @@ fn with_answer(pool: Pool, id: Str, question: Str, answer: Answer) -> Pool {
 }
 
 spec fn Pool.has_answered(self, id: Str, question: Str) -> Bool {
-  @members.get(id) is some(member)
-    and @form.find(question) is some(position)
-    and member.profile.answer_to(position) is not none
+  @members.get(id) is some(member) and member.given.answer_to(question) is not none
 }
 
 spec fn has_distinct_ids(members: [Member]) -> Bool {

@@ -41,6 +41,12 @@ pub fn Pool.shortlists_for(self, side: Side, options: Options = Options {}) -> L
   viewers = @members.values().filter(member => member.side == side)
   candidates = @members.values().filter(member => member.side != side)
   lists = build_lists(viewers, candidates, options)
+  prove every list in lists {
+    every suggestion in list.suggestions { @is_sound(list.id, suggestion) }
+  } by {
+    eligible_as_given(self, list.id, suggestion.id)
+  }
+
   prove every id, member in @members {
     lists.count(list => list.has(id)) <= if member.side == side { 0 } else { member.limit }
   } by {
