@@ -22,6 +22,14 @@ pub type Board {
   claim every candidate, audience in @audiences {
     @lists.count(list => list.has(candidate)) == audience.size <= @limits[candidate]
   }
+  // The audiences mirror the lists.
+  claim every viewer, list in @lists {
+    every candidate in list { @audiences[candidate].has(viewer) }
+  }
+  claim every candidate, audience in @audiences {
+    has_no_repeats(audience)
+      and every viewer in audience { viewer < @lists.size and @lists[viewer].has(candidate) }
+  }
 
 pub data Pick { viewer: Size, candidate: Size, worth: Int }
 
@@ -73,6 +81,9 @@ pub fn Board.best_pick(self, viewer: Size) -> Pick? {
 pub fn Board.add(edit self, viewer: Size, candidate: Size) {
   proved require @can_add(viewer, candidate)
   claim @lists == (old @lists).with_item_at(viewer, old @lists[viewer] + [candidate])
+  claim every other, audience in @audiences {
+    audience.size == (old @audiences)[other].size + Int(other == candidate)
+  }
 
   @lists[viewer].push(candidate)
   @audiences[candidate].push(viewer)
@@ -81,11 +92,12 @@ pub fn Board.add(edit self, viewer: Size, candidate: Size) {
 // Empties a list that has at most one name, and returns that name.
 pub fn Board.withdraw(edit self, viewer: Size) -> Size? {
   require @lists[viewer].size <= 1
+  claim never panics
   claim result == (old @lists)[viewer].first()
   claim @lists == (old @lists).with_item_at(viewer, [])
   claim if result is some(candidate) { @has_room(candidate) }
   claim every candidate, audience in @audiences {
-    audience.size <= (old @audiences)[candidate].size
+    audience.size == (old @audiences)[candidate].size - Int(result == candidate)
   }
 
   candidate = try @lists[viewer].pop()
