@@ -1,6 +1,6 @@
 // Decides who goes on whose list. The lists grow in rounds of one name each, so that nobody uses up
 // the best candidates before the others have had a turn.
-import ./board { Board }
+import ./board { Board, has_no_repeats }
 import ./criteria { Score }
 import ./rescue { fill_empty_lists }
 
@@ -21,8 +21,23 @@ pub fn allocate(
 
   claim every candidate, limit in limits { result.count(list => list.has(candidate)) <= limit }
 
+  // A list is short only if everyone else who could be on it is at their limit.
+  claim every list in result { list.size <= length and has_no_repeats(list) }
+  claim every viewer, list in result {
+    list.size == length or every candidate, limit in limits {
+      (old scores)[viewer][candidate] == 0
+        or list.has(candidate)
+        or result.count(other => other.has(candidate)) == limit
+    }
+  }
+
   var board = Board(scores, limits, spread)
   for round in 0..length {
+    invariant board.scores == old scores and board.limits == limits
+    invariant every viewer, list in board.lists {
+      list.size == round or (list.size < round and board.is_stuck(viewer))
+    }
+
     if not play_round(edit board) { break }
 
     // Taking a name away from someone is worth it to fill an empty list, but not to lengthen one.
@@ -34,12 +49,47 @@ pub fn allocate(
 
 // Gives each viewer one more name, if there's one left for them. Returns whether any list grew.
 fn play_round(edit board: Board) -> Bool {
+  claim board.scores == old board.scores and board.limits == old board.limits
+  claim every viewer, list in board.lists {
+    spec was = (old board.lists)[viewer].size
+    if result and list.size == was + 1 {
+      not (old board).is_stuck(viewer)
+    } else {
+      list.size == was and board.is_stuck(viewer)
+    }
+  }
+
   // Those with the most to gain go first, so a scarce candidate tends to go where they fit best.
   var turns =
     List.filled_by(board.lists.size, viewer => board.best_pick(viewer)).filter_map(pick => pick)
   turns.sort_by_int(pick => -pick.worth)
 
-  for turn in turns {
+  prove turns.all_distinct(turn => turn.viewer)
+  prove every viewer in 0..board.lists.size {
+    board.is_stuck(viewer) or any turn in turns { turn.viewer == viewer }
+  }
+
+  prove every turn in turns { turn.viewer < board.lists.size }
+
+  for at, turn in turns {
+    invariant board.scores == old board.scores and board.limits == old board.limits
+    invariant every viewer in 0..board.lists.size {
+      if (old board).is_stuck(viewer) { board.is_stuck(viewer) }
+    }
+
+    invariant every viewer, list in board.lists {
+      spec was = (old board.lists)[viewer].size
+      if turns[..at].any(done => done.viewer == viewer) {
+        if list.size == was + 1 {
+          not (old board).is_stuck(viewer)
+        } else {
+          list.size == was and board.is_stuck(viewer)
+        }
+      } else {
+        list.size == was
+      }
+    }
+
     // Earlier turns may have filled or devalued the candidate that this viewer had in mind.
     if board.best_pick(turn.viewer) is some(pick) { board.add(pick.viewer, pick.candidate) }
   }

@@ -51,9 +51,7 @@ pub fn Board.has_room(self, candidate: Size) -> Bool {
 // first.
 pub fn Board.best_pick(self, viewer: Size) -> Pick? {
   claim if result is some(pick) { pick.viewer == viewer and @can_add(viewer, pick.candidate) }
-  claim if result is none {
-    every candidate in 0..@limits.size { not @can_add(viewer, candidate) }
-  }
+  claim if result is none { @is_stuck(viewer) }
 
   // Striking out a copy of the row is cheaper than searching the list for each candidate.
   var row = copy @scores[viewer]
@@ -112,6 +110,21 @@ pub spec fn Board.can_add(self, viewer: Size, candidate: Int) -> Bool {
     and @scores[viewer][candidate] > 0
     and @audiences[candidate].size < @limits[candidate]
     and not @lists[viewer].has(candidate)
+}
+
+// Whether nobody can be added to the viewer's list.
+pub spec fn Board.is_stuck(self, viewer: Size) -> Bool {
+  every candidate in 0..@limits.size { not @can_add(viewer, candidate) }
+}
+
+// Whether everyone that the viewer could have is at their limit.
+pub spec fn Board.is_cornered(self, viewer: Size) -> Bool {
+  every candidate in 0..@limits.size { @scores[viewer][candidate] == 0 or not @has_room(candidate) }
+}
+
+// Whether no list has a second name, and no empty one could be given a first without a move.
+pub spec fn Board.has_first_names(self) -> Bool {
+  every viewer, list in @lists { list.size == 1 or (list.size == 0 and @is_cornered(viewer)) }
 }
 
 pub spec fn has_no_repeats(list: [Size]) -> Bool {

@@ -1,6 +1,8 @@
 // After the first round, a viewer's list is empty if all of their candidates went to others. One of
 // those others may be able to take someone else, perhaps by displacing a third, and so on.
 // Following such chains (augmenting paths) leaves as few lists empty as the limits allow.
+part rescue_laws
+
 import bitset { BitSet }
 import ./board { Board, Pick }
 
@@ -14,18 +16,31 @@ type Search {
   wanted_by: List<Size?>,
   // The viewers who have no other candidate with room. Nothing here makes more room.
   is_cornered: List<Bool>,
+  trail: ProofOnly<Trail>,
 }
 
 // Each list has at most one name, both before and after.
 pub fn fill_empty_lists(edit board: Board) {
+  proved require board.has_first_names()
+  claim board.has_first_names()
+  claim board.scores == old board.scores and board.limits == old board.limits
+
   var search = Search {
     allowed: board.scores.map(row => allowed_in(row)),
     reached: BitSet.new(),
     wanted_by: List.filled(board.limits.size, none),
     is_cornered: List.filled(board.lists.size, false),
+    trail: proof_only(Trail { start: 0 }),
   }
 
   for viewer in 0..board.lists.size {
+    invariant board.scores == old board.scores and board.limits == old board.limits
+    invariant board.has_first_names() and search.describes(board)
+    invariant are_dead_ends(board, search.reached)
+    invariant every earlier in 0..viewer {
+      if board.lists[earlier].is_empty() { is_confined(board, earlier, search.reached) }
+    }
+
     if not board.lists[viewer].is_empty() { continue }
     dead_ends = copy search.reached
     last_move = search.find_chain(board, viewer) else continue
@@ -37,12 +52,12 @@ pub fn fill_empty_lists(edit board: Board) {
 }
 
 fn allowed_in(row: [u16]) -> BitSet {
-  claim every candidate: Size {
-    if result.has(candidate) { candidate < row.size and row[candidate] > 0 }
-  }
+  claim is_set_of(result, row)
 
   var allowed = BitSet.new()
   for candidate, score in row {
+    invariant is_set_of(allowed, row[..candidate])
+
     if score > 0 { allowed.add(candidate) }
   }
 
@@ -52,16 +67,65 @@ fn allowed_in(row: [u16]) -> BitSet {
 // Searches breadth first, so that the fewest viewers are moved. Returns the move that ends the
 // chain.
 fn Search.find_chain(edit self, board: Board, start: Size) -> Pick? {
-  claim if (old self).is_sound(board.scores) { @is_sound(board.scores) }
-  claim if result is some(pick) { board.can_add(pick.viewer, pick.candidate) }
+  proved require board.has_first_names(), @describes(board), are_dead_ends(board, @reached)
+  proved require start < board.lists.size, board.lists[start].is_empty()
+  claim @describes(board) and @trail.start == start and @has_trail_beyond(board, old @reached)
+  claim if result is some(pick) {
+    board.can_add(pick.viewer, pick.candidate)
+      and @trail.leads_to(board, pick.viewer, @trail.candidates.size)
+  }
 
+  // A search only gives up if there's no chain.
+  claim if result is none {
+    are_dead_ends(board, @reached) and is_confined(board, start, @reached)
+  }
+
+  @trail = proof_only(Trail { start })
   var waiting = Deque<Size>()
   waiting.push_back(start)
   while waiting.pop_front() is some(viewer) {
-    for candidate in @unreached_candidates(viewer, board.scores[viewer]) {
+    invariant @describes(board) and @trail.start == start and @has_trail_beyond(board, old @reached)
+    invariant every next in waiting.items() {
+      @trail.leads_to(board, next, @trail.candidates.size) and board.is_cornered(next)
+    }
+
+    invariant every other in 0..board.lists.size {
+      if other == start or holds_one_of(board, other, @reached) {
+        waiting.items().has(other) or is_confined(board, other, @reached)
+      }
+    }
+
+    candidates = @unreached_candidates(viewer, board.scores[viewer])
+    spec before = @reached
+    for at, candidate in candidates {
+      invariant @describes(board)
+        and @trail.start == start
+        and @has_trail_beyond(board, old @reached)
+      invariant @trail.leads_to(board, viewer, @trail.candidates.size)
+      invariant every each: Size {
+        @reached.has(each) == (before.has(each) or candidates[..at].has(each))
+      }
+
+      invariant every next in waiting.items() {
+        @trail.leads_to(board, next, @trail.candidates.size) and board.is_cornered(next)
+      }
+
+      invariant every other in 0..board.lists.size {
+        if other == start or holds_one_of(board, other, @reached) {
+          other == viewer or waiting.items().has(other) or is_confined(board, other, @reached)
+        }
+      }
+
       @wanted_by[candidate] = viewer
       @reached.add(candidate)
-      for holder in board.audiences[candidate] {
+      @trail = proof_only(Trail { start, candidates: @trail.candidates + [candidate] })
+      prove @has_trail_beyond(board, old @reached)
+      spec queued = waiting.items()
+      for seat, holder in board.audiences[candidate] {
+        invariant @describes(board)
+        invariant waiting.items() == queued + board.audiences[candidate][..seat]
+        invariant every earlier in board.audiences[candidate][..seat] { board.is_cornered(earlier) }
+
         if not @is_cornered[holder] and board.best_pick(holder) is some(pick) { return pick }
         @is_cornered[holder] = true
         waiting.push_back(holder)
@@ -74,7 +138,11 @@ fn Search.find_chain(edit self, board: Board, start: Size) -> Pick? {
 
 // The best come first, so that the viewer gets the best one that can be freed.
 fn Search.unreached_candidates(self, viewer: Size, row: [u16]) -> List<Size> {
-  claim every candidate in result { @allowed[viewer].has(candidate) }
+  claim every candidate: Size {
+    result.has(candidate) == (@allowed[viewer].has(candidate) and not @reached.has(candidate))
+  }
+
+  claim result.all_distinct(candidate => candidate)
 
   var unreached = copy @allowed[viewer]
   unreached.remove_all(@reached)
@@ -85,32 +153,47 @@ fn Search.unreached_candidates(self, viewer: Size, row: [u16]) -> List<Size> {
 
 // Works back from the end of the chain, so that each move frees the place that the next one takes.
 fn Search.follow_chain(self, edit board: Board, last_move: Pick) {
-  proved require @is_sound(board.scores), board.can_add(last_move.viewer, last_move.candidate)
+  proved require board.has_first_names(), @trail.is_recorded_in(board, @wanted_by)
+  proved require board.can_add(last_move.viewer, last_move.candidate)
+  proved require @trail.leads_to(board, last_move.viewer, @trail.candidates.size)
+  claim board.scores == old board.scores and board.limits == old board.limits
+  claim every each, audience in board.audiences {
+    audience.size >= (old board.audiences)[each].size
+  }
+
+  // The start gets a name, and only those on the trail change theirs.
+  claim @trail.start < board.lists.size and board.lists[@trail.start].size == 1
+  claim every each, list in board.lists {
+    list == (old board.lists)[each]
+      or (list.size == 1 and (list[0] == last_move.candidate or @trail.candidates.has(list[0])))
+  }
 
   var viewer = last_move.viewer, candidate = last_move.candidate
+  spec var steps = @trail.candidates.size
   loop {
-    invariant viewer < board.lists.size and candidate < board.limits.size
-    invariant board.scores[viewer][candidate] > 0 and board.has_room(candidate)
+    invariant board.scores == old board.scores and board.limits == old board.limits
+    invariant @trail.leads_to(old board, viewer, steps)
+    invariant candidate < board.limits.size
+      and board.scores[viewer][candidate] > 0
+      and board.has_room(candidate)
+    invariant candidate == last_move.candidate or @trail.candidates.has(candidate)
+    invariant every each, audience in board.audiences {
+      audience.size + Int(each == candidate) >= (old board.audiences)[each].size
+    }
+
+    invariant every each, list in board.lists {
+      list == (old board.lists)[each]
+        or (list.size == 1
+          and (list[0] == last_move.candidate or @trail.candidates.has(list[0]))
+          and not @trail.leads_to(old board, each, steps))
+    }
+
+    decreases steps
 
     given_up = board.withdraw(viewer)
     board.add(viewer, candidate)
     candidate = given_up else return
+    spec steps = @trail.candidates.find(candidate) else 0
     viewer = @wanted_by[candidate] else panic("the search came through this candidate")
   }
-}
-
-// No viewer is set to take over a candidate who is barred for them.
-spec fn Search.is_sound(self, scores: [List<u16>]) -> Bool {
-  (every viewer, allowed in @allowed {
-    every candidate: Size {
-      if allowed.has(candidate) { is_allowed(scores, viewer, candidate) }
-    }
-  })
-    and every candidate, wanted in @wanted_by {
-      if wanted is some(viewer) { is_allowed(scores, viewer, candidate) }
-    }
-}
-
-spec fn is_allowed(scores: [List<u16>], viewer: Size, candidate: Int) -> Bool {
-  viewer < scores.size and 0 <= candidate < scores[viewer].size and scores[viewer][candidate] > 0
 }
