@@ -1,6 +1,6 @@
 // Decides who goes on whose list. The lists grow in rounds of one name each, so that nobody uses up
 // the best candidates before the others have had a turn.
-import ./board { Board, has_no_repeats }
+import ./board { Board, has_no_repeats, is_allowed, served, serves_most }
 import ./criteria { Score }
 import ./rescue { fill_empty_lists }
 
@@ -31,6 +31,9 @@ pub fn allocate(
     }
   }
 
+  // As many viewers as the limits allow get a name.
+  claim if length > 0 { serves_most(result, old scores, limits) }
+
   var board = Board(scores, limits, spread)
   for round in 0..length {
     invariant board.scores == old scores and board.limits == limits
@@ -38,7 +41,15 @@ pub fn allocate(
       list.size == round or (list.size < round and board.is_stuck(viewer))
     }
 
-    if not play_round(edit board) { break }
+    invariant round == 0 or serves_most(board.lists, board.scores, board.limits)
+
+    if not play_round(edit board) {
+      if round == 0 {
+        proof nobody_can_be_served(board)
+      }
+
+      break
+    }
 
     // Taking a name away from someone is worth it to fill an empty list, but not to lengthen one.
     if round == 0 { fill_empty_lists(edit board) }
@@ -50,6 +61,7 @@ pub fn allocate(
 // Gives each viewer one more name, if there's one left for them. Returns whether any list grew.
 fn play_round(edit board: Board) -> Bool {
   claim board.scores == old board.scores and board.limits == old board.limits
+  claim served(board.lists) >= served(old board.lists)
   claim every viewer, list in board.lists {
     spec was = (old board.lists)[viewer].size
     if result and list.size == was + 1 {
@@ -95,4 +107,20 @@ fn play_round(edit board: Board) -> Bool {
   }
 
   not turns.is_empty()
+}
+
+proof fn nobody_can_be_served(board: Board) {
+  require every viewer, list in board.lists { list.is_empty() and board.is_stuck(viewer) }
+  claim serves_most(board.lists, board.scores, board.limits)
+
+  prove every rival: List<List<Size>> {
+    if is_allowed(rival, board.scores, board.limits) { served(rival) == 0 }
+  } by {
+    prove every viewer, list in rival { list.size == 0 } by {
+      if list.first() is some(candidate) {
+        prove not board.can_add(viewer, candidate)
+        prove board.limits[candidate] == 0
+      }
+    }
+  }
 }

@@ -127,6 +127,28 @@ pub spec fn Board.has_first_names(self) -> Bool {
   every viewer, list in @lists { list.size == 1 or (list.size == 0 and @is_cornered(viewer)) }
 }
 
+// Whether these lists, one for each viewer, have no barred pair and keep every limit.
+pub spec fn is_allowed(lists: [List<Size>], scores: [List<u16>], limits: [Size]) -> Bool {
+  lists.size == scores.size
+    and (every viewer, list in lists {
+      every candidate in list {
+        candidate < limits.size
+          and candidate < scores[viewer].size
+          and scores[viewer][candidate] > 0
+      }
+    })
+    and every candidate, limit in limits { lists.count(list => list.has(candidate)) <= limit }
+}
+
+// Whether no lists that are allowed would give more viewers a name than these do.
+pub spec fn serves_most(lists: [List<Size>], scores: [List<u16>], limits: [Size]) -> Bool {
+  every rival: List<List<Size>> {
+    if is_allowed(rival, scores, limits) { served(rival) <= served(lists) }
+  }
+}
+
+pub spec fn served(lists: [List<Size>]) -> Int { lists.count(list => list.size > 0) }
+
 pub spec fn has_no_repeats(list: [Size]) -> Bool {
   every i in 0..list.size {
     every j in 0..i { list[i] != list[j] }

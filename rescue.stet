@@ -4,7 +4,7 @@
 part rescue_laws
 
 import bitset { BitSet }
-import ./board { Board, Pick }
+import ./board { Board, Pick, is_allowed, served, serves_most }
 
 // What the searches have learned so far. It's kept between them, so that none repeats a dead end.
 type Search {
@@ -22,7 +22,7 @@ type Search {
 // Each list has at most one name, both before and after.
 pub fn fill_empty_lists(edit board: Board) {
   proved require board.has_first_names()
-  claim board.has_first_names()
+  claim board.has_first_names() and serves_most(board.lists, board.scores, board.limits)
   claim board.scores == old board.scores and board.limits == old board.limits
 
   var search = Search {
@@ -48,6 +48,12 @@ pub fn fill_empty_lists(edit board: Board) {
 
     // The chain changed who holds what, so what this search reached has to be searched again.
     search.reached = dead_ends
+  }
+
+  prove every rival: List<List<Size>> {
+    if is_allowed(rival, board.scores, board.limits) { served(rival) <= served(board.lists) }
+  } by {
+    dead_ends_limit_rivals(board, search.reached, rival)
   }
 }
 

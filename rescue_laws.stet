@@ -73,3 +73,97 @@ spec fn are_dead_ends(board: Board, candidates: BitSet) -> Bool {
     if holds_one_of(board, viewer, candidates) { is_confined(board, viewer, candidates) }
   }
 }
+
+// If every empty list is confined to dead ends, no other arrangement leaves fewer lists empty. To
+// serve one of those viewers it needs a place at a dead end, and whoever loses that place has
+// nowhere else to go.
+proof fn dead_ends_limit_rivals(board: Board, dead_ends: BitSet, rival: [List<Size>]) {
+  require board.has_first_names(), are_dead_ends(board, dead_ends)
+  require every viewer, list in board.lists {
+    if list.is_empty() { is_confined(board, viewer, dead_ends) }
+  }
+
+  require is_allowed(rival, board.scores, board.limits)
+  claim served(rival) <= served(board.lists)
+
+  spec width = board.limits.size
+  prove every viewer in 0..rival.size {
+    Int(rival[viewer].size > 0) + places(board.lists[viewer], dead_ends, width)
+      <= Int(board.lists[viewer].size > 0) + places(rival[viewer], dead_ends, width)
+  } by {
+    places_of_first(rival[viewer], dead_ends, width)
+    places_of_first(board.lists[viewer], dead_ends, width)
+  }
+
+  prove served(rival) + board.lists.sum(list => places(list, dead_ends, width))
+      <= served(board.lists) + rival.sum(list => places(list, dead_ends, width)) by {
+    sums_in_step(rival, board.lists, list => places(list, dead_ends, width))
+  }
+
+  places_by_candidate(rival, dead_ends, width)
+  places_by_candidate(board.lists, dead_ends, width)
+  prove every candidate in 0..width {
+    holders(rival, dead_ends, candidate) <= holders(board.lists, dead_ends, candidate)
+  }
+
+  prove rival.sum(list => places(list, dead_ends, width))
+    <= board.lists.sum(list => places(list, dead_ends, width))
+}
+
+// How many places at dead ends a list takes.
+spec fn places(list: [Size], dead_ends: BitSet, width: Int) -> Int {
+  range_list(0, width).sum(candidate => takes(list, dead_ends, candidate))
+}
+
+spec fn takes(list: [Size], dead_ends: BitSet, candidate: Int) -> Int {
+  Int(is_place(dead_ends, candidate) and list.has(Size(candidate)))
+}
+
+spec fn is_place(dead_ends: BitSet, candidate: Int) -> Bool {
+  0 <= candidate <= 1 << 56 and dead_ends.has(candidate)
+}
+
+spec fn holders(lists: [List<Size>], dead_ends: BitSet, candidate: Int) -> Int {
+  if is_place(dead_ends, candidate) { lists.count(list => list.has(Size(candidate))) } else { 0 }
+}
+
+proof fn places_of_first(list: [Size], dead_ends: BitSet, width: Int) {
+  require every candidate in list { candidate < width }
+
+  spec first = Int(list.size > 0 and dead_ends.has(list[0]))
+  claim places(list, dead_ends, width) >= first
+  claim if list.size <= 1 { places(list, dead_ends, width) == first }
+
+  if list.first() is some(head) {
+    sum_differs_at(
+      range_list(0, width),
+      head,
+      candidate => takes(list, dead_ends, candidate),
+      candidate => if candidate == head { 0 } else { takes(list, dead_ends, candidate) },
+    )
+  }
+}
+
+proof fn places_by_candidate(lists: [List<Size>], dead_ends: BitSet, width: Int) {
+  claim lists.sum(list => places(list, dead_ends, width))
+    == range_list(0, width).sum(candidate => holders(lists, dead_ends, candidate))
+
+  sum_by_rows_or_columns(
+    lists,
+    range_list(0, width),
+    (list, candidate) => takes(list, dead_ends, candidate),
+    list => places(list, dead_ends, width),
+    candidate => holders(lists, dead_ends, candidate),
+  )
+}
+
+proof fn sums_in_step(a: [List<Size>], b: [List<Size>], f: fn(List<Size>) -> Int) {
+  require a.size == b.size
+  require every at in 0..a.size {
+    Int(a[at].size > 0) + f(b[at]) <= Int(b[at].size > 0) + f(a[at])
+  }
+
+  claim served(a) + b.sum(f) <= served(b) + a.sum(f)
+
+  if a.size > 0 { sums_in_step(a[..a.size - 1], b[..b.size - 1], f) }
+}
