@@ -3,9 +3,10 @@
 
 pub module
 
-part shortlists, prompts, given, pool_laws
+part shortlists, prompts, given, pool_laws, shortlist_laws
 
 import ./allocation { allocate }
+import ./board { has_no_repeats }
 import ./criteria
 import ./profiles { Profile, meets_requirements }
 import ./questionnaire { Questionnaire }

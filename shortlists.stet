@@ -24,6 +24,7 @@ pub fn Pool.shortlists(self, options: Options = Options {}) -> List<Shortlist> {
   }
 
   claim every id, member in @members { result.count(list => list.has(id)) <= member.limit }
+  claim result == @shortlists_for(:first, options) + @shortlists_for(:second, options)
 
   @shortlists_for(:first, options) + @shortlists_for(:second, options)
 }
@@ -38,43 +39,27 @@ pub fn Pool.shortlists_for(self, side: Side, options: Options = Options {}) -> L
     result.count(list => list.has(id)) <= if member.side == side { 0 } else { member.limit }
   }
 
+  // Everyone on the side gets a list, which keeps to the options.
+  claim result.map(list => list.id) == @ids_on(side)
+  claim every list in result { list.keeps_to(options) }
+
+  claim @are_filled(result, options)
+
   viewers = @members.values().filter(member => member.side == side)
   candidates = @members.values().filter(member => member.side != side)
+  prove @splits_into(side, viewers, candidates)
   lists = build_lists(viewers, candidates, options)
-  prove every list in lists {
-    every suggestion in list.suggestions { @is_sound(list.id, suggestion) }
-  } by {
-    eligible_as_given(self, list.id, suggestion.id)
-  }
-
-  prove every id, member in @members {
-    lists.count(list => list.has(id)) <= if member.side == side { 0 } else { member.limit }
-  } by {
-    if member.side == side {
-      prove every candidate in candidates { candidate.id != id }
-      prove every list in lists { not list.has(id) }
-    } else {
-      prove candidates.has(member)
-      prove lists.count(list => list.has(member.id)) <= member.limit
-    }
-  }
-
+  proof sound_by_id(self, side, viewers, candidates, lists)
+  proof limited_by_id(self, side, viewers, candidates, lists)
+  proof filled_by_id(self, side, viewers, candidates, lists, options)
   lists
 }
 
 fn build_lists(viewers: [Member], candidates: [Member], options: Options) -> List<Shortlist> {
   proved require has_distinct_ids(candidates)
-  claim result.size == viewers.size
-  claim every at, list in result {
-    list.id == viewers[at].id and every suggestion in list.suggestions {
-      any candidate in candidates {
-        candidate.id == suggestion.id
-          and suggestion.fit == mutual_fit(viewers[at].profile, candidate.profile)
-          and suggestion.fit.standing is :eligible
-      }
-    }
-  }
-
+  claim are_sound(result, viewers, candidates)
+  claim every list in result { list.keeps_to(options) }
+  claim are_filled(result, viewers, candidates, options)
   claim every candidate in candidates {
     result.count(list => list.has(candidate.id)) <= candidate.limit
   }
@@ -82,7 +67,16 @@ fn build_lists(viewers: [Member], candidates: [Member], options: Options) -> Lis
   scores =
     viewers.map(viewer => candidates.map(other => board_score(viewer, other, options.min_score)))
   chosen = allocate(scores, candidates.map(member => member.limit), options.length, options.spread)
-  List.filled_by(viewers.size, at => shortlist(viewers[at], candidates, chosen[at]))
+  lists = List.filled_by(viewers.size, at => shortlist(viewers[at], candidates, chosen[at]))
+  prove every place, candidate in candidates {
+    every at in 0..lists.size { lists[at].has(candidate.id) == chosen[at].has(place) }
+  }
+
+  prove every place, candidate in candidates {
+    lists.count(list => list.has(candidate.id)) == chosen.count(list => list.has(place))
+  }
+
+  lists
 }
 
 // On the board, 0 bars a pair, so the scores of the others are moved up by 1.
@@ -92,7 +86,10 @@ fn board_score(viewer: Member, candidate: Member, min_score: Score) -> u16 {
 }
 
 fn shortlist(viewer: Member, candidates: [Member], chosen: [Size]) -> Shortlist {
-  claim result.id == viewer.id
+  proved require has_distinct_ids(candidates), has_no_repeats(chosen)
+  claim result.id == viewer.id and result.suggestions.size == chosen.size
+  claim every at in chosen { result.has(candidates[at].id) }
+  claim result.suggestions.all_distinct(suggestion => suggestion.id) and result.is_in_order()
   claim every suggestion in result.suggestions {
     any at in chosen {
       suggestion.id == candidates[at].id
@@ -113,4 +110,41 @@ fn shortlist(viewer: Member, candidates: [Member], chosen: [Size]) -> Shortlist 
 pub spec fn Pool.is_sound(self, viewer: Str, suggestion: Suggestion) -> Bool {
   @meet_each_others_requirements(viewer, suggestion.id)
     and suggestion.fit == mutual_fit(@members[viewer].profile, @members[suggestion.id].profile)
+}
+
+pub spec fn Pool.ids_on(self, side: Side) -> [Text] {
+  @members.values().filter(member => member.side == side).map(member => member.id)
+}
+
+pub spec fn Pool.may_suggest(self, viewer: Str, other: Str, options: Options) -> Bool {
+  @meet_each_others_requirements(viewer, other)
+    and mutual_fit(@members[viewer].profile, @members[other].profile).score >= options.min_score
+}
+
+// Whether a list is short only if everyone else who could be on it is at their limit.
+pub spec fn Pool.are_filled(self, lists: [Shortlist], options: Options) -> Bool {
+  opaque
+  every list in lists {
+    every id, member in @members {
+      if list.suggestions.size != options.length and @may_suggest(list.id, id, options) {
+        list.has(id) or lists.count(each => each.has(id)) == member.limit
+      }
+    }
+  }
+}
+
+pub spec fn Shortlist.keeps_to(self, options: Options) -> Bool {
+  @suggestions.size <= options.length
+    and @suggestions.all_distinct(suggestion => suggestion.id)
+    and @is_in_order()
+    and every suggestion in @suggestions { suggestion.fit.score >= options.min_score }
+}
+
+// The higher score comes first, and of two equal scores, the one with the higher low.
+pub spec fn Shortlist.is_in_order(self) -> Bool {
+  every at in 1..@suggestions.size {
+    spec above = @suggestions[at - 1].fit
+    spec below = @suggestions[at].fit
+    above.score > below.score or (above.score == below.score and above.low >= below.low)
+  }
 }

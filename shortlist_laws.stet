@@ -1,0 +1,121 @@
+// What `build_lists` says of two lists of members, and the lemmas that restate it for a pool's ids.
+part of mutualfit
+
+spec fn are_compatible(a: Member, b: Member) -> Bool {
+  meets_requirements(a.profile, b.profile) and meets_requirements(b.profile, a.profile)
+}
+
+spec fn is_suggestible(viewer: Member, candidate: Member, min_score: Score) -> Bool {
+  are_compatible(viewer, candidate)
+    and mutual_fit(viewer.profile, candidate.profile).score >= min_score
+}
+
+spec fn are_sound(lists: [Shortlist], viewers: [Member], candidates: [Member]) -> Bool {
+  lists.size == viewers.size and every at, list in lists {
+    list.id == viewers[at].id and every suggestion in list.suggestions {
+      any candidate in candidates {
+        candidate.id == suggestion.id
+          and suggestion.fit == mutual_fit(viewers[at].profile, candidate.profile)
+          and are_compatible(viewers[at], candidate)
+      }
+    }
+  }
+}
+
+spec fn are_filled(
+  lists: [Shortlist],
+  viewers: [Member],
+  candidates: [Member],
+  options: Options,
+) -> Bool {
+  lists.size == viewers.size and every at, list in lists {
+    list.suggestions.size == options.length or every candidate in candidates {
+      if is_suggestible(viewers[at], candidate, options.min_score) {
+        list.has(candidate.id) or lists.count(each => each.has(candidate.id)) == candidate.limit
+      }
+    }
+  }
+}
+
+// Whether the viewers are on this side of the pool, and the candidates are all of the other side.
+spec fn Pool.splits_into(self, side: Side, viewers: [Member], candidates: [Member]) -> Bool {
+  (every viewer in viewers {
+    viewer.side == side and @members.has(viewer.id) and identical(@members[viewer.id], viewer)
+  })
+    and (every candidate in candidates {
+      candidate.side != side
+        and @members.has(candidate.id)
+        and identical(@members[candidate.id], candidate)
+    })
+    and every id, member in @members {
+      member.side == side or any candidate in candidates { candidate.id == id }
+    }
+}
+
+proof fn sound_by_id(
+  pool: Pool,
+  side: Side,
+  viewers: [Member],
+  candidates: [Member],
+  lists: [Shortlist],
+) {
+  require pool.splits_into(side, viewers, candidates), are_sound(lists, viewers, candidates)
+  claim every list in lists {
+    every suggestion in list.suggestions { pool.is_sound(list.id, suggestion) }
+  } by {
+    prove pool.is_pair(list.id, suggestion.id)
+    eligible_as_given(pool, list.id, suggestion.id)
+  }
+}
+
+proof fn limited_by_id(
+  pool: Pool,
+  side: Side,
+  viewers: [Member],
+  candidates: [Member],
+  lists: [Shortlist],
+) {
+  require pool.splits_into(side, viewers, candidates), are_sound(lists, viewers, candidates)
+  require every candidate in candidates {
+    lists.count(list => list.has(candidate.id)) <= candidate.limit
+  }
+
+  claim every id, member in pool.members {
+    lists.count(list => list.has(id)) <= if member.side == side { 0 } else { member.limit }
+  } by {
+    if member.side == side {
+      prove every candidate in candidates { candidate.id != id }
+      prove every list in lists { not list.has(id) }
+    } else if candidates.first_where(each => each.id == id) is some(candidate) {
+      prove lists.count(list => list.has(candidate.id)) <= member.limit
+    }
+  }
+}
+
+proof fn filled_by_id(
+  pool: Pool,
+  side: Side,
+  viewers: [Member],
+  candidates: [Member],
+  lists: [Shortlist],
+  options: Options,
+) {
+  require pool.splits_into(side, viewers, candidates),
+    are_filled(lists, viewers, candidates, options)
+  require every at, list in lists { list.id == viewers[at].id }
+  claim pool.are_filled(lists, options)
+
+  prove every at, list in lists {
+    every id, member in pool.members {
+      if list.suggestions.size != options.length and pool.may_suggest(list.id, id, options) {
+        list.has(id) or lists.count(each => each.has(id)) == member.limit
+      }
+    }
+  } by {
+    eligible_as_given(pool, list.id, id)
+    if candidates.first_where(each => each.id == id) is some(candidate) {
+      prove is_suggestible(viewers[at], candidate, options.min_score)
+      prove list.has(candidate.id) or lists.count(each => each.has(candidate.id)) == member.limit
+    }
+  }
+}
