@@ -6,7 +6,7 @@ pub module
 part shortlists, prompts, given, pool_laws, shortlist_laws
 
 import ./allocation { allocate }
-import ./board { has_no_repeats }
+import ./board { has_no_repeats, is_allowed, served }
 import ./criteria
 import ./profiles { Profile, meets_requirements }
 import ./questionnaire { Questionnaire }

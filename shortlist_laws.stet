@@ -7,7 +7,7 @@ spec fn are_compatible(a: Member, b: Member) -> Bool {
 
 spec fn is_suggestible(viewer: Member, candidate: Member, min_score: Score) -> Bool {
   are_compatible(viewer, candidate)
-    and mutual_fit(viewer.profile, candidate.profile).score >= min_score
+    and if mutual_fit(viewer.profile, candidate.profile) returns fit { fit.score >= min_score }
 }
 
 spec fn are_sound(lists: [Shortlist], viewers: [Member], candidates: [Member]) -> Bool {
@@ -34,6 +34,35 @@ spec fn are_filled(
         list.has(candidate.id) or lists.count(each => each.has(candidate.id)) == candidate.limit
       }
     }
+  }
+}
+
+// Whether these lists of positions, one for each viewer, could be suggested within the limits.
+spec fn is_possible(
+  rival: [List<Size>],
+  viewers: [Member],
+  candidates: [Member],
+  min_score: Score,
+) -> Bool {
+  rival.size == viewers.size
+    and (every at, list in rival {
+      every place in list {
+        place < candidates.size and is_suggestible(viewers[at], candidates[place], min_score)
+      }
+    })
+    and every place, candidate in candidates {
+      rival.count(list => list.has(place)) <= candidate.limit
+    }
+}
+
+spec fn is_most_served(
+  count: Int,
+  viewers: [Member],
+  candidates: [Member],
+  min_score: Score,
+) -> Bool {
+  every rival: List<List<Size>> {
+    if is_possible(rival, viewers, candidates, min_score) { served(rival) <= count }
   }
 }
 
@@ -118,4 +147,48 @@ proof fn filled_by_id(
       prove list.has(candidate.id) or lists.count(each => each.has(candidate.id)) == member.limit
     }
   }
+}
+
+proof fn most_served_by_id(
+  pool: Pool,
+  side: Side,
+  viewers: [Member],
+  candidates: [Member],
+  options: Options,
+  count: Int,
+  names: [Text?],
+) {
+  require pool.splits_into(side, viewers, candidates),
+    pool.ids_on(side) == viewers.map(viewer => viewer.id)
+  require is_most_served(count, viewers, candidates, options.min_score)
+  require pool.could_give(side, names, options)
+  claim names.count(name => name is not none) <= count
+
+  spec rival = names.map(name => places_of(name, candidates))
+  prove every at, name in names {
+    if name is some(id) {
+      rival[at].size == 1
+        and rival[at][0] < candidates.size
+        and candidates[rival[at][0]].id == id
+        and is_suggestible(viewers[at], candidates[rival[at][0]], options.min_score)
+    } else {
+      rival[at].size == 0
+    }
+  } by {
+    if name is some(id) { eligible_as_given(pool, viewers[at].id, id) }
+  }
+
+  prove every place, candidate in candidates {
+    rival.count(list => list.has(place)) <= candidate.limit
+  } by {
+    prove rival.count(list => list.has(place)) <= names.count(name => name == candidate.id)
+  }
+
+  prove is_possible(rival, viewers, candidates, options.min_score)
+  prove served(rival) == names.count(name => name is not none)
+}
+
+spec fn places_of(name: Text?, candidates: [Member]) -> List<Size> {
+  place = candidates.find_where(each => name == each.id) else return []
+  [Size.of(place) else 0]
 }

@@ -45,6 +45,13 @@ pub fn Pool.shortlists_for(self, side: Side, options: Options = Options {}) -> L
 
   claim @are_filled(result, options)
 
+  // However else the places were shared out, no more people would get a name.
+  claim every names: List<Text?> {
+    if options.length > 0 and @could_give(side, names, options) {
+      names.count(name => name is not none) <= count_served(result)
+    }
+  }
+
   viewers = @members.values().filter(member => member.side == side)
   candidates = @members.values().filter(member => member.side != side)
   prove @splits_into(side, viewers, candidates)
@@ -52,6 +59,14 @@ pub fn Pool.shortlists_for(self, side: Side, options: Options = Options {}) -> L
   proof sound_by_id(self, side, viewers, candidates, lists)
   proof limited_by_id(self, side, viewers, candidates, lists)
   proof filled_by_id(self, side, viewers, candidates, lists, options)
+  prove every names: List<Text?> {
+    if options.length > 0 and @could_give(side, names, options) {
+      names.count(name => name is not none) <= count_served(lists)
+    }
+  } by {
+    most_served_by_id(self, side, viewers, candidates, options, count_served(lists), names)
+  }
+
   lists
 }
 
@@ -60,13 +75,24 @@ fn build_lists(viewers: [Member], candidates: [Member], options: Options) -> Lis
   claim are_sound(result, viewers, candidates)
   claim every list in result { list.keeps_to(options) }
   claim are_filled(result, viewers, candidates, options)
+  claim if options.length > 0 {
+    is_most_served(count_served(result), viewers, candidates, options.min_score)
+  }
+
   claim every candidate in candidates {
     result.count(list => list.has(candidate.id)) <= candidate.limit
   }
 
   scores =
     viewers.map(viewer => candidates.map(other => board_score(viewer, other, options.min_score)))
-  chosen = allocate(scores, candidates.map(member => member.limit), options.length, options.spread)
+  limits = candidates.map(member => member.limit)
+  prove every rival: List<List<Size>> {
+    if is_possible(rival, viewers, candidates, options.min_score) {
+      is_allowed(rival, scores, limits)
+    }
+  }
+
+  chosen = allocate(scores, limits, options.length, options.spread)
   lists = List.filled_by(viewers.size, at => shortlist(viewers[at], candidates, chosen[at]))
   prove every place, candidate in candidates {
     every at in 0..lists.size { lists[at].has(candidate.id) == chosen[at].has(place) }
@@ -75,6 +101,8 @@ fn build_lists(viewers: [Member], candidates: [Member], options: Options) -> Lis
   prove every place, candidate in candidates {
     lists.count(list => list.has(candidate.id)) == chosen.count(list => list.has(place))
   }
+
+  prove count_served(lists) == served(chosen)
 
   lists
 }
@@ -118,7 +146,9 @@ pub spec fn Pool.ids_on(self, side: Side) -> [Text] {
 
 pub spec fn Pool.may_suggest(self, viewer: Str, other: Str, options: Options) -> Bool {
   @meet_each_others_requirements(viewer, other)
-    and mutual_fit(@members[viewer].profile, @members[other].profile).score >= options.min_score
+    and if mutual_fit(@members[viewer].profile, @members[other].profile) returns fit {
+      fit.score >= options.min_score
+    }
 }
 
 // Whether a list is short only if everyone else who could be on it is at their limit.
@@ -131,6 +161,20 @@ pub spec fn Pool.are_filled(self, lists: [Shortlist], options: Options) -> Bool 
       }
     }
   }
+}
+
+// Whether the people on this side, in order, could each be given this name, or none.
+pub spec fn Pool.could_give(self, side: Side, names: [Text?], options: Options) -> Bool {
+  opaque
+  names.size == @ids_on(side).size
+    and (every at, name in names {
+      if name is some(id) { @may_suggest(@ids_on(side)[at], id, options) }
+    })
+    and every id, member in @members { names.count(name => name == id) <= member.limit }
+}
+
+pub spec fn count_served(lists: [Shortlist]) -> Int {
+  lists.count(list => list.suggestions.size > 0)
 }
 
 pub spec fn Shortlist.keeps_to(self, options: Options) -> Bool {
