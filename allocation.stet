@@ -12,6 +12,8 @@ pub fn allocate(
   spread: Score,
 ) -> List<List<Size>> {
   require every row in scores { row.size == limits.size }
+  claim never panics
+  claim terminates
   claim result.size == old scores.size
   claim every viewer, list in result {
     every candidate in list {

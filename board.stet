@@ -51,6 +51,10 @@ pub fn Board.has_room(self, candidate: Size) -> Bool {
 // first.
 pub fn Board.best_pick(self, viewer: Size) -> Pick? {
   claim if result is some(pick) { pick.viewer == viewer and @can_add(viewer, pick.candidate) }
+  claim if result is some(pick) {
+    pick.worth == @scores[viewer][pick.candidate] - @spread * @audiences[pick.candidate].size
+  }
+
   claim if result is none { @is_stuck(viewer) }
 
   // Striking out a copy of the row is cheaper than searching the list for each candidate.
@@ -66,6 +70,9 @@ pub fn Board.best_pick(self, viewer: Size) -> Pick? {
   var best: Pick? = none
   for candidate, score in row {
     invariant if best is some(pick) { pick.viewer == viewer and @can_add(viewer, pick.candidate) }
+    invariant if best is some(pick) {
+      pick.worth == @scores[viewer][pick.candidate] - @spread * @audiences[pick.candidate].size
+    }
 
     if score == 0 or not @has_room(candidate) { continue }
     worth = Int(score) - @spread * @audiences[candidate].size

@@ -22,6 +22,8 @@ type Search {
 // Each list has at most one name, both before and after.
 pub fn fill_empty_lists(edit board: Board) {
   proved require board.has_first_names()
+  claim never panics
+  claim terminates
   claim board.has_first_names() and serves_most(board.lists, board.scores, board.limits)
   claim board.scores == old board.scores and board.limits == old board.limits
 
@@ -75,6 +77,8 @@ fn allowed_in(row: [u16]) -> BitSet {
 fn Search.find_chain(edit self, board: Board, start: Size) -> Pick? {
   proved require board.has_first_names(), @describes(board), are_dead_ends(board, @reached)
   proved require start < board.lists.size, board.lists[start].is_empty()
+  claim never panics
+  claim terminates
   claim @describes(board) and @trail.start == start and @has_trail_beyond(board, old @reached)
   claim if result is some(pick) {
     board.can_add(pick.viewer, pick.candidate)
@@ -101,6 +105,14 @@ fn Search.find_chain(edit self, board: Board, start: Size) -> Pick? {
       }
     }
 
+    spec unreached = board.limits.size - @trail.candidates.size
+
+    decreases (unreached, waiting.size)
+
+    proof pigeonhole_in_range(@trail.candidates, candidate => candidate, 0, board.limits.size)
+    spec trail_size = @trail.candidates.size
+    spec waiting_size = waiting.size
+    prove viewer < board.lists.size == board.scores.size
     candidates = @unreached_candidates(viewer, board.scores[viewer])
     spec before = @reached
     for at, candidate in candidates {
@@ -108,6 +120,8 @@ fn Search.find_chain(edit self, board: Board, start: Size) -> Pick? {
         and @trail.start == start
         and @has_trail_beyond(board, old @reached)
       invariant @trail.leads_to(board, viewer, @trail.candidates.size)
+      invariant @trail.candidates.size == trail_size + at
+        and (at > 0 or waiting.size == waiting_size)
       invariant every each: Size {
         @reached.has(each) == (before.has(each) or candidates[..at].has(each))
       }
@@ -144,6 +158,8 @@ fn Search.find_chain(edit self, board: Board, start: Size) -> Pick? {
 
 // The best come first, so that the viewer gets the best one that can be freed.
 fn Search.unreached_candidates(self, viewer: Size, row: [u16]) -> List<Size> {
+  proved require viewer < @allowed.size, is_set_of(@allowed[viewer], row)
+  claim never panics
   claim every candidate: Size {
     result.has(candidate) == (@allowed[viewer].has(candidate) and not @reached.has(candidate))
   }
@@ -162,6 +178,8 @@ fn Search.follow_chain(self, edit board: Board, last_move: Pick) {
   proved require board.has_first_names(), @trail.is_recorded_in(board, @wanted_by)
   proved require board.can_add(last_move.viewer, last_move.candidate)
   proved require @trail.leads_to(board, last_move.viewer, @trail.candidates.size)
+  claim never panics
+  claim terminates
   claim board.scores == old board.scores and board.limits == old board.limits
   claim every each, audience in board.audiences {
     audience.size >= (old board.audiences)[each].size

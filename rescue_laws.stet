@@ -42,6 +42,7 @@ spec fn is_set_of(allowed: BitSet, row: [u16]) -> Bool {
 // Whether the trail has just the candidates who have been reached since these dead ends.
 spec fn Search.has_trail_beyond(self, board: Board, dead_ends: BitSet) -> Bool {
   @trail.is_recorded_in(board, @wanted_by)
+    and @trail.candidates.all_distinct(candidate => candidate)
     and are_full(board, @reached)
     and every candidate in 0..board.limits.size {
       (@reached.has(candidate) or not dead_ends.has(candidate))
