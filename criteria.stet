@@ -38,6 +38,12 @@ pub fn Criterion.accepts(self, answer: [Int]) -> Bool {
 pub fn Criterion.credit(self, answer: [Int]) -> Score {
   claim never panics
 
+  // A wish that's met earns everything, unless it's near. A missed one earns 0, unless it's all_of.
+  claim if @accepts(answer) and self is not :near(_, _) { result == perfect }
+  claim if not @accepts(answer) {
+    if self is :all_of(_) { result < perfect } else { result == 0 }
+  }
+
   match self {
     :all_of(options) => share_chosen(options, answer)
     :near(target, reach) => {

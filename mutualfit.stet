@@ -138,8 +138,12 @@ pub fn Pool.fit(self, a: Str, b: Str) -> Fit fails IdProblem {
 
   claim if succeeds { result.low <= result.score <= result.high }
   claim if succeeds {
-    result.score <= 2 * min(@one_way(a, b).score, @one_way(b, a).score)
+    spec weaker = min(@one_way(a, b).score, @one_way(b, a).score)
+    weaker <= result.score <= 2 * weaker
   }
+
+  claim if succeeds and result.standing is :ruled_out { result.high == 0 }
+  claim if succeeds and result.standing is :unconfirmed { result.low == 0 }
 
   claim if succeeds {
     result == mutual_fit(@members[a].profile, @members[b].profile)
@@ -153,6 +157,9 @@ pub fn Pool.fit(self, a: Str, b: Str) -> Fit fails IdProblem {
 // One half of `fit`: how well the other meets the wisher's wishes.
 pub fn Pool.one_way(self, wisher: Str, other: Str) -> Fit fails IdProblem {
   claim succeeds == @is_pair(wisher, other)
+  claim if succeeds {
+    scoring.is_weighted_mean(result, @members[wisher].profile, @members[other].profile)
+  }
 
   @check_pair(wisher, other)
   one_way_fit(@members[wisher].profile, @members[other].profile)

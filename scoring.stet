@@ -2,7 +2,7 @@
 part scoring_laws
 
 import ./criteria { Score, perfect }
-import ./profiles { Profile, Tally, earned_by, left_open_by, meets_requirements }
+import ./profiles { Profile, Tally, breaks, earned_by, left_open_by, meets_requirements }
 
 pub type Standing =
   | eligible     // Both have given answers that meet all of the other's requirements.
@@ -26,7 +26,11 @@ pub fn mutual_fit(a: Profile, b: Profile) -> Fit {
 }
 
 // How well the other meets the wisher's wishes, whatever the other wishes for.
-pub fn one_way_fit(wisher: Profile, other: Profile) -> Fit { rate(wisher.tally(other)) }
+pub fn one_way_fit(wisher: Profile, other: Profile) -> Fit {
+  claim is_weighted_mean(result, wisher, other)
+
+  rate(wisher.tally(other))
+}
 
 pub fn rate(tally: Tally) -> Fit {
   claim result.low <= result.score <= result.high
