@@ -174,6 +174,34 @@ test "a question is worth the sum over its pairs" {
   expect pool.next_question() == Prompt { id: "flo", question: "years", settles: 2 * perfect }
 }
 
+test "the last of many people, questions and wishes can decide the next question" {
+  questions = List.filled_by(70, n => Question { name: "q{n}", kind: :number(0, 1) })
+  answers = questions[..69].map(it => (copy it.name, Answer.number(1)))
+  all_answers = answers + [("q69", Answer.number(1))]
+  requirements = questions.map(it => Requirement { question: it.name, want: :between(1, 1) })
+  preferences = questions.map(it => Preference { question: it.name, want: :between(1, 1) })
+
+  // An open requirement leaves the whole range open. One open preference in 70 leaves 9927 to
+  // 10,000.
+  for (judge, width) in [
+    (Participant { id: "", side: :second, limit: 1, requirements }, perfect),
+    (Participant { id: "", side: :second, limit: 1, preferences }, 73),
+  ] {
+    var pool = Pool(questions)
+    for n in 0..70 {
+      pool.add(Participant { ..judge, id: "judge {n}" })
+      pool.add(Participant {
+        id: "{n}",
+        side: :first,
+        limit: 1,
+        answers: if n < 69 { all_answers } else { answers },
+      })
+    }
+
+    expect pool.next_question() == Prompt { id: "69", question: "q69", settles: 70 * width }
+  }
+}
+
 test "a tie between two people goes to the first side, however they're named" {
   var pool = empty_pool()
   wish = Preference { question: "field", want: :any_of(["art"]) }

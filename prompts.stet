@@ -8,17 +8,27 @@ pub data Prompt { id: Text, question: Text, settles: Int }
 
 // The best question to ask anyone, over all pairs.
 pub fn Pool.next_question(self) -> Prompt? {
+  claim if result is some(prompt) { @is_worth_asking(prompt) }
+
   better(@best_prompt_on(:first), @best_prompt_on(:second))
 }
 
 // The best question to ask one participant, over all of their pairs.
 pub fn Pool.next_question_for(self, id: Str) -> Prompt? fails IdProblem {
+  claim succeeds == @members.has(id)
+  claim if succeeds and result is some(prompt) { prompt.id == id and @is_worth_asking(prompt) }
+
   asked = @member(id)
   @prompt(asked, @judges_of(asked.side))
 }
 
 // The best question to ask either of two people, about just their own fit.
 pub fn Pool.next_question_between(self, a: Str, b: Str) -> Prompt? fails IdProblem {
+  claim succeeds == @is_pair(a, b)
+  claim if succeeds and result is some(prompt) {
+    (prompt.id == a or prompt.id == b) and @is_worth_asking(prompt)
+  }
+
   @check_pair(a, b)
   for_a = @prompt(@members[a], [Judge(@members[b].profile)])
   for_b = @prompt(@members[b], [Judge(@members[a].profile)])
@@ -26,9 +36,13 @@ pub fn Pool.next_question_between(self, a: Str, b: Str) -> Prompt? fails IdProbl
 }
 
 fn Pool.best_prompt_on(self, side: Side) -> Prompt? {
+  claim if result is some(prompt) { @is_worth_asking(prompt) }
+
   judges = @judges_of(side)
   var best: Prompt? = none
   for _, member in @members {
+    invariant if best is some(prompt) { @is_worth_asking(prompt) }
+
     if member.side == side { best = better(best, @prompt(member, judges)) }
   }
 
@@ -45,6 +59,9 @@ fn Pool.judges_of(self, side: Side) -> List<Judge> {
 }
 
 fn Pool.prompt(self, asked: Member, judges: [Judge]) -> Prompt? {
+  proved require @members.has(asked.id), identical(@members[asked.id], asked)
+  claim if result is some(prompt) { prompt.id == asked.id and @is_worth_asking(prompt) }
+
   finding = try best_question(asked.profile, judges, @form.questions.size)
   Prompt {
     id: asked.id,
@@ -56,4 +73,12 @@ fn Pool.prompt(self, asked: Member, judges: [Judge]) -> Prompt? {
 // A tie goes to the earlier one.
 fn better(take earlier: Prompt?, take later: Prompt?) -> Prompt? {
   if (later?.settles else 0) > (earlier?.settles else 0) { later } else { earlier }
+}
+
+// Whether it asks someone in the pool a declared question that they haven't answered.
+pub spec fn Pool.is_worth_asking(self, prompt: Prompt) -> Bool {
+  @members.has(prompt.id)
+    and @form.find(prompt.question) is not none
+    and not @has_answered(prompt.id, prompt.question)
+    and prompt.settles > 0
 }

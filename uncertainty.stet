@@ -29,7 +29,9 @@ pub data Finding { question: Size, settles: Int }
 
 // Returns none if no answer would narrow any range. A tie goes to the first question.
 pub fn best_question(asked: Profile, judges: [Judge], question_count: Size) -> Finding? {
-  claim if result is some(finding) { asked.answer_to(finding.question) is none }
+  claim if result is some(finding) {
+    asked.answer_to(finding.question) is none and finding.settles > 0
+  }
 
   var sums = List.filled(question_count, 0)
   for judge in judges { add_narrowing(edit sums, asked, judge) }

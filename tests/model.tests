@@ -273,6 +273,18 @@ fn positions(lists: [Shortlist], candidates: [Participant]) -> List<List<Size>> 
   }))
 }
 
+test "a larger pool with long lists agrees with the model" {
+  var rng = random.new(1)
+  people =
+    List.filled_by(60, n => Participant { ..random_person(edit rng, "p{n}"), limit: rng.below(20) })
+  pool = pool_of(people)
+  options = Options { length: 12 }
+  expect pool.shortlists(options).any(list => list.suggestions.size == 12)
+  check_pairs(pool, people)
+  check_lists(pool, people, options)
+  check_choices(pool, people, options)
+}
+
 type Step = add | remove | answer
 
 test "the pool follows the model as people come, go and change their answers" (seed: u64) {
