@@ -119,10 +119,7 @@ proof fn nobody_can_be_served(board: Board) {
     if is_allowed(rival, board.scores, board.limits) { served(rival) == 0 }
   } by {
     prove every viewer, list in rival { list.size == 0 } by {
-      if list.first() is some(candidate) {
-        prove not board.can_add(viewer, candidate)
-        prove board.limits[candidate] == 0
-      }
+      if list.first() is some(candidate) { prove not board.can_add(viewer, candidate) }
     }
   }
 }

@@ -96,6 +96,7 @@ proof fn eligible_as_given(pool: Pool, a: Str, b: Str) {
     == (meets_requirements(one.profile, other.profile)
       and meets_requirements(other.profile, one.profile))
 
+  // Once for each person's requirements.
   stored_requirements_agree(pool.form, one, other)
   stored_requirements_agree(pool.form, other, one)
 }

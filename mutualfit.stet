@@ -55,6 +55,7 @@ IdProblem is Shown {
   }
 }
 
+// `given` is what they told the pool, which only the proofs read.
 type Member { id: Text, side: Side, limit: Size, profile: Profile, given: ProofOnly<Given> }
 
 // The questions, and the participants of both sides. A call that fails changes nothing.
@@ -179,8 +180,6 @@ fn read_profile(form: Questionnaire, participant: Participant) -> Profile {
   for at, (name, answer) in participant.answers {
     invariant are_answers_stored(form, participant.answers[..at], profile)
     invariant participant.answers[..at].all_distinct(entry => entry.0)
-    invariant every entry in participant.answers[..at] { form.allows_answer(entry.0, entry.1) }
-    invariant profile.requirements.is_empty() and profile.preferences.is_empty()
 
     (question, values) = form.read_answer(name, answer)
     if profile.answer_to(question) is not none {
@@ -190,16 +189,12 @@ fn read_profile(form: Questionnaire, participant: Participant) -> Profile {
     profile.set_answer(question, values)
   }
 
-  for at, wish in participant.requirements {
-    invariant are_requirements_stored(form, participant.requirements[..at], profile.requirements)
-
+  for wish in participant.requirements {
     (question, criterion) = form.read_want(wish.question, wish.want)
     profile.requirements.push(profiles.Requirement { question, criterion })
   }
 
-  for at, wish in participant.preferences {
-    invariant are_preferences_stored(form, participant.preferences[..at], profile.preferences)
-
+  for wish in participant.preferences {
     (question, criterion) = form.read_want(wish.question, wish.want)
     profile.preferences.push(profiles.Preference { question, criterion, weight: wish.weight })
   }

@@ -41,8 +41,6 @@ fn Pool.best_prompt_on(self, side: Side) -> Prompt? {
   judges = @judges_of(side)
   var best: Prompt? = none
   for _, member in @members {
-    invariant if best is some(prompt) { @is_worth_asking(prompt) }
-
     if member.side == side { best = better(best, @prompt(member, judges)) }
   }
 

@@ -67,7 +67,6 @@ pub fn Questionnaire.new(questions: [Question]) -> Questionnaire {
 
   var positions = Map<Text, Size>()
   for position, question in questions {
-    invariant are_usable(questions[..position])
     invariant every name, at in positions { at < position and questions[at].name == name }
     invariant every at in 0..position { positions.get(questions[at].name) == at }
 
@@ -160,9 +159,7 @@ fn Question.read_options(self, names: [Text]) -> List<Int> {
 
   :pick_one(options) | :pick_many(options) = @kind else @refuse(:needs_number)
   var positions = List<Int>()
-  for at, name in names {
-    invariant @stores_options(names[..at], positions)
-
+  for name in names {
     positions.push_unique(options.find(name) else @refuse(:unknown_option(name)))
   }
 

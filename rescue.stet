@@ -16,6 +16,7 @@ type Search {
   wanted_by: List<Size?>,
   // The viewers who have no other candidate with room. Nothing here makes more room.
   is_cornered: List<Bool>,
+  // The path of the latest search, which only the proofs read.
   trail: ProofOnly<Trail>,
 }
 
@@ -36,7 +37,6 @@ pub fn fill_empty_lists(edit board: Board) {
   }
 
   for viewer in 0..board.lists.size {
-    invariant board.scores == old board.scores and board.limits == old board.limits
     invariant board.has_first_names() and search.describes(board)
     invariant are_dead_ends(board, search.reached)
     invariant every earlier in 0..viewer {
@@ -64,8 +64,6 @@ fn allowed_in(row: [u16]) -> BitSet {
 
   var allowed = BitSet.new()
   for candidate, score in row {
-    invariant is_set_of(allowed, row[..candidate])
-
     if score > 0 { allowed.add(candidate) }
   }
 
@@ -195,7 +193,6 @@ fn Search.follow_chain(self, edit board: Board, last_move: Pick) {
   var viewer = last_move.viewer, candidate = last_move.candidate
   spec var steps = @trail.candidates.size
   loop {
-    invariant board.scores == old board.scores and board.limits == old board.limits
     invariant @trail.leads_to(old board, viewer, steps)
     invariant candidate < board.limits.size
       and board.scores[viewer][candidate] > 0

@@ -88,6 +88,9 @@ proof fn dead_ends_limit_rivals(board: Board, dead_ends: BitSet, rival: [List<Si
   claim served(rival) <= served(board.lists)
 
   spec width = board.limits.size
+
+  // A viewer whom only the rival serves takes a place at a dead end, and one who gives up such a
+  // place goes unserved.
   prove every viewer in 0..rival.size {
     Int(rival[viewer].size > 0) + places(board.lists[viewer], dead_ends, width)
       <= Int(board.lists[viewer].size > 0) + places(rival[viewer], dead_ends, width)
@@ -97,10 +100,9 @@ proof fn dead_ends_limit_rivals(board: Board, dead_ends: BitSet, rival: [List<Si
   }
 
   prove served(rival) + board.lists.sum(list => places(list, dead_ends, width))
-      <= served(board.lists) + rival.sum(list => places(list, dead_ends, width)) by {
-    sums_in_step(rival, board.lists, list => places(list, dead_ends, width))
-  }
+    <= served(board.lists) + rival.sum(list => places(list, dead_ends, width))
 
+  // The dead ends are full, so the rival has no more of their places to hand out.
   places_by_candidate(rival, dead_ends, width)
   places_by_candidate(board.lists, dead_ends, width)
   prove every candidate in 0..width {
@@ -156,15 +158,4 @@ proof fn places_by_candidate(lists: [List<Size>], dead_ends: BitSet, width: Int)
     list => places(list, dead_ends, width),
     candidate => holders(lists, dead_ends, candidate),
   )
-}
-
-proof fn sums_in_step(a: [List<Size>], b: [List<Size>], f: fn(List<Size>) -> Int) {
-  require a.size == b.size
-  require every at in 0..a.size {
-    Int(a[at].size > 0) + f(b[at]) <= Int(b[at].size > 0) + f(a[at])
-  }
-
-  claim served(a) + b.sum(f) <= served(b) + a.sum(f)
-
-  if a.size > 0 { sums_in_step(a[..a.size - 1], b[..b.size - 1], f) }
 }

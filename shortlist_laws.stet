@@ -92,7 +92,6 @@ proof fn sound_by_id(
   claim every list in lists {
     every suggestion in list.suggestions { pool.is_sound(list.id, suggestion) }
   } by {
-    prove pool.is_pair(list.id, suggestion.id)
     eligible_as_given(pool, list.id, suggestion.id)
   }
 }
@@ -111,13 +110,6 @@ proof fn limited_by_id(
 
   claim every id, member in pool.members {
     lists.count(list => list.has(id)) <= if member.side == side { 0 } else { member.limit }
-  } by {
-    if member.side == side {
-      prove every candidate in candidates { candidate.id != id }
-      prove every list in lists { not list.has(id) }
-    } else if candidates.first_where(each => each.id == id) is some(candidate) {
-      prove lists.count(list => list.has(candidate.id)) <= member.limit
-    }
   }
 }
 
@@ -144,7 +136,6 @@ proof fn filled_by_id(
     eligible_as_given(pool, list.id, id)
     if candidates.first_where(each => each.id == id) is some(candidate) {
       prove is_suggestible(viewers[at], candidate, options.min_score)
-      prove list.has(candidate.id) or lists.count(each => each.has(candidate.id)) == member.limit
     }
   }
 }
@@ -178,14 +169,7 @@ proof fn most_served_by_id(
     if name is some(id) { eligible_as_given(pool, viewers[at].id, id) }
   }
 
-  prove every place, candidate in candidates {
-    rival.count(list => list.has(place)) <= candidate.limit
-  } by {
-    prove rival.count(list => list.has(place)) <= names.count(name => name == candidate.id)
-  }
-
   prove is_possible(rival, viewers, candidates, options.min_score)
-  prove served(rival) == names.count(name => name is not none)
 }
 
 spec fn places_of(name: Text?, candidates: [Member]) -> List<Size> {
