@@ -23,7 +23,9 @@
 - `answer` replaces an earlier answer. Such a change can move a score outside its old range.
 - Each division in a score rounds down.
 - In a round, those with the best pick open to them choose first. Other ties go to whoever was added first.
-- On a list, of two equal scores the one with the higher `low` comes first.
+- On a list, of two equal scores the one with the higher `low` comes first, then whoever was added first.
+- Each empty list is filled by moving as few people as it takes.
 - Nobody is moved to lengthen a list that already has a name.
 - Between equally good questions, the first side wins, then whoever was added first, then the question declared first.
+- Someone who is removed and added again counts as added last.
 - The next question counts every pair that isn't ruled out, whether or not it would make a list.

@@ -62,6 +62,19 @@ test "the fewest viewers are moved to fill a list" {
   expect allocate(scores, [1, 1, 1, 1, 1], 1, 0) == [[0], [4], [2], [1]]
 }
 
+test "a chain of two moves is taken before one of three" {
+  scores: List<List<u16>> = [
+    [900, 0, 800, 0, 0, 0, 0],
+    [0, 900, 0, 800, 0, 0, 0],
+    [0, 0, 900, 0, 0, 800, 0],
+    [0, 0, 0, 900, 800, 0, 0],
+    [0, 0, 0, 0, 900, 0, 800],
+    [400, 300, 0, 0, 0, 0, 0],
+  ]
+
+  expect allocate(scores, [1; 7], 1, 0) == [[2], [1], [5], [3], [4], [0]]
+}
+
 test "a rescued viewer gets the best candidate who can be freed" {
   scores: List<List<u16>> = [[900, 0, 800], [0, 900, 800], [300, 400, 0]]
   expect allocate(scores, [1, 1, 1], 1, 0) == [[0], [2], [1]]
