@@ -83,7 +83,7 @@ pub fn Pool.add(edit self, participant: Participant) fails IdProblem | Invalid {
 
   // The newcomer goes last, and nobody else changes.
   claim if succeeds {
-    @members.values() == (old @members).values() + [@members[participant.id]]
+    identical(@members.values(), (old @members).values() + [@members[participant.id]])
   }
 
   claim identical(@form, old @form)
@@ -100,7 +100,7 @@ pub fn Pool.remove(edit self, id: Str) fails IdProblem {
   claim fails == not (old @members).has(id)
 
   // Everyone else stays as they were, and in their order.
-  claim @members.values() == (old @members).values().filter(member => member.id != id)
+  claim identical(@members.values(), (old @members).values().filter(member => member.id != id))
   claim identical(@form, old @form)
   claim if fails { identical(self, old self) }
 

@@ -97,12 +97,14 @@ fn Search.find_chain(edit self, board: Board, start: Size) -> Pick? {
       @trail.leads_to(board, next, @trail.candidates.size) and board.is_cornered(next)
     }
 
+    // Whoever could be moved is either waiting, or has had all of their candidates reached.
     invariant every other in 0..board.lists.size {
       if other == start or holds_one_of(board, other, @reached) {
         waiting.items().has(other) or is_confined(board, other, @reached)
       }
     }
 
+    // Each pass reaches a new candidate, or else shortens the queue.
     spec unreached = board.limits.size - @trail.candidates.size
 
     decreases (unreached, waiting.size)
@@ -202,6 +204,7 @@ fn Search.follow_chain(self, edit board: Board, last_move: Pick) {
       audience.size + Int(each == candidate) >= (old board.audiences)[each].size
     }
 
+    // Those who have moved are further along the trail, so nobody moves twice.
     invariant every each, list in board.lists {
       list == (old board.lists)[each]
         or (list.size == 1
