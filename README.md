@@ -74,19 +74,41 @@ Any wish can be a firm `Requirement`, or a `Preference` with a weight from 1 to 
 Time and memory grow with the number of pairs. With ten preferences each, all the lists took about 1 s for 1,000 people a side, and 30 s and 110 MB for 5,000. `next_question()` takes nearly as long, and the calls about one person look only at that person's pairs.
 
 ## What's proved
-These hold for every call that returns.
-- Two people are suggested only if they're on opposite sides, and each has given answers that meet all of the other's requirements.
-- Nobody appears on more of one call's lists than their limit allows.
+These hold for every call that returns. They rely on the claims of Stet's own libraries, a few of which those libraries assume.
+
+**The pool**
+- It keeps every answer, requirement and preference that it's given, and each person's side and limit.
+- `add` puts the newcomer last, `remove` takes out just that person, and `answer` changes just that answer. Everyone else stays as they were, in their order, and a call that fails changes nothing.
+- A call is refused only for a bad id, or a question, an answer or a wish that can't be used, and it's always refused for those.
+
+**Scores**
+- A pair is `:eligible` exactly when each has given answers that meet all of the other's requirements. That's proved of the names and numbers that they gave.
 - A pair's score and range are the same from both sides, in `fit` and on the lists, and the score lies inside the range.
 - After a missing question is answered, every pair's range lies inside the one it had.
-- A pair's score is at most twice that of its weaker direction.
+- A pair's score is at least that of its weaker direction, and at most twice that.
+- One direction's score is 0 if a requirement is broken, and otherwise the weighted mean of what the preferences earn. A wish that's met earns everything, unless it's `:near`, and one that's missed earns nothing, unless it's `:all_of`.
 
-The proofs are about answers and wishes as the pool stores them. Translating them from names is only tested. While people are being moved to fill an empty list, two facts of the bookkeeping are checked at run time: that the list being changed has at most one name, and that the search has a record of each move.
+**Lists**
+- Two people are suggested only if they're on opposite sides, their pair is `:eligible` and it scores at least `min_score`.
+- Nobody appears on more of one call's lists than their limit allows.
+- Everyone gets a list, no longer than `length` and with no name twice. The higher score comes first, and then the higher `low`.
+- No other way of sharing out the places would give more people a name, unless `length` is 0.
+- A list is short only if everyone else who could be on it is at their limit.
+- Once the pairs are scored, sharing out the places always ends, and never panics.
+
+**The next question,** if there is one, is a declared question that the person hasn't answered.
 
 ## What's only tested
-On random pools, against a plain model or a search of every arrangement:
-- The exact scores and ranges, and the choice of the next question.
-- Everyone gets a list, in order of score and no longer than asked.
-- As few lists are empty as the limits allow, and a list is short only if everyone else who could be on it is at their limit.
+Against a plain model, on random pools in which people come, go and change their answers:
+- The partial credit of `:near` and `:all_of`, a pair's exact score, and the exact ends of a range.
+- Which names go on which list: the order of turns in a round, the effect of `spread`, and the ties that go to whoever was added first.
+- That the next question is the best one, its `settles`, its ties, and that there is one whenever an answer would narrow a range.
 
-The effect of `spread` is tested by examples. The lists aren't meant to have the highest possible total score.
+By examples:
+- The defaults in `Options`.
+- Who is moved to fill an empty list.
+- Which failure a refused call gives.
+
+Outside the sharing of places, sums and indexes that aren't proved safe are checked at run time. A score overflows only if one person has some 900 million preferences of the highest weight.
+
+The lists aren't meant to have the highest possible total score.
