@@ -1,6 +1,6 @@
 // Checks that a call's time keeps in step with its input. Each time is compared with another from
 // the same run, so that the machine's speed doesn't matter.
-import mutualfit { Options, Participant, Pool, Preference, Question, Side }
+import mutualfit { Options, Participant, Pool, Preference, Question, Score, Side }
 import random
 
 const unlimited = 1_000_000
@@ -22,8 +22,18 @@ fn check_time(name: Str, allowed: Duration, work: fn()) {
   panic("too slow")
 }
 
+type Limits = all_low | some_low | none_low
+
+fn Limits.of_nth(self, n: Int) -> Size {
+  match self {
+    :all_low => 3
+    :some_low => if n % 10 == 0 { 3 } else { unlimited }
+    :none_low => unlimited
+  }
+}
+
 // Every pair may be suggested, and the scores vary.
-fn pool_of(firsts: Size, seconds: Size, limit: Size) -> Pool {
+fn pool_of(firsts: Size, seconds: Size, limits: Limits) -> Pool {
   var rng = random.new(1)
   var pool = Pool([Question { name: "taste", kind: :number(0, 999) }])
   for (side, size) in [(Side.first, firsts), (Side.second, seconds)] {
@@ -31,7 +41,7 @@ fn pool_of(firsts: Size, seconds: Size, limit: Size) -> Pool {
       pool.add(Participant {
         id: "{side.name} {n}",
         side,
-        limit,
+        limit: limits.of_nth(n),
         answers: [("taste", :number(rng.below(1000)))],
         preferences: [Preference { question: "taste", want: :near(rng.below(1000), 1000) }],
       })
@@ -41,16 +51,21 @@ fn pool_of(firsts: Size, seconds: Size, limit: Size) -> Pool {
   pool
 }
 
-// However long the lists are, they take a small multiple of the time for lists of five.
-fn check_long_lists(name: Str, pool: Pool, name_count: Int) {
-  allowed = time_of(() => { _ = pool.shortlists_for(:first) }) * 30
-  check_time(name, allowed, () => {
-    lists = pool.shortlists_for(:first, Options { length: unlimited })
-    if lists.sum(list => list.suggestions.size) != name_count { panic("names are missing") }
+// Lists of any length that the limits allow take a small multiple of the time for lists of five.
+fn check_long_lists(viewers: Size, candidates: Size, limits: Limits, spread: Score) {
+  pool = pool_of(viewers, candidates, limits)
+  places = List.filled_by(candidates, n => min(limits.of_nth(n), viewers)).sum()
+  allowed = time_of(() => { _ = pool.shortlists_for(:first, Options { spread }) }) * 30
+  check_time("{viewers} by {candidates}, {limits}, spread {spread}", allowed, () => {
+    lists = pool.shortlists_for(:first, Options { length: unlimited, spread })
+    if lists.sum(list => list.suggestions.size) != places { panic("a place is empty") }
   })
 }
 
 fn main() {
-  check_long_lists("a full ranking", pool_of(1000, 1000, unlimited), 1000 * 1000)
-  check_long_lists("applicants shared among reviewers", pool_of(10, 20_000, 3), 3 * 20_000)
+  for (viewers, candidates) in [(1000, 1000), (10, 20_000), (20_000, 10)] {
+    for limits in Limits.all {
+      for spread in [0, 200] { check_long_lists(viewers, candidates, limits, spread) }
+    }
+  }
 }
