@@ -73,6 +73,8 @@ Any wish can be a firm `Requirement`, or a `Preference` with a weight from 1 to 
 
 Time and memory grow with the number of pairs. With ten preferences each, all the lists took about 1 s for 1,000 people a side, and 30 s and 110 MB for 5,000. `next_question()` takes nearly as long, and the calls about one person look only at that person's pairs.
 
+Long lists add little if one side is small, or if neither `length` nor the limits leave anyone out, as in a full ranking. If both sides are large and compete for places, the time also grows with the length: lists of 500 took 5 s for 1,000 people a side.
+
 ## What's proved
 These hold for every call that returns. They rely on the claims of Stet's own libraries, a few of which those libraries assume.
 

@@ -1,7 +1,8 @@
 // Decides who goes on whose list. The lists grow in rounds of one name each, so that nobody uses up
 // the best candidates before the others have had a turn.
-import ./board { Board, has_no_repeats, is_allowed, served, serves_most }
+import ./board { Board, Pick, has_no_repeats, is_allowed, served, serves_most }
 import ./criteria { Score }
+import ./picker { Picker }
 import ./rescue { fill_empty_lists }
 
 // Returns the candidates for each viewer, who has a row of scores. A score of 0 bars the pair.
@@ -36,8 +37,12 @@ pub fn allocate(
   // As many viewers as the limits allow get a name.
   claim if length > 0 { serves_most(result, old scores, limits) }
 
+  is_long_enough = scores.all(row => row.count(score => score > 0) <= length)
+  scarce = scarce_candidates(scores, limits)
   var board = Board(scores, limits, spread)
+  var picker = Picker(board)
   for round in 0..length {
+    invariant picker.describes(board)
     invariant board.scores == old scores and board.limits == limits
     invariant every viewer, list in board.lists {
       list.size == round or (list.size < round and board.is_stuck(viewer))
@@ -45,7 +50,7 @@ pub fn allocate(
 
     invariant round == 0 or serves_most(board.lists, board.scores, board.limits)
 
-    if not play_round(edit board) {
+    if not play_round(edit board, edit picker) {
       if round == 0 {
         proof nobody_can_be_served(board)
       }
@@ -54,14 +59,25 @@ pub fn allocate(
     }
 
     // Taking a name away from someone is worth it to fill an empty list, but not to lengthen one.
-    if round == 0 { fill_empty_lists(edit board) }
+    if round == 0 {
+      fill_empty_lists(edit board)
+      picker = Picker(board)
+    }
+
+    // With nothing left to compete for, more rounds would only add everyone, and far more slowly.
+    if is_long_enough and scarce.all(candidate => not board.has_room(candidate)) {
+      add_the_rest(edit board, length)
+      break
+    }
   }
 
   board.lists
 }
 
 // Gives each viewer one more name, if there's one left for them. Returns whether any list grew.
-fn play_round(edit board: Board) -> Bool {
+fn play_round(edit board: Board, edit picker: Picker) -> Bool {
+  proved require picker.describes(board)
+  claim picker.describes(board)
   claim board.scores == old board.scores and board.limits == old board.limits
   claim served(board.lists) >= served(old board.lists)
   claim every viewer, list in board.lists {
@@ -74,8 +90,18 @@ fn play_round(edit board: Board) -> Bool {
   }
 
   // Those with the most to gain go first, so a scarce candidate tends to go where they fit best.
-  var turns =
-    List.filled_by(board.lists.size, viewer => board.best_pick(viewer)).filter_map(pick => pick)
+  var turns = List<Pick>()
+  for viewer in 0..board.lists.size {
+    invariant picker.describes(board)
+    invariant turns.all_distinct(turn => turn.viewer)
+      and every turn in turns { turn.viewer < viewer }
+    invariant every earlier in 0..viewer {
+      board.is_stuck(earlier) or any turn in turns { turn.viewer == earlier }
+    }
+
+    if picker.best_pick(board, viewer) is some(pick) { turns.push(pick) }
+  }
+
   turns.sort_by_int(pick => -pick.worth)
 
   prove turns.all_distinct(turn => turn.viewer)
@@ -86,6 +112,7 @@ fn play_round(edit board: Board) -> Bool {
   prove every turn in turns { turn.viewer < board.lists.size }
 
   for at, turn in turns {
+    invariant picker.describes(board)
     invariant board.scores == old board.scores and board.limits == old board.limits
     invariant every viewer in 0..board.lists.size {
       if (old board).is_stuck(viewer) { board.is_stuck(viewer) }
@@ -105,10 +132,41 @@ fn play_round(edit board: Board) -> Bool {
     }
 
     // Earlier turns may have filled or devalued the candidate that this viewer had in mind.
-    if board.best_pick(turn.viewer) is some(pick) { board.add(pick.viewer, pick.candidate) }
+    if picker.best_pick(board, turn.viewer) is some(pick) { board.add(pick.viewer, pick.candidate) }
   }
 
   not turns.is_empty()
+}
+
+// The candidates who have fewer places than there are viewers who could have them.
+fn scarce_candidates(scores: [List<u16>], limits: [Size]) -> List<Size> {
+  proved require every row in scores { row.size == limits.size }
+  claim every candidate in result { candidate < limits.size }
+
+  var scarce = List<Size>()
+  for candidate, limit in limits {
+    if scores.count(row => row[candidate] > 0) > limit { scarce.push(candidate) }
+  }
+
+  scarce
+}
+
+// Fills each list in one go, without taking turns or weighing the candidates.
+fn add_the_rest(edit board: Board, length: Size) {
+  proved require every list in board.lists { list.size <= length }
+  claim board.scores == old board.scores and board.limits == old board.limits
+  claim served(board.lists) >= served(old board.lists)
+  claim every viewer, list in board.lists {
+    list.size == length or (list.size < length and board.is_stuck(viewer))
+  }
+
+  for viewer in 0..board.lists.size {
+    for candidate in 0..board.limits.size {
+      if board.lists[viewer].size < length and board.offer(viewer, candidate) is not none {
+        board.add(viewer, candidate)
+      }
+    }
+  }
 }
 
 proof fn nobody_can_be_served(board: Board) {

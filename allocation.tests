@@ -147,3 +147,31 @@ test "the lists are the model's on crowded boards" (seed: u64) {
   firsts = allocate(scores, limits, 1, spread)
   market(scores, limits, spread).check(firsts, allocate(scores, limits, length, spread), length)
 }
+
+// The rows span several of the picker's blocks. Few scores make for ties between blocks, and the
+// last viewer has so few candidates that others are often moved for them.
+test "the lists are the model's on wide boards" (seed: u64) {
+  var rng = random.new(seed)
+  limits = List<Size>.filled_by(120 + rng.below(280), _ => rng.below(3))
+  rarity = 1 + rng.below(60)
+  var scores = List.filled_by(1 + rng.below(4), _ => {
+    List.filled_by(limits.size, _ => if rng.below(rarity) > 0 { 0 } else { u16(1 + rng.below(4)) })
+  })
+
+  scores.push(scores[0].map(score => u16(score == 4)))
+  (length, spread) = (rng.below(12), rng.below(3))
+  firsts = allocate(scores, limits, 1, spread)
+  market(scores, limits, spread).check(firsts, allocate(scores, limits, length, spread), length)
+}
+
+// The length and the limits are on either side of being enough for everyone, so the rounds may end
+// early at any point, or never.
+test "the lists are the model's when there's little to compete for" (seed: u64) {
+  var rng = random.new(seed)
+  (viewers, candidates) = (1 + rng.below(6), 1 + rng.below(8))
+  limits = List<Size>.filled_by(candidates, _ => max(0, viewers - rng.below(4)))
+  scores = List.filled_by(viewers, _ => List.filled_by(candidates, _ => u16(rng.below(5))))
+  (length, spread) = (max(0, candidates - rng.below(4)), rng.below(3))
+  firsts = allocate(scores, limits, 1, spread)
+  market(scores, limits, spread).check(firsts, allocate(scores, limits, length, spread), length)
+}

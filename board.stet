@@ -1,5 +1,6 @@
 // The lists of one side while they're being filled. A viewer is someone who gets a list, and a
 // candidate is someone from the other side who may be put on it. Both are known by position.
+import bitset { BitSet }
 import ./criteria { Score }
 
 // The fields can only be changed here, so no way of choosing can break the claims below.
@@ -8,10 +9,12 @@ pub type Board {
   pub readonly scores: List<List<u16>>,
   pub readonly limits: List<Size>,
   // How much less a candidate is worth for each list that they're already on.
-  spread: Score,
+  pub readonly spread: Score,
   // The candidates on each viewer's list, and the viewers who have each candidate on theirs.
   pub readonly lists: List<List<Size>>,
   pub readonly audiences: List<List<Size>>,
+  // The lists again, as sets, since a list may be too long to search for each candidate.
+  listed: List<BitSet>,
 }
   claim @lists.size == @scores.size and @audiences.size == @limits.size
   claim every row in @scores { row.size == @limits.size }
@@ -30,8 +33,17 @@ pub type Board {
     has_no_repeats(audience)
       and every viewer in audience { viewer < @lists.size and @lists[viewer].has(candidate) }
   }
+  claim @listed.size == @lists.size and every viewer, list in @lists {
+    every candidate: Size { @listed[viewer].has(candidate) == list.has(candidate) }
+  }
 
 pub data Pick { viewer: Size, candidate: Size, worth: Int }
+
+// Of two picks that are worth the same, the earlier candidate wins. Any pick beats none.
+pub fn Pick.beats(self, rival: Pick?) -> Bool {
+  other = rival else return true
+  @worth > other.worth or (@worth == other.worth and @candidate < other.candidate)
+}
 
 pub fn Board.new(take scores: List<List<u16>>, take limits: List<Size>, spread: Score) -> Board {
   require every row in scores { row.size == limits.size }
@@ -40,44 +52,49 @@ pub fn Board.new(take scores: List<List<u16>>, take limits: List<Size>, spread: 
 
   lists = List.filled(scores.size, List<Size>())
   audiences = List.filled(limits.size, List<Size>())
-  Board { scores, limits, spread, lists, audiences }
+  listed = List.filled(scores.size, BitSet.new())
+  Board { scores, limits, spread, lists, audiences, listed }
 }
 
 pub fn Board.has_room(self, candidate: Size) -> Bool {
   @audiences[candidate].size < @limits[candidate]
 }
 
+// What a candidate is worth as the next on a viewer's list, or none if they can't be added to it.
+pub fn Board.offer(self, viewer: Size, candidate: Size) -> Pick? {
+  proved require viewer < @lists.size, candidate < @limits.size
+  claim (result is not none) == @can_add(viewer, candidate)
+  claim if result is some(pick) {
+    pick.viewer == viewer
+      and pick.candidate == candidate
+      and pick.worth == @worth(viewer, candidate)
+  }
+
+  score = @scores[viewer][candidate]
+  if score == 0 or not @has_room(candidate) or @listed[viewer].has(candidate) { return none }
+  Pick { viewer, candidate, worth: Int(score) - @spread * @audiences[candidate].size }
+}
+
 // The candidate who would be worth the most as the next on a viewer's list. A tie goes to the
 // first.
 pub fn Board.best_pick(self, viewer: Size) -> Pick? {
-  claim if result is some(pick) { pick.viewer == viewer and @can_add(viewer, pick.candidate) }
-  claim if result is some(pick) {
-    pick.worth == @scores[viewer][pick.candidate] - @spread * @audiences[pick.candidate].size
-  }
+  proved require viewer < @lists.size
+  claim @is_open(viewer, result) and @is_unbeaten(viewer, result, 0, @limits.size)
 
-  claim if result is none { @is_stuck(viewer) }
+  @best_pick_among(viewer, 0, @limits.size)
+}
 
-  // Striking out a copy of the row is cheaper than searching the list for each candidate.
-  var row = copy @scores[viewer]
-  for at, listed in @lists[viewer] {
-    invariant every candidate, score in row {
-      score == if @lists[viewer][..at].has(candidate) { 0 } else { @scores[viewer][candidate] }
-    }
-
-    row[listed] = 0
-  }
+// The same, of the candidates in from..to.
+pub fn Board.best_pick_among(self, viewer: Size, from: Size, to: Size) -> Pick? {
+  proved require viewer < @lists.size, from <= to <= @limits.size
+  claim if result is some(pick) { from <= pick.candidate < to }
+  claim @is_open(viewer, result) and @is_unbeaten(viewer, result, from, to)
 
   var best: Pick? = none
-  for candidate, score in row {
-    invariant if best is some(pick) { pick.viewer == viewer and @can_add(viewer, pick.candidate) }
-    invariant if best is some(pick) {
-      pick.worth == @scores[viewer][pick.candidate] - @spread * @audiences[pick.candidate].size
-    }
+  for candidate in from..to {
+    invariant @is_open(viewer, best) and @is_unbeaten(viewer, best, from, candidate)
 
-    if score == 0 or not @has_room(candidate) { continue }
-    worth = Int(score) - @spread * @audiences[candidate].size
-    if best is some(pick) and pick.worth >= worth { continue }
-    best = Pick { viewer, candidate, worth }
+    if @offer(viewer, candidate) is some(pick) and pick.beats(best) { best = pick }
   }
 
   best
@@ -91,6 +108,7 @@ pub fn Board.add(edit self, viewer: Size, candidate: Size) {
   }
 
   @lists[viewer].push(candidate)
+  @listed[viewer].add(candidate)
   @audiences[candidate].push(viewer)
 }
 
@@ -106,6 +124,7 @@ pub fn Board.withdraw(edit self, viewer: Size) -> Size? {
   }
 
   candidate = try @lists[viewer].pop()
+  @listed[viewer].remove(candidate)
   seat = @audiences[candidate].find(viewer) else panic("the audiences mirror the lists")
   _ = @audiences[candidate].swap_remove(seat)
   candidate
@@ -117,6 +136,28 @@ pub spec fn Board.can_add(self, viewer: Size, candidate: Int) -> Bool {
     and @scores[viewer][candidate] > 0
     and @audiences[candidate].size < @limits[candidate]
     and not @lists[viewer].has(candidate)
+}
+
+pub spec fn Board.worth(self, viewer: Size, candidate: Int) -> Int {
+  @scores[viewer][candidate] - @spread * @audiences[candidate].size
+}
+
+// Whether the pick, if there is one, can be added to this viewer's list and is worth what it says.
+pub spec fn Board.is_open(self, viewer: Size, pick: Pick?) -> Bool {
+  if pick is some(it) {
+    it.viewer == viewer
+      and @can_add(viewer, it.candidate)
+      and it.worth == @worth(viewer, it.candidate)
+  }
+}
+
+// Whether nobody in from..to who can be added is worth more than the pick, or ties and is earlier.
+pub spec fn Board.is_unbeaten(self, viewer: Size, pick: Pick?, from: Int, to: Int) -> Bool {
+  every candidate in from..to {
+    if @can_add(viewer, candidate) {
+      pick is some(it) and @worth(viewer, candidate) + Int(candidate < it.candidate) <= it.worth
+    }
+  }
 }
 
 // Whether nobody can be added to the viewer's list.
