@@ -62,7 +62,37 @@ fn check_long_lists(viewers: Size, candidates: Size, limits: Limits, spread: Sco
   })
 }
 
+// Everyone is free in half of the slots, and would like the other to be free in those too.
+fn pool_with_slots(slot_count: Size) -> Pool {
+  var rng = random.new(1)
+  var slots = List.filled_by(slot_count, n => "slot {n}")
+  var pool = Pool([Question { name: "free", kind: :pick_many(slots) }])
+  for side in Side.all {
+    for n in 0..150 {
+      rng.shuffle(edit slots)
+      free = copy slots[..slot_count / 2]
+      pool.add(Participant {
+        id: "{side.name} {n}",
+        side,
+        limit: 5,
+        answers: [("free", :choices(free))],
+        preferences: [Preference { question: "free", want: :all_of(free) }],
+      })
+    }
+  }
+
+  pool
+}
+
+// With 32 times the options, the lists take about 32 times as long, and not its square.
+fn check_many_options() {
+  (few, many) = (pool_with_slots(64), pool_with_slots(32 * 64))
+  allowed = time_of(() => { _ = few.shortlists() }) * 32 * 3
+  check_time("many options", allowed, () => { _ = many.shortlists() })
+}
+
 fn main() {
+  check_many_options()
   for (viewers, candidates) in [(1000, 1000), (10, 20_000), (20_000, 10)] {
     for limits in Limits.all {
       for spread in [0, 200] { check_long_lists(viewers, candidates, limits, spread) }
