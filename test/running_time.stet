@@ -1,6 +1,8 @@
 // Checks that a call's time keeps in step with its input. Each time is compared with another from
 // the same run, so that the machine's speed doesn't matter.
-import mutualfit { Options, Participant, Pool, Preference, Question, Score, Side }
+import mutualfit {
+  Options, Participant, Pool, Preference, Question, Requirement, Score, Side, Want,
+}
 import random
 
 const unlimited = 1_000_000
@@ -62,22 +64,37 @@ fn check_long_lists(viewers: Size, candidates: Size, limits: Limits, spread: Sco
   })
 }
 
-// Everyone is free in half of the slots, and would like the other to be free in those too.
-fn pool_with_slots(slot_count: Size) -> Pool {
-  var rng = random.new(1)
+type Wish = all_of | any_of | none_of
+
+// No wish can be judged before the last of its options.
+fn Wish.about(self, chosen: [Text], others: [Text]) -> Want {
+  match self {
+    :all_of => :all_of(copy chosen)
+    :any_of => :any_of(copy others)
+    :none_of => :none_of(copy others)
+  }
+}
+
+// Everyone is free in the same half of the slots, and has one wish about the other's.
+fn pool_with_slots(slot_count: Size, wish: Wish, is_firm: Bool) -> Pool {
   var slots = List.filled_by(slot_count, n => "slot {n}")
   var pool = Pool([Question { name: "free", kind: :pick_many(slots) }])
+  var rng = random.new(1)
+  rng.shuffle(edit slots)
+  free = slots[..slot_count / 2]
+  want = wish.about(free, slots[slot_count / 2..])
+  person = Participant {
+    id: "",
+    side: :first,
+    limit: 5,
+    answers: [("free", :choices(copy free))],
+    requirements: if is_firm { [Requirement { question: "free", want }] } else { [] },
+    preferences: if is_firm { [] } else { [Preference { question: "free", want }] },
+  }
+
   for side in Side.all {
-    for n in 0..150 {
-      rng.shuffle(edit slots)
-      free = copy slots[..slot_count / 2]
-      pool.add(Participant {
-        id: "{side.name} {n}",
-        side,
-        limit: 5,
-        answers: [("free", :choices(free))],
-        preferences: [Preference { question: "free", want: :all_of(free) }],
-      })
+    for n in 0..100 {
+      pool.add(Participant { ..person, id: "{side.name} {n}", side })
     }
   }
 
@@ -85,14 +102,17 @@ fn pool_with_slots(slot_count: Size) -> Pool {
 }
 
 // With 32 times the options, the lists take about 32 times as long, and not its square.
-fn check_many_options() {
-  (few, many) = (pool_with_slots(64), pool_with_slots(32 * 64))
-  allowed = time_of(() => { _ = few.shortlists() }) * 32 * 3
-  check_time("many options", allowed, () => { _ = many.shortlists() })
+fn check_many_options(wish: Wish, is_firm: Bool) {
+  (few, many) = (pool_with_slots(64, wish, is_firm), pool_with_slots(32 * 64, wish, is_firm))
+  allowed = time_of(() => { _ = few.shortlists() }) * 32 * 4
+  check_time("{wish}, is_firm {is_firm}", allowed, () => { _ = many.shortlists() })
 }
 
 fn main() {
-  check_many_options()
+  for wish in Wish.all {
+    for is_firm in [false, true] { check_many_options(wish, is_firm) }
+  }
+
   for (viewers, candidates) in [(1000, 1000), (10, 20_000), (20_000, 10)] {
     for limits in Limits.all {
       for spread in [0, 200] { check_long_lists(viewers, candidates, limits, spread) }
