@@ -1,41 +1,46 @@
 // Judges one answer against one wish. Names have already been turned into numbers here, since this
 // runs for every wish of every pair.
+import bitset { BitSet }
 
 // A perfect score. Scores are whole numbers so that they compare exactly, on any machine.
 pub const perfect = 10_000
 
 pub type Score = Int where 0 <= it <= perfect
 
-// An answer is a list of values: the positions of the options that were chosen, or a single number.
+// An answer. Its options are a set of positions, so that a wish never has to search them.
+pub type Value = options(BitSet) | number(Int)
+
+pub fn Value.has(self, option: Size) -> Bool { self is :options(chosen) and chosen.has(option) }
+
 pub type Criterion =
-  | any_of(List<Int>)
-  | all_of(List<Int>)
-  | none_of(List<Int>)
+  | any_of(List<Size>)
+  | all_of(List<Size>)
+  | none_of(List<Size>)
   | between(Int, Int)
   | near(Int, Size)
 
 // Whether an answer is good enough for a firm requirement.
-pub fn Criterion.accepts(self, answer: [Int]) -> Bool {
+pub fn Criterion.accepts(self, answer: Value) -> Bool {
   claim never panics
   claim result == match self {
     :any_of(options) => any option in options { answer.has(option) }
     :all_of(options) => every option in options { answer.has(option) }
     :none_of(options) => every option in options { not answer.has(option) }
-    :between(low, high) => any value in answer { low <= value <= high }
-    :near(target, reach) => any value in answer { target - reach <= value <= target + reach }
+    :between(low, high) => answer is :number(number) and low <= number <= high
+    :near(target, reach) => answer is :number(number) and target - reach <= number <= target + reach
   }
 
   match self {
-    :any_of(options) => answer.any(value => options.has(value))
+    :any_of(options) => options.any(option => answer.has(option))
     :all_of(options) => options.all(option => answer.has(option))
-    :none_of(options) => not answer.any(value => options.has(value))
-    :between(low, high) => answer.any(value => low <= value <= high)
-    :near(target, reach) => answer.any(value => distance(value, target) <= reach)
+    :none_of(options) => not options.any(option => answer.has(option))
+    :between(low, high) => answer is :number(number) and low <= number <= high
+    :near(target, reach) => answer is :number(number) and distance(number, target) <= reach
   }
 }
 
 // How well an answer meets a preference. Only all_of and near can be partly met.
-pub fn Criterion.credit(self, answer: [Int]) -> Score {
+pub fn Criterion.credit(self, answer: Value) -> Score {
   claim never panics
 
   // A wish that's met earns everything, unless it's near. A missed one earns 0, unless it's all_of.
@@ -46,16 +51,16 @@ pub fn Criterion.credit(self, answer: [Int]) -> Score {
 
   match self {
     :all_of(options) => share_chosen(options, answer)
-    :near(target, reach) => {
-      var best: Score = 0
-      for value in answer { best = max(best, closeness(value, target, reach)) }
-      best
+    :near(target, reach) => if answer is :number(number) {
+      closeness(number, target, reach)
+    } else {
+      0
     }
     :any_of(_) | :none_of(_) | :between(_, _) => if @accepts(answer) { perfect } else { 0 }
   }
 }
 
-fn share_chosen(options: [Int], answer: [Int]) -> Score {
+fn share_chosen(options: [Size], answer: Value) -> Score {
   chosen = options.count(option => answer.has(option))
   if chosen == options.size { perfect } else { chosen * perfect / options.size }
 }

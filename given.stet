@@ -49,7 +49,7 @@ spec fn are_answers_stored(
 ) -> Bool {
   every at, question in form.questions {
     if answer_in(answers, question.name) is some(answer) {
-      profile.answer_to(at) is some(values) and form.stores_answer(at, answer, values)
+      profile.answer_to(at) is some(value) and form.stores_answer(at, answer, value)
     } else {
       profile.answer_to(at) is none
     }
@@ -108,14 +108,14 @@ proof fn stored_requirements_agree(form: Questionnaire, wisher: Member, other: M
 
   prove every at, wish in wisher.given.requirements {
     (other.given.answer_to(wish.question) is some(answer) and wish.want.is_met_by(answer))
-      == (other.profile.answer_to(wisher.profile.requirements[at].question) is some(values)
-        and wisher.profile.requirements[at].criterion.accepts(values))
+      == (other.profile.answer_to(wisher.profile.requirements[at].question) is some(value)
+        and wisher.profile.requirements[at].criterion.accepts(value))
   } by {
     spec stored = wisher.profile.requirements[at]
     if other.given.answer_to(wish.question) is some(answer)
-        and other.profile.answer_to(stored.question) is some(values) {
+        and other.profile.answer_to(stored.question) is some(value) {
       questionnaire.storing_keeps_verdict(
-        form, stored.question, wish.want, stored.criterion, answer, values,
+        form, stored.question, wish.want, stored.criterion, answer, value,
       )
     }
   }

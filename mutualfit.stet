@@ -125,8 +125,8 @@ pub fn Pool.answer(edit self, id: Str, question: Str, answer: Answer) fails IdPr
   claim if fails { identical(self, old self) }
 
   edit member = @members.get(id) else fail IdProblem.unknown(id)
-  (position, values) = @form.read_answer(question, answer)
-  member.profile.set_answer(position, values)
+  (position, value) = @form.read_answer(question, answer)
+  member.profile.set_answer(position, value)
   member.given = proof_only(member.given.with_answer(question, answer))
 }
 
@@ -181,12 +181,12 @@ fn read_profile(form: Questionnaire, participant: Participant) -> Profile {
     invariant are_answers_stored(form, participant.answers[..at], profile)
     invariant participant.answers[..at].all_distinct(entry => entry.0)
 
-    (question, values) = form.read_answer(name, answer)
+    (question, value) = form.read_answer(name, answer)
     if profile.answer_to(question) is not none {
       fail Invalid { question: name, reason: :answered_twice }
     }
 
-    profile.set_answer(question, values)
+    profile.set_answer(question, value)
   }
 
   for wish in participant.requirements {

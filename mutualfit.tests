@@ -90,6 +90,27 @@ test "each of a long list of requirements can rule a pair out, or hold it back" 
   }
 }
 
+test "each of a long list of options can meet a wish, or miss it" {
+  slots = List.filled_by(200, n => "slot {n}")
+  for slot in slots {
+    var pool = Pool([Question { name: "free", kind: :pick_many(slots) }])
+    others = slots.filter(it => it != slot)
+    pool.add(Participant { id: "ann", side: :first, limit: 1, answers: [("free", :choice(slot))] })
+    for (want, score) in [
+      (Want.any_of([slot]), perfect),
+      (:any_of(others), 0),
+      (:none_of([slot]), 0),
+      (:none_of(others), perfect),
+      (:all_of(slots), perfect / 200),
+    ] {
+      preferences = [Preference { question: "free", want }]
+      pool.add(Participant { id: "bo", side: :second, limit: 1, preferences })
+      expect pool.one_way("bo", "ann").score == score
+      pool.remove("bo")
+    }
+  }
+}
+
 test "someone whose form has a fault isn't added" {
   var pool = empty_pool()
   cy = Participant { id: "cy", side: :first, limit: 1 }

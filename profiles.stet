@@ -1,5 +1,5 @@
 // What one participant has answered and wishes for, and how another's answers measure up to that.
-import ./criteria { Criterion, perfect }
+import ./criteria { Criterion, Value, perfect }
 
 // How much a preference counts beside the same person's others. The upper end keeps sums exact.
 pub type Weight = Int where 1 <= it <= 1_000_000
@@ -10,19 +10,19 @@ pub data Preference { question: Size, criterion: Criterion, weight: Weight }
 
 pub data Profile {
   // Indexed by question. The list may stop at the last one that was answered.
-  answers: List<List<Int>?> = [],
+  answers: List<Value?> = [],
   requirements: List<Requirement> = [],
   preferences: List<Preference> = [],
 }
 
-pub fn Profile.answer_to(self, question: Size) -> [Int]? {
-  if question < @answers.size and @answers[question] is some(answer) { answer[..] } else { none }
+pub fn Profile.answer_to(self, question: Size) -> read Value? {
+  if question < @answers.size and @answers[question] is some(answer) { answer } else { none }
 }
 
-pub fn Profile.set_answer(edit self, question: Size, take answer: List<Int>) {
-  claim @answer_to(question) == old answer
+pub fn Profile.set_answer(edit self, question: Size, take answer: Value) {
+  claim @answer_to(question) is some(stored) and identical(stored, old answer)
   claim every other: Size {
-    other == question or @answer_to(other) == (old self).answer_to(other)
+    other == question or identical(@answer_to(other), (old self).answer_to(other))
   }
 
   claim @requirements == old @requirements and @preferences == old @preferences

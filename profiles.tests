@@ -1,3 +1,5 @@
+import ./choosing { chose }
+
 fn wisher() -> Profile {
   Profile {
     requirements: [Requirement { question: 0, criterion: :any_of([1]) }],
@@ -15,16 +17,16 @@ test "with no answers, every wish is open" {
 
 test "an answer settles only the wishes about its own question" {
   var other = Profile {}
-  other.set_answer(1, [9])
+  other.set_answer(1, :number(9))
   expect wisher().tally(other)
     == Tally { is_broken: false, unchecked: 1, weight: 7, earned: 15_000, open: 5 }
 
-  other.set_answer(0, [1])
+  other.set_answer(0, chose([1]))
   expect wisher().tally(other)
     == Tally { is_broken: false, unchecked: 0, weight: 7, earned: 15_000, open: 5 }
 }
 
 test "choosing no options is an answer, and can break a requirement" {
-  expect wisher().tally(Profile { answers: [some([])] })
+  expect wisher().tally(Profile { answers: [some(chose([]))] })
     == Tally { is_broken: true, unchecked: 0, weight: 7, earned: 0, open: 7 }
 }

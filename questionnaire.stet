@@ -2,7 +2,8 @@
 // Without that check, a misspelled option in `:none_of` would be a requirement that stops nobody.
 part questionnaire_laws
 
-import ./criteria { Criterion }
+import bitset { BitSet }
+import ./criteria { Criterion, Value }
 
 pub data Question { name: Text, kind: Kind }
 
@@ -88,8 +89,8 @@ pub fn Questionnaire.position_of(self, name: Str) -> Size {
   @positions.get(name) else fail Invalid { question: name, reason: :unknown_question }
 }
 
-// Returns the question's position, and the answer's values.
-pub fn Questionnaire.read_answer(self, name: Str, answer: Answer) -> (Size, List<Int>) {
+// Returns the question's position, and the answer's value.
+pub fn Questionnaire.read_answer(self, name: Str, answer: Answer) -> (Size, Value) {
   claim succeeds == @allows_answer(name, answer)
   claim if succeeds {
     @find(name) == result.0 and @stores_answer(result.0, answer, result.1)
@@ -97,14 +98,13 @@ pub fn Questionnaire.read_answer(self, name: Str, answer: Answer) -> (Size, List
 
   position = @position_of(name)
   question = @questions[position]
-  values = match answer {
-    :choice(option) => question.read_options([option])
-    :choices(options) => question.read_options(options)
+  value = match answer {
+    :choice(option) => question.read_choices([option])
+    :choices(options) => question.read_choices(options)
     :number(number) => question.read_number(number)
   }
 
-  if question.kind is :pick_one(_) and values.size != 1 { question.refuse(:needs_one_option) }
-  (position, values)
+  (position, value)
 }
 
 // Returns the question's position, and the test for its answers.
@@ -143,14 +143,14 @@ fn Question.read_want(self, want: Want) -> Criterion {
 }
 
 // An empty list could mean "anyone" or "nobody", and a wrong guess would change who is suggested.
-fn Question.read_wanted_options(self, names: [Text]) -> List<Int> {
+fn Question.read_wanted_options(self, names: [Text]) -> List<Size> {
   wanted = @read_options(names)
   if wanted.is_empty() { @refuse(:no_options) }
   wanted
 }
 
 // An option that's named twice counts once.
-fn Question.read_options(self, names: [Text]) -> List<Int> {
+fn Question.read_options(self, names: [Text]) -> List<Size> {
   claim succeeds == @offers(names)
   claim if succeeds { @stores_options(names, result) }
   claim if succeeds {
@@ -158,7 +158,7 @@ fn Question.read_options(self, names: [Text]) -> List<Int> {
   }
 
   :pick_one(options) | :pick_many(options) = @kind else @refuse(:needs_number)
-  var positions = List<Int>()
+  var positions = List<Size>()
   for name in names {
     positions.push_unique(options.find(name) else @refuse(:unknown_option(name)))
   }
@@ -166,10 +166,16 @@ fn Question.read_options(self, names: [Text]) -> List<Int> {
   positions
 }
 
-fn Question.read_number(self, number: Int) -> List<Int> {
+fn Question.read_choices(self, names: [Text]) -> Value {
+  positions = @read_options(names)
+  if @kind is :pick_one(_) and positions.size != 1 { @refuse(:needs_one_option) }
+  :options(BitSet.of(positions))
+}
+
+fn Question.read_number(self, number: Int) -> Value {
   :number(low, high) = @kind else @refuse(:needs_options)
   if not low <= number <= high { @refuse(:out_of_range(number)) }
-  [number]
+  :number(number)
 }
 
 fn Question.refuse(self, take reason: Reason) -> never { fail Invalid { question: @name, reason } }
@@ -191,8 +197,8 @@ pub spec fn Questionnaire.allows_want(self, name: Str, want: Want) -> Bool {
   any question in @questions { question.name == name and question.allows_want(want) }
 }
 
-pub spec fn Questionnaire.stores_answer(self, at: Size, answer: Answer, values: [Int]) -> Bool {
-  at < @questions.size and @questions[at].stores_answer(answer, values)
+pub spec fn Questionnaire.stores_answer(self, at: Size, answer: Answer, value: Value) -> Bool {
+  at < @questions.size and @questions[at].stores_answer(answer, value)
 }
 
 pub spec fn Questionnaire.stores_want(self, at: Size, want: Want, criterion: Criterion) -> Bool {

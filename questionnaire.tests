@@ -1,3 +1,5 @@
+import ./choosing { chose }
+
 fn sample() -> Questionnaire {
   Questionnaire([
     Question { name: "city", kind: :pick_one(["Oslo", "Rome"]) },
@@ -7,11 +9,12 @@ fn sample() -> Questionnaire {
 }
 
 test "names become positions" {
-  expect sample().read_answer("city", :choice("Rome")) == (0, [1])
-  expect sample().read_answer("speaks", :choices(["French", "Danish", "French"])) == (1, [2, 0])
-  expect sample().read_answer("speaks", :choices([])) == (1, [])
-  expect sample().read_answer("age", :number(18)) == (2, [18])
-  expect sample().read_answer("age", :number(120)) == (2, [120])
+  expect sample().read_answer("city", :choice("Rome")) == (0, chose([1]))
+  expect sample().read_answer("speaks", :choices(["French", "Danish", "French"]))
+    == (1, chose([2, 0]))
+  expect sample().read_answer("speaks", :choices([])) == (1, chose([]))
+  expect sample().read_answer("age", :number(18)) == (2, :number(18))
+  expect sample().read_answer("age", :number(120)) == (2, :number(120))
   expect sample().read_want("city", :any_of(["Rome"])) == (0, :any_of([1]))
   expect sample().read_want("city", :none_of(["Oslo"])) == (0, :none_of([0]))
   expect sample().read_want("speaks", :all_of(["English", "French"])) == (1, :all_of([1, 2]))
@@ -20,8 +23,8 @@ test "names become positions" {
 }
 
 test "one choice and a list of one mean the same" {
-  expect sample().read_answer("city", :choices(["Rome"])) == (0, [1])
-  expect sample().read_answer("speaks", :choice("English")) == (1, [1])
+  expect sample().read_answer("city", :choices(["Rome"])) == (0, chose([1]))
+  expect sample().read_answer("speaks", :choice("English")) == (1, chose([1]))
 }
 
 fn answer_refusal(name: Str, answer: Answer) -> Reason? {

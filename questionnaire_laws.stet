@@ -61,9 +61,14 @@ spec fn is_one_option(names: [Text]) -> Bool {
 
 // How answers and wishes are stored.
 
-spec fn Question.stores_answer(self, answer: Answer, values: [Int]) -> Bool {
-  if answer is :number(number) { return @kind is :number(_, _) and values == [number] }
-  @stores_options(answer.chosen(), values)
+spec fn Question.stores_answer(self, answer: Answer, value: Value) -> Bool {
+  if answer is :number(number) {
+    return @kind is :number(_, _) and value is :number(stored) and stored == number
+  }
+
+  @offers(answer.chosen()) and value is :options(_) and every position: Size {
+    value.has(position) == any name in answer.chosen() { @options().find(name) == position }
+  }
 }
 
 spec fn Question.stores_want(self, want: Want, criterion: Criterion) -> Bool {
@@ -77,7 +82,7 @@ spec fn Question.stores_want(self, want: Want, criterion: Criterion) -> Bool {
 }
 
 // The values are the positions of the named options, each once.
-spec fn Question.stores_options(self, names: [Text], values: [Int]) -> Bool {
+spec fn Question.stores_options(self, names: [Text], values: [Size]) -> Bool {
   @kind is not :number(_, _)
     and values.all_distinct(value => value)
     and (every name in names { @options().find(name) is some(value) and values.has(value) })
@@ -92,8 +97,8 @@ pub proof fn storing_keeps_verdict(
   want: Want,
   criterion: Criterion,
   answer: Answer,
-  values: [Int],
+  value: Value,
 ) {
-  require form.stores_want(at, want, criterion), form.stores_answer(at, answer, values)
-  claim criterion.accepts(values) == want.is_met_by(answer)
+  require form.stores_want(at, want, criterion), form.stores_answer(at, answer, value)
+  claim criterion.accepts(value) == want.is_met_by(answer)
 }

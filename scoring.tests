@@ -1,9 +1,10 @@
+import ./choosing { chose }
 import ./profiles { Preference, Requirement }
 
 // Someone who wants a 1 in answer to question 0, and a quarter as much in answer to question 1.
-fn person(answers: List<Int?>, is_firm: Bool = false) -> Profile {
+fn person(answers: List<Size?>, is_firm: Bool = false) -> Profile {
   Profile {
-    answers: answers.map(answer => if answer is some(value) { some([value]) } else { none }),
+    answers: answers.map(answer => if answer is some(value) { some(chose([value])) } else { none }),
     requirements: if is_firm { [Requirement { question: 2, criterion: :any_of([1]) }] } else { [] },
     preferences: [
       Preference { question: 0, criterion: :any_of([1]), weight: 4 },

@@ -46,7 +46,7 @@ pub spec fn only_adds_answers(earlier: Profile, later: Profile) -> Bool {
     and later.preferences == earlier.preferences
     and every question: Size {
       earlier.answer_to(question) is none
-        or later.answer_to(question) == earlier.answer_to(question)
+        or identical(later.answer_to(question), earlier.answer_to(question))
     }
 }
 

@@ -1,3 +1,5 @@
+import ./choosing { chose }
+
 // Someone who wants a 1 in answer to each question, with these weights.
 fn wanting(weights: List<Int>) -> Profile {
   Profile {
@@ -17,9 +19,9 @@ test "the heavier of two open preferences is asked first" {
 }
 
 test "an answered question isn't asked again" {
-  expect ask(Profile { answers: [none, some([1])] }, [wanting([1, 3])])
+  expect ask(Profile { answers: [none, some(chose([1]))] }, [wanting([1, 3])])
     == Finding { question: 0, settles: 1429 }
-  expect ask(Profile { answers: [some([0]), some([1])] }, [wanting([1, 3])]) is none
+  expect ask(Profile { answers: [some(chose([0])), some(chose([1]))] }, [wanting([1, 3])]) is none
 }
 
 test "a question that many care about beats one that a single judge cares about" {
@@ -35,10 +37,10 @@ test "two wishes about one question count together" {
 test "an unchecked requirement comes before a light preference" {
   var judge = wanting([1, 3])
   judge.requirements.push(Requirement { question: 2, criterion: :any_of([1]) })
-  expect ask(Profile { answers: [none, some([1])] }, [judge])?.question == 2
+  expect ask(Profile { answers: [none, some(chose([1]))] }, [judge])?.question == 2
 }
 
 test "nothing is asked for the sake of a pair that's ruled out" {
   firm = Profile { requirements: [Requirement { question: 0, criterion: :any_of([1]) }] }
-  expect ask(firm, [Profile { ..wanting([1, 3]), answers: [some([0])] }]) is none
+  expect ask(firm, [Profile { ..wanting([1, 3]), answers: [some(chose([0]))] }]) is none
 }

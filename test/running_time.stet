@@ -94,7 +94,7 @@ fn pool_with_slots(slot_count: Size, wish: Wish, is_firm: Bool) -> Pool {
 
   for side in Side.all {
     for n in 0..100 {
-      pool.add(Participant { ..person, id: "{side.name} {n}", side })
+      pool.add(Participant { ..copy person, id: "{side.name} {n}", side })
     }
   }
 
