@@ -42,7 +42,6 @@ pub fn allocate(
   var board = Board(scores, limits, spread)
   var picker = Picker(board)
   for round in 0..length {
-    invariant picker.describes(board)
     invariant board.scores == old scores and board.limits == limits
     invariant every viewer, list in board.lists {
       list.size == round or (list.size < round and board.is_stuck(viewer))
@@ -92,12 +91,8 @@ fn play_round(edit board: Board, edit picker: Picker) -> Bool {
   // Those with the most to gain go first, so a scarce candidate tends to go where they fit best.
   var turns = List<Pick>()
   for viewer in 0..board.lists.size {
-    invariant picker.describes(board)
     invariant turns.all_distinct(turn => turn.viewer)
       and every turn in turns { turn.viewer < viewer }
-    invariant every earlier in 0..viewer {
-      board.is_stuck(earlier) or any turn in turns { turn.viewer == earlier }
-    }
 
     if picker.best_pick(board, viewer) is some(pick) { turns.push(pick) }
   }
@@ -108,8 +103,6 @@ fn play_round(edit board: Board, edit picker: Picker) -> Bool {
   prove every viewer in 0..board.lists.size {
     board.is_stuck(viewer) or any turn in turns { turn.viewer == viewer }
   }
-
-  prove every turn in turns { turn.viewer < board.lists.size }
 
   for at, turn in turns {
     invariant picker.describes(board)

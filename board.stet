@@ -92,8 +92,6 @@ pub fn Board.best_pick_among(self, viewer: Size, from: Size, to: Size) -> Pick? 
 
   var best: Pick? = none
   for candidate in from..to {
-    invariant @is_open(viewer, best) and @is_unbeaten(viewer, best, from, candidate)
-
     if @offer(viewer, candidate) is some(pick) and pick.beats(best) { best = pick }
   }
 

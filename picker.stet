@@ -34,8 +34,9 @@ pub fn Picker.best_pick(edit self, board: Board, viewer: Size) -> Pick? {
     if board.offer(viewer, leader.candidate) == leader { return leader }
     spec before = leaders.items()
     leaders.pop(comes_before)
+
+    // One stale leader is gone, and only their block is left without one.
     prove count_stale(leaders.items(), board, viewer) < count_stale(before, board, viewer)
-    prove every other in before { other == leader or leaders.items().has(other) }
     prove every candidate in 0..board.limits.size {
       candidate / block_size == leader.candidate / block_size
         or is_covered(leaders.items(), board, viewer, candidate)

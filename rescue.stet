@@ -39,6 +39,8 @@ pub fn fill_empty_lists(edit board: Board) {
   for viewer in 0..board.lists.size {
     invariant board.has_first_names() and search.describes(board)
     invariant are_dead_ends(board, search.reached)
+
+    // Each list that stayed empty can only be served at a dead end.
     invariant every earlier in 0..viewer {
       if board.lists[earlier].is_empty() { is_confined(board, earlier, search.reached) }
     }
