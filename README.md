@@ -75,6 +75,8 @@ Time and memory grow with the number of pairs. With ten preferences each, all th
 
 Long lists add little if one side is small, or if neither `length` nor the limits leave anyone out, as in a full ranking. If both sides are large and compete for places, the time also grows with the length: lists of 500 took 5 s for 1,000 people a side.
 
+Two things grow faster than the pairs. Filling empty lists is slow when limits are in the thousands and nearly used up: 20 hosts took up to 1 s with 25,000 guests, and 16 s with 100,000. And each `remove` goes through the whole pool, so build a new one to drop thousands of people.
+
 ## What's proved
 These hold for every call that returns. They rely on the claims of Stet's own libraries, a few of which those libraries assume.
 
@@ -103,6 +105,7 @@ These hold for every call that returns. They rely on the claims of Stet's own li
 ## What's only tested
 Against a plain model, on random pools in which people come, go and change their answers:
 - The partial credit of `:near` and `:all_of`, a pair's exact score, and the exact ends of a range.
+- Whether a pair that isn't `:eligible` is called `:ruled_out` or `:unconfirmed`, and the standing that `one_way` gives.
 - Which names go on which list: the order of turns in a round, the effect of `spread`, and the ties that go to whoever was added first.
 - That the next question is the best one, its `settles`, its ties, and that there is one whenever an answer would narrow a range.
 
@@ -110,6 +113,7 @@ By examples:
 - The defaults in `Options`.
 - Who is moved to fill an empty list.
 - Which failure a refused call gives.
+- That long lists, and wishes with many options, don't take too long.
 
 Outside the sharing of places, sums and indexes that aren't proved safe are checked at run time. A score overflows only if one person has some 900 million preferences of the highest weight.
 
