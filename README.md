@@ -73,7 +73,7 @@ Any wish can be a firm `Requirement`, or a `Preference` with a weight from 1 to 
 
 Time and memory grow with the number of pairs. With ten preferences each, all the lists took about 1 s for 1,000 people a side, and 30 s and 110 MB for 5,000. `next_question()` takes nearly as long, and the calls about one person look only at that person's pairs.
 
-Long lists add little if one side is small, or if neither `length` nor the limits leave anyone out, as in a full ranking. If both sides are large and compete for places, the time also grows with the length: lists of 500 took 5 s for 1,000 people a side.
+Even the longest lists take only some ten times as long as lists of five if one side is small, or if neither `length` nor the limits leave anyone out, as in a full ranking. If both sides are large and compete for places, the time also grows with the length: lists of 500 took 5 s for 1,000 people a side.
 
 Two things grow faster than the pairs. Filling empty lists is slow when limits are in the thousands and nearly used up: 20 hosts took up to 1 s with 25,000 guests, and 16 s with 100,000. And each `remove` goes through the whole pool, so build a new one to drop thousands of people.
 

@@ -54,6 +54,7 @@ fn pool_of(firsts: Size, seconds: Size, limits: Limits) -> Pool {
 }
 
 // Lists of any length that the limits allow take a small multiple of the time for lists of five.
+// That leaves out two large sides that compete for long lists, which README.md says are slower.
 fn check_long_lists(viewers: Size, candidates: Size, limits: Limits, spread: Score) {
   pool = pool_of(viewers, candidates, limits)
   places = List.filled_by(candidates, n => min(limits.of_nth(n), viewers)).sum()
