@@ -1,17 +1,10 @@
 # Notes
 
 ## Open questions about the spec
-- **May a pair be suggested while a firm requirement rests on an unanswered question?** We say no, since the answer could break it. The pair is held back until the answer comes.
-- **Do lists have to be mutual?** We say no. Ann can be on Bo's list without Bo being on Ann's, so that people with different limits can still get full lists.
-- **Does a limit count across runs?** We say no. It counts the lists of one run, and the package remembers no earlier ones.
 - **Should a missing answer be able to outrank every real one?** It can, since each wish counts as half met, even where no answer meets them all. If Ann ranks four cities with weights 4, 3, 2 and 1, someone from her first choice scores 5714, and someone who didn't say scores 6666. The alternative is half of the most that one answer could earn.
 - **Who should be moved to fill an empty list?** We move the first who can go elsewhere, which is often the one who fits the place best. One person can drop from 10,000 to 198, where another would have dropped from 9473 to 8888. The alternative is to move whoever loses least, which is slower when limits are high.
 - **Should someone whose pick was taken keep their turn?** They do. So they can take a name that scores 392 for them just before someone for whom it scores 8888. The alternative is to wait until their new pick is the best one left.
 - **Should `spread` be able to outweigh any score?** It can, since it adds up with every list. With the default, a length of 1 and two mentors who score 10,000 and 198 for everyone, 475 of 1,000 students get the worse one, though the better has room. The alternative is a cap.
-- **Should people be moved to lengthen a list?** We say no. With six a side who all suit each other, and a length and limits of 5, two lists get four names though all could have five.
-- **Should a wish that every answer meets, or that none can, be treated like any other?** It is. Requiring 0 to 60 years, where the question allows just that, holds back all who haven't answered. Requiring 100 to 200 is accepted, and leaves the list empty. The alternative is to count the first as met, and refuse the second.
-- **Should a preference be able to keep a pair off the lists?** It can. Someone who misses all of a person's preferences, or their only one, scores 0, which is below the default `min_score`. The alternative is a default of 0.
-- **Should the next question skip what can't help?** It doesn't. It counts pairs that can't make a list, and names a declined question again until it's answered. The alternative is to count only pairs that could be suggested, and to let someone decline.
 
 ## Rules that must always hold
 1. I'm never suggested someone who breaks one of my firm requirements, or whose firm requirement I break.
@@ -24,16 +17,20 @@
 ## Other rules
 - Someone with no preferences is fully content with anyone who meets their requirements.
 - A ruled-out pair's score and range are 0. An unconfirmed pair's range starts at 0, and its score supposes that the requirement will be met.
-- A requirement waits for an answer even if every possible answer would meet it.
+- A pair isn't suggested while a firm requirement rests on an unanswered question. It's held back until the answer comes.
+- A wish that every answer meets, or that none can, is treated like any other. Requiring 0 to 60 years, where the question allows just that, holds back all who haven't answered. Requiring 100 to 200 is accepted, and leaves the list empty.
+- A preference can keep a pair off the lists. Someone who misses all of a person's preferences scores 0, which is below the default `min_score`.
 - Two wishes about one question are weighed separately, so if they conflict, the range is wider than any answer could reach.
 - As a requirement, `:near` accepts anything within its reach, and `:all_of` needs every option.
 - Choosing no options of a `:pick_many` is an answer. A wish with no options is refused.
 - `answer` replaces an earlier answer. Such a change can move a score outside its old range.
 - Each division in a score rounds down.
+- Lists needn't be mutual. Ann can be on Bo's list without Bo being on Ann's.
+- A limit counts the lists of one run. The package remembers no earlier ones.
 - The turns are set as a round begins: those with the best pick open to them then choose first. Other ties go to whoever was added first.
 - On a list, of two equal scores the one with the higher `low` comes first, then whoever was added first.
 - Each empty list is filled by moving as few people as it takes.
-- Nobody is moved to lengthen a list that already has a name.
+- Nobody is moved to lengthen a list that already has a name, even where that would make every list full.
 - Between equally good questions, the first side wins, then whoever was added first, then the question declared first.
 - Someone who is removed and added again counts as added last.
-- The next question counts every pair that isn't ruled out, whether or not it would make a list.
+- The next question counts every pair that isn't ruled out, whether or not it would make a list. Nobody can decline a question, so it's named again until it's answered.
