@@ -1,5 +1,6 @@
 // What an unanswered question earns, as a user sees it.
-import mutualfit { Fit, Kind, Options, Participant, Pool, Preference, Question, Want }
+import mutualfit { Answer, Fit, Kind, Options, Participant, Pool, Preference, Question, Want }
+import random { Rng }
 
 // Ann has these wishes and weights about the only question, and Cy hasn't answered it.
 fn ann_and_cy(kind: Kind, wishes: [(Want, Int)]) -> Pool {
@@ -44,4 +45,55 @@ test "a missing number earns half of what the best number would" {
 test "a missing pick_many earns half of every preference, even if they conflict" {
   pool = ann_and_cy(:pick_many(["a", "b"]), [(:any_of(["a"]), 1), (:none_of(["a"]), 1)])
   expect pool.one_way("Ann", "Cy").score == 5000
+}
+
+// Cy's best answer earns twice what silence does, give or take the rounding, so it scores no less.
+fn check_silence(kind: Kind, wishes: [(Want, Int)], answers: [Answer]) {
+  var pool = ann_and_cy(kind, wishes)
+  silent = scores(pool)
+  var best = (0, 0)
+  for answer in answers {
+    pool.answer("Cy", "q", answer)
+    if scores(pool) > best { best = scores(pool) }
+  }
+
+  expect silent.1 <= best.1
+  expect 2 * silent.0 <= best.0 <= 2 * silent.0 + 2
+}
+
+fn some_of(edit rng: Rng, options: [Text]) -> List<Text> {
+  List.filled_by(1 + rng.below(3), _ => options[rng.below(options.size)])
+}
+
+// The question may name an option twice, which doesn't make it another answer.
+test "leaving a pick_one unanswered never scores more than the best option" (seed: u64) {
+  var rng = random.new(seed)
+  options = List.filled_by(1 + rng.below(6), _ => "option {rng.below(6)}")
+  wishes = List<(Want, Int)>.filled_by(1 + rng.below(5), _ => {
+    want: Want = match rng.below(3) {
+      0 => :any_of(some_of(edit rng, options))
+      1 => :none_of(some_of(edit rng, options))
+      else => :all_of([options[rng.below(options.size)]])
+    }
+
+    (want, 1 + rng.below(9))
+  })
+
+  check_silence(:pick_one(options), wishes, options.map(option => Answer.choice(option)))
+}
+
+// The wishes may reach past either end of the question, or miss it altogether.
+test "leaving a number unanswered never scores more than the best number" (seed: u64) {
+  var rng = random.new(seed)
+  (low, count) = (rng.below(20) - 10, 1 + rng.below(20))
+  wishes = List<(Want, Int)>.filled_by(1 + rng.below(5), _ => {
+    (from, span) = (low - 8 + rng.below(count + 16), rng.below(12))
+    (
+      if rng.below(2) == 0 { :between(from, from + span) } else { :near(from, span) },
+      1 + rng.below(9),
+    )
+  })
+
+  answers = List.filled_by(count, n => Answer.number(low + n))
+  check_silence(:number(low, low + count - 1), wishes, answers)
 }

@@ -38,7 +38,7 @@ fn random_answer(edit rng: Rng, question: Str) -> Answer {
 
 fn random_want(edit rng: Rng, question: Str) -> Want {
   if question == "age" {
-    (age, span) = (rng.below(6), rng.below(5))
+    (age, span) = (rng.below(10) - 2, rng.below(5))
     return if rng.below(2) == 0 { :between(age, age + span) } else { :near(age, span) }
   }
 
@@ -125,16 +125,47 @@ fn verdicts(wisher: Participant, other: Participant, guess: Guess?) -> List<Bool
   })
 }
 
-fn liking(wisher: Participant, other: Participant, guess: Guess?, if_unknown: Int) -> Int {
-  wishes = wisher.preferences
-  if wishes.is_empty() { return 10_000 }
-  wishes.sum(
-    wish => wish.weight * (known_credit(other, wish.question, wish.want, guess) else if_unknown)
-  ) / wishes.sum(wish => wish.weight)
+// The most that one answer could earn from all of these preferences, which are about one question.
+fn most_earned(question: Str, wishes: [Preference]) -> Int {
+  if question == "wears" { return 10_000 * wishes.sum(wish => wish.weight) }
+  var ages: List<Int> = [0, 5]
+  for wish in wishes {
+    if wish.want is :between(low, high) { ages.extend([low, high]) }
+    if wish.want is :near(target, _) { ages.push(target) }
+  }
+
+  answers = if question == "age" {
+    ages.filter(age => 0 <= age <= 5).map(age => Answer.number(age))
+  } else {
+    colors.map(color => Answer.choice(color))
+  }
+
+  totals = answers.map(answer => wishes.sum(wish => wish.weight * credit(wish.want, answer)))
+  totals.max() else panic("every question has an answer")
 }
 
-fn both_ways(a: Participant, b: Participant, guess: Guess?, if_unknown: Int) -> Int {
-  (x, y) = (liking(a, b, guess, if_unknown), liking(b, a, guess, if_unknown))
+type Figure = low | score | high
+
+// It counts in halves, so that nothing is rounded before the end.
+fn liking(wisher: Participant, other: Participant, guess: Guess?, figure: Figure) -> Int {
+  if wisher.preferences.is_empty() { return 10_000 }
+  var halves = 0
+  for question, wishes in wisher.preferences.group_by(wish => copy wish.question) {
+    known =
+      wishes.filter_map(wish => wish.weight * try known_credit(other, question, wish.want, guess))
+    halves += match figure {
+      _ if not known.is_empty() => 2 * known.sum()
+      :low => 0
+      :score => most_earned(question, wishes)
+      :high => 20_000 * wishes.sum(wish => wish.weight)
+    }
+  }
+
+  halves / (2 * wisher.preferences.sum(wish => wish.weight))
+}
+
+fn both_ways(a: Participant, b: Participant, guess: Guess?, figure: Figure) -> Int {
+  (x, y) = (liking(a, b, guess, figure), liking(b, a, guess, figure))
   if x == 0 or y == 0 { 0 } else { 2 * x * y / (x + y) }
 }
 
@@ -144,9 +175,9 @@ fn model_fit(a: Participant, b: Participant, guess: Guess? = none) -> Fit {
     return Fit { standing: :ruled_out, low: 0, score: 0, high: 0 }
   }
 
-  (score, high) = (both_ways(a, b, guess, 5000), both_ways(a, b, guess, 10_000))
+  (score, high) = (both_ways(a, b, guess, :score), both_ways(a, b, guess, :high))
   if all.has(none) { return Fit { standing: :unconfirmed, low: 0, score, high } }
-  Fit { standing: :eligible, low: both_ways(a, b, guess, 0), score, high }
+  Fit { standing: :eligible, low: both_ways(a, b, guess, :low), score, high }
 }
 
 fn model_one_way(wisher: Participant, other: Participant) -> Fit {
@@ -155,9 +186,9 @@ fn model_one_way(wisher: Participant, other: Participant) -> Fit {
     return Fit { standing: :ruled_out, low: 0, score: 0, high: 0 }
   }
 
-  (score, high) = (liking(wisher, other, none, 5000), liking(wisher, other, none, 10_000))
+  (score, high) = (liking(wisher, other, none, :score), liking(wisher, other, none, :high))
   if all.has(none) { return Fit { standing: :unconfirmed, low: 0, score, high } }
-  Fit { standing: :eligible, low: liking(wisher, other, none, 0), score, high }
+  Fit { standing: :eligible, low: liking(wisher, other, none, :low), score, high }
 }
 
 fn model_prompts(asked: Participant, people: [Participant]) -> List<Prompt> {
