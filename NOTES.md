@@ -1,7 +1,6 @@
 # Notes
 
 ## Open questions about the spec
-- **Should a missing answer be able to outrank every real one?** It can, since each wish counts as half met, even where no answer meets them all. If Ann ranks four cities with weights 4, 3, 2 and 1, someone from her first choice scores 5714, and someone who didn't say scores 6666. The alternative is half of the most that one answer could earn.
 - **Who should be moved to fill an empty list?** We move the first who can go elsewhere, which is often the one who fits the place best. One person can drop from 10,000 to 198, where another would have dropped from 9473 to 8888. The alternative is to move whoever loses least, which is slower when limits are high.
 - **Should someone whose pick was taken keep their turn?** They do. So they can take a name that scores 392 for them just before someone for whom it scores 8888. The alternative is to wait until their new pick is the best one left.
 - **Should `spread` be able to outweigh any score?** It can, since it adds up with every list. With the default, a length of 1 and two mentors who score 10,000 and 198 for everyone, 475 of 1,000 students get the worse one, though the better has room. The alternative is a cap.
@@ -13,6 +12,7 @@
 4. I never appear on more lists than my limit allows.
 5. A pair that suits only one of us scores low.
 6. As many of us as the limits allow get at least one name, and my list is short only if everyone else that I could be suggested is at their limit.
+7. In an `:eligible` pair, leaving a `:pick_one` or `:number` question unanswered never scores more than my best possible answer to it would.
 
 ## Other rules
 - Someone with no preferences is fully content with anyone who meets their requirements.
@@ -24,7 +24,7 @@
 - As a requirement, `:near` accepts anything within its reach, and `:all_of` needs every option.
 - Choosing no options of a `:pick_many` is an answer. A wish with no options is refused.
 - `answer` replaces an earlier answer. Such a change can move a score outside its old range.
-- Each division in a score rounds down.
+- Each division in a score rounds down. A direction is divided by all of its weights and rounded once, so the half that a missing answer earns isn't rounded by itself.
 - Lists needn't be mutual. Ann can be on Bo's list without Bo being on Ann's.
 - A limit counts the lists of one run. The package remembers no earlier ones.
 - The turns are set as a round begins: those with the best pick open to them then choose first. Other ties go to whoever was added first.

@@ -6,6 +6,7 @@ pub module
 part shortlists, prompts, given, pool_laws, shortlist_laws
 
 import ./allocation { allocate }
+import ./best_answers { set_best_credits }
 import ./board { has_no_repeats, is_allowed, served }
 import ./criteria
 import ./profiles { Profile, meets_requirements }
@@ -199,6 +200,7 @@ fn read_profile(form: Questionnaire, participant: Participant) -> Profile {
     profile.preferences.push(profiles.Preference { question, criterion, weight: wish.weight })
   }
 
+  set_best_credits(edit profile.preferences, form.questions)
   profile
 }
 

@@ -1,12 +1,20 @@
 // What one participant has answered and wishes for, and how another's answers measure up to that.
-import ./criteria { Criterion, Value, perfect }
+import ./criteria { Criterion, Score, Value, perfect }
 
 // How much a preference counts beside the same person's others. The upper end keeps sums exact.
 pub type Weight = Int where 1 <= it <= 1_000_000
 
 // A question is known by its position in the questionnaire.
 pub data Requirement { question: Size, criterion: Criterion }
-pub data Preference { question: Size, criterion: Criterion, weight: Weight }
+
+pub data Preference {
+  question: Size,
+  criterion: Criterion,
+  weight: Weight,
+  // Its credit for the answer that best meets all of this person's preferences on the question.
+  // For a pick_many, we suppose that one answer could meet them all.
+  best_credit: Score = perfect,
+}
 
 pub data Profile {
   // Indexed by question. The list may stop at the last one that was answered.
@@ -38,7 +46,12 @@ pub data Tally {
   weight: Int,      // The weight of all the preferences.
   earned: Int,      // The sum of weight times credit, over the preferences that have answers.
   open: Int,        // The weight of the preferences that don't.
-} where unchecked >= 0 and earned >= 0 and open >= 0 and earned + open * perfect <= weight * perfect
+  at_best: Int,     // What the best answers to their questions would add to `earned`.
+}
+  where unchecked >= 0
+    and earned >= 0
+    and 0 <= at_best <= open * perfect
+    and earned + open * perfect <= weight * perfect
 
 // Measures the other's answers against this profile's wishes.
 pub fn Profile.tally(self, other: Profile) -> Tally {
@@ -47,6 +60,7 @@ pub fn Profile.tally(self, other: Profile) -> Tally {
   claim result.weight == @preferences.sum(wish => wish.weight)
   claim result.earned == @preferences.sum(wish => earned_by(other, wish))
   claim result.open == @preferences.sum(wish => left_open_by(other, wish))
+  claim result.at_best == @preferences.sum(wish => at_best_from(other, wish))
 
   var is_broken = false, unchecked = 0
   for wish in @requirements {
@@ -57,17 +71,18 @@ pub fn Profile.tally(self, other: Profile) -> Tally {
     }
   }
 
-  var weight = 0, earned = 0, open = 0
+  var weight = 0, earned = 0, open = 0, at_best = 0
   for wish in @preferences {
     weight += wish.weight
     if other.answer_to(wish.question) is some(answer) {
       earned += wish.weight * wish.criterion.credit(answer)
     } else {
       open += wish.weight
+      at_best += wish.weight * wish.best_credit
     }
   }
 
-  Tally { is_broken, unchecked, weight, earned, open }
+  Tally { is_broken, unchecked, weight, earned, open, at_best }
 }
 
 // The claims are written in terms of these definitions.
@@ -83,6 +98,10 @@ pub spec fn earned_by(other: Profile, wish: Preference) -> Int {
 
 pub spec fn left_open_by(other: Profile, wish: Preference) -> Int {
   if other.answer_to(wish.question) is none { wish.weight } else { 0 }
+}
+
+pub spec fn at_best_from(other: Profile, wish: Preference) -> Int {
+  if other.answer_to(wish.question) is none { wish.weight * wish.best_credit } else { 0 }
 }
 
 // Whether the other has given an answer that meets each of the wisher's requirements.

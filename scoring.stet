@@ -2,7 +2,9 @@
 part scoring_laws
 
 import ./criteria { Score, perfect }
-import ./profiles { Profile, Tally, breaks, earned_by, left_open_by, meets_requirements }
+import ./profiles {
+  Profile, Tally, at_best_from, breaks, earned_by, left_open_by, meets_requirements,
+}
 
 pub type Standing =
   | eligible     // Both have given answers that meet all of the other's requirements.
@@ -44,15 +46,15 @@ pub fn rate(tally: Tally) -> Fit {
   Fit {
     standing: if is_confirmed { :eligible } else { :unconfirmed },
     low: if is_confirmed { mean_credit(tally, 0) } else { 0 },
-    score: mean_credit(tally, perfect / 2),
-    high: mean_credit(tally, perfect),
+    score: mean_credit(tally, tally.at_best / 2),
+    high: mean_credit(tally, tally.open * perfect),
   }
 }
 
-// The weighted mean over the preferences, supposing that each open one earns the given credit.
+// The weighted mean over the preferences, supposing that the open ones earn this much in all.
 // Someone who has no preferences is content with anyone.
-fn mean_credit(tally: Tally, open_credit: Score) -> Score {
-  if tally.weight == 0 { perfect } else { (tally.earned + tally.open * open_credit) / tally.weight }
+fn mean_credit(tally: Tally, supposed: Int) -> Score {
+  if tally.weight == 0 { perfect } else { (tally.earned + supposed) / tally.weight }
 }
 
 pub fn combine(a: Fit, b: Fit) -> Fit {

@@ -4,14 +4,14 @@ part of scoring
 spec fn is_in_order(fit: Fit) -> Bool { fit.low <= fit.score <= fit.high }
 
 // Whether one direction's score is the weighted mean of the wisher's preferences, rounded down. A
-// missing answer counts as half met, and a broken requirement makes the score 0.
+// missing answer earns half of what the best one would, and a broken requirement makes the score 0.
 pub spec fn is_weighted_mean(fit: Fit, wisher: Profile, other: Profile) -> Bool {
   if wisher.requirements.any(wish => breaks(other, wish)) { return fit.score == 0 }
   if wisher.preferences.is_empty() { return fit.score == 10_000 }
   earned = wisher.preferences.sum(wish => earned_by(other, wish))
-  open = wisher.preferences.sum(wish => left_open_by(other, wish))
+  at_best = wisher.preferences.sum(wish => at_best_from(other, wish))
   weight = wisher.preferences.sum(wish => wish.weight)
-  fit.score * weight <= earned + open * 5000 < (fit.score + 1) * weight
+  2 * fit.score * weight <= 2 * earned + at_best < 2 * (fit.score + 1) * weight
 }
 
 proof fn harmonic_mean_rises(a: Score, b: Score, larger_a: Score, larger_b: Score) {

@@ -66,7 +66,7 @@ fn add_narrowing(edit sums: [Int], asked: Profile, judge: Judge) {
 
 fn pair_width(own_view: Fit, tally: Tally) -> Int { combine(own_view, rate(tally)).width() }
 
-// The tally as it would be once the stake's question had an answer.
+// The tally as it would be once the stake's question had an answer, as far as its range goes.
 fn suppose(tally: Tally, stake: Stake, is_met: Bool) -> Tally {
   Tally {
     is_broken: tally.is_broken or (stake.requirements > 0 and not is_met),
@@ -74,5 +74,6 @@ fn suppose(tally: Tally, stake: Stake, is_met: Bool) -> Tally {
     weight: tally.weight,
     earned: tally.earned + if is_met { stake.weight * perfect } else { 0 },
     open: tally.open - stake.weight,
+    at_best: 0,  // It has no bearing on the range.
   }
 }

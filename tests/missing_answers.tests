@@ -97,3 +97,28 @@ test "leaving a number unanswered never scores more than the best number" (seed:
   answers = List.filled_by(count, n => Answer.number(low + n))
   check_silence(:number(low, low + count - 1), wishes, answers)
 }
+
+test "the halves of several missing answers are added up before the rounding" {
+  var pool = Pool(["x", "y"].map(name => Question { name, kind: :number(0, 9) }))
+
+  // The best answers earn 3333 and 6667.
+  preferences: List<Preference> = [
+    Preference { question: "x", want: :near(11, 2) },
+    Preference { question: "y", want: :near(3342, 9999) },
+  ]
+
+  pool.add(Participant { id: "Ann", side: :first, limit: 1, preferences })
+  pool.add(Participant { id: "Cy", side: :second, limit: 1 })
+  expect pool.one_way("Ann", "Cy").score == 2500
+}
+
+test "a missing answer earns nothing if no answer could" {
+  expect scores(ann_and_cy(:pick_one(["a", "a"]), [(:none_of(["a"]), 1)])) == (0, 0)
+  expect scores(ann_and_cy(:number(0, 60), [(:between(100, 200), 1)])) == (0, 0)
+}
+
+test "the best number is found in a range as wide as an Int" {
+  (least, most) = (Int.min_value(), Int.max_value())
+  pool = ann_and_cy(:number(least, most), [(:near(least, 1 << 56), 1), (:near(7, 0), 3)])
+  expect scores(pool) == (3750, 5454)
+}
