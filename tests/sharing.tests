@@ -1,0 +1,25 @@
+// How students share out mentors, as a user sees it.
+import mutualfit { Options, Participant, Pool, Preference, Question }
+
+fn mentor(id: Str, x: Int, limit: Size = 1) -> Participant {
+  Participant { id, side: :first, limit, answers: [("x", :number(x))] }
+}
+
+fn student(id: Str, near: Int) -> Participant {
+  preference = Preference { question: "x", want: :near(near, 99) }
+  Participant { id, side: :second, limit: 1, preferences: [preference] }
+}
+
+// Each student's mentor, or "" if they have none.
+fn mentors_given(people: [Participant]) -> List<Text> {
+  var pool = Pool([Question { name: "x", kind: :number(0, 100) }])
+  for person in people { pool.add(person) }
+  lists = pool.shortlists_for(:second, Options { length: 1 })
+  lists.map(list => list.suggestions.map(it => it.id).join(" "))
+}
+
+// Ben scores 392 for Eve, and 8888 for Fay.
+test "someone whose pick was taken waits until their next is the best one left" {
+  students = [student("Dev", 0), student("Eve", 0), student("Fay", 78)]
+  expect mentors_given([mentor("Ada", 0), mentor("Ben", 98)] + students) == ["Ada", "", "Ben"]
+}
