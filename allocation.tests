@@ -175,3 +175,19 @@ test "the lists are the model's when there's little to compete for" (seed: u64) 
   firsts = allocate(scores, limits, 1, spread)
   market(scores, limits, spread).check(firsts, allocate(scores, limits, length, spread), length)
 }
+
+// Without spread, people take their best open name, so the pairs are made from the best down. There
+// are places enough for all, and every pair is allowed, so nobody is moved.
+test "nobody loses the name that they'd rather have to someone that it fits worse" (seed: u64) {
+  var rng = random.new(seed)
+  limits = List<Size>.filled_by(2 + rng.below(6), _ => 1 + rng.below(2))
+  scores =
+    List.filled_by(limits.size, _ => List.filled_by(limits.size, _ => u16(1 + rng.below(99))))
+  lists = allocate(scores, limits, 1, 0)
+  for viewer, row in scores {
+    for holder, list in lists {
+      wanted = list[0]
+      expect row[wanted] <= row[lists[viewer][0]] or row[wanted] <= scores[holder][wanted]
+    }
+  }
+}

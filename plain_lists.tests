@@ -21,33 +21,39 @@ pub fn Market.check(self, firsts: [List<Size>], lists: [List<Size>], length: Siz
 
 fn served(lists: [List<Size>]) -> Int { lists.count(list => not list.is_empty()) }
 
-// Those with the best pick open to them choose first, and a tie goes to the earlier viewer.
+// The next turn goes to whoever's best open name scores highest, and a tie to the earlier viewer.
 fn Market.after_round(self, before: [List<Size>]) -> List<List<Size>> {
-  turns = List<Size>
-    .filled_by(before.size, viewer => viewer)
-    .sorted_by(viewer => { -(@pick(before, viewer)?.worth else 0) })
-
   var lists = copy before
-  for viewer in turns {
+  var waiting = List<Size>.filled_by(before.size, viewer => viewer)
+  while waiting.find_min_by(viewer => (-(@best_open(lists, viewer) else -1), viewer)) is some(at) {
+    viewer = waiting.remove(at)
     if @pick(lists, viewer) is some(pick) { lists[viewer].push(pick.candidate) }
   }
 
   lists
 }
 
-data Offer { candidate: Size, worth: Int }
+data Offer { candidate: Size, score: Int, worth: Int }
 
-fn Market.pick(self, lists: [List<Size>], viewer: Size) -> Offer? {
+fn Market.best_open(self, lists: [List<Size>], viewer: Size) -> Int? {
+  @open_to(lists, viewer).map(offer => offer.score).max()
+}
+
+fn Market.open_to(self, lists: [List<Size>], viewer: Size) -> List<Offer> {
   var offers = List<Offer>()
   for candidate, limit in @limits {
     score = @scores[viewer][candidate] else continue
     appearances = lists.count(list => list.has(candidate))
     if appearances < limit and not lists[viewer].has(candidate) {
-      offers.push(Offer { candidate, worth: score - @spread * appearances })
+      offers.push(Offer { candidate, score, worth: score - @spread * appearances })
     }
   }
 
-  offers.sorted_by(offer => -offer.worth).first()
+  offers
+}
+
+fn Market.pick(self, lists: [List<Size>], viewer: Size) -> Offer? {
+  @open_to(lists, viewer).sorted_by(offer => -offer.worth).first()
 }
 
 // The most viewers who can each have a name. Each search starts afresh, and remembers nothing.
