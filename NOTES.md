@@ -2,7 +2,6 @@
 
 ## Open questions about the spec
 - **Who should be moved to fill an empty list?** We move the first who can go elsewhere, which is often the one who fits the place best. One person can drop from 10,000 to 198, where another would have dropped from 9473 to 8888. The alternative is to move whoever loses least, which is slower when limits are high.
-- **Should someone whose pick was taken keep their turn?** They do. So they can take a name that scores 392 for them just before someone for whom it scores 8888. The alternative is to wait until their new pick is the best one left.
 - **Should `spread` be able to outweigh any score?** It can, since it adds up with every list. With the default, a length of 1 and two mentors who score 10,000 and 198 for everyone, 475 of 1,000 students get the worse one, though the better has room. The alternative is a cap.
 
 ## Rules that must always hold
@@ -27,7 +26,8 @@
 - Each division in a score rounds down. A direction is divided by all of its weights and rounded once, so the half that a missing answer earns isn't rounded by itself.
 - Lists needn't be mutual. Ann can be on Bo's list without Bo being on Ann's.
 - A limit counts the lists of one run. The package remembers no earlier ones.
-- The turns are set as a round begins: those with the best pick open to them then choose first. Other ties go to whoever was added first.
+- A name is *open* to me if it may be suggested to me, isn't on my list and has room.
+- Within a round, of those who haven't had their turn, the next is whoever's best open name scores highest at that moment. `spread` plays no part in that order. A tie for a turn, or between two picks, goes to whoever was added first.
 - On a list, of two equal scores the one with the higher `low` comes first, then whoever was added first.
 - Each empty list is filled by moving as few people as it takes.
 - Nobody is moved to lengthen a list that already has a name, even where that would make every list full.

@@ -40,7 +40,7 @@ pub fn allocate(
   is_long_enough = scores.all(row => row.count(score => score > 0) <= length)
   scarce = scarce_candidates(scores, limits)
   var board = Board(scores, limits, spread)
-  var picker = Picker(board)
+  var by_score = Picker(board, 0), by_worth = Picker(board, spread)
   for round in 0..length {
     invariant board.scores == old scores and board.limits == limits
     invariant every viewer, list in board.lists {
@@ -49,7 +49,7 @@ pub fn allocate(
 
     invariant round == 0 or serves_most(board.lists, board.scores, board.limits)
 
-    if not play_round(edit board, edit picker) {
+    if not play_round(edit board, edit by_score, edit by_worth) {
       if round == 0 {
         proof nobody_can_be_served(board)
       }
@@ -60,7 +60,8 @@ pub fn allocate(
     // Taking a name away from someone is worth it to fill an empty list, but not to lengthen one.
     if round == 0 {
       fill_empty_lists(edit board)
-      picker = Picker(board)
+      by_score = Picker(board, 0)
+      by_worth = Picker(board, spread)
     }
 
     // With nothing left to compete for, more rounds would only add everyone, and far more slowly.
@@ -74,9 +75,9 @@ pub fn allocate(
 }
 
 // Gives each viewer one more name, if there's one left for them. Returns whether any list grew.
-fn play_round(edit board: Board, edit picker: Picker) -> Bool {
-  proved require picker.describes(board)
-  claim picker.describes(board)
+fn play_round(edit board: Board, edit by_score: Picker, edit by_worth: Picker) -> Bool {
+  proved require by_score.describes(board), by_worth.describes(board)
+  claim by_score.describes(board) and by_worth.describes(board)
   claim board.scores == old board.scores and board.limits == old board.limits
   claim served(board.lists) >= served(old board.lists)
   claim every viewer, list in board.lists {
@@ -88,47 +89,29 @@ fn play_round(edit board: Board, edit picker: Picker) -> Bool {
     }
   }
 
-  // Those with the most to gain go first, so a scarce candidate tends to go where they fit best.
-  var turns = List<Pick>()
+  // Whoever's best open name scores highest goes next, so a scarce candidate tends to go where they
+  // fit best. Each viewer who is waiting has that name here, as of when it was last looked up.
+  var turns = Heap<Pick>()
   for viewer in 0..board.lists.size {
-    invariant turns.all_distinct(turn => turn.viewer)
-      and every turn in turns { turn.viewer < viewer }
-
-    if picker.best_pick(board, viewer) is some(pick) { turns.push(pick) }
+    if by_score.best_pick(board, viewer) is some(top) { turns.push(top, goes_before) }
   }
 
-  turns.sort_by_int(pick => -pick.worth)
-
-  prove turns.all_distinct(turn => turn.viewer)
-  prove every viewer in 0..board.lists.size {
-    board.is_stuck(viewer) or any turn in turns { turn.viewer == viewer }
-  }
-
-  for at, turn in turns {
-    invariant picker.describes(board)
-    invariant board.scores == old board.scores and board.limits == old board.limits
-    invariant every viewer in 0..board.lists.size {
-      if (old board).is_stuck(viewer) { board.is_stuck(viewer) }
+  has_turns = not turns.is_empty()
+  while turns.pop(goes_before) is some(turn) {
+    // Earlier turns may have filled that name. The next can't score more, so it can be found late.
+    top = by_score.best_pick(board, turn.viewer) else continue
+    if top.worth < turn.worth {
+      turns.push(top, goes_before)
+    } else if by_worth.best_pick(board, turn.viewer) is some(pick) {
+      board.add(pick.viewer, pick.candidate)
     }
-
-    invariant every viewer, list in board.lists {
-      spec was = (old board.lists)[viewer].size
-      if turns[..at].any(done => done.viewer == viewer) {
-        if list.size == was + 1 {
-          not (old board).is_stuck(viewer)
-        } else {
-          list.size == was and board.is_stuck(viewer)
-        }
-      } else {
-        list.size == was
-      }
-    }
-
-    // Earlier turns may have filled or devalued the candidate that this viewer had in mind.
-    if picker.best_pick(board, turn.viewer) is some(pick) { board.add(pick.viewer, pick.candidate) }
   }
 
-  not turns.is_empty()
+  has_turns
+}
+
+fn goes_before(a: Pick, b: Pick) -> Bool {
+  a.worth > b.worth or (a.worth == b.worth and a.viewer < b.viewer)
 }
 
 // The candidates who have fewer places than there are viewers who could have them.
@@ -155,7 +138,7 @@ fn add_the_rest(edit board: Board, length: Size) {
 
   for viewer in 0..board.lists.size {
     for candidate in 0..board.limits.size {
-      if board.lists[viewer].size < length and board.offer(viewer, candidate) is not none {
+      if board.lists[viewer].size < length and board.offer(viewer, candidate, 0) is not none {
         board.add(viewer, candidate)
       }
     }

@@ -61,38 +61,38 @@ pub fn Board.has_room(self, candidate: Size) -> Bool {
 }
 
 // What a candidate is worth as the next on a viewer's list, or none if they can't be added to it.
-pub fn Board.offer(self, viewer: Size, candidate: Size) -> Pick? {
+pub fn Board.offer(self, viewer: Size, candidate: Size, spread: Score) -> Pick? {
   proved require viewer < @lists.size, candidate < @limits.size
   claim (result is not none) == @can_add(viewer, candidate)
   claim if result is some(pick) {
     pick.viewer == viewer
       and pick.candidate == candidate
-      and pick.worth == @worth(viewer, candidate)
+      and pick.worth == @worth(viewer, candidate, spread)
   }
 
   score = @scores[viewer][candidate]
   if score == 0 or not @has_room(candidate) or @listed[viewer].has(candidate) { return none }
-  Pick { viewer, candidate, worth: Int(score) - @spread * @audiences[candidate].size }
+  Pick { viewer, candidate, worth: Int(score) - spread * @audiences[candidate].size }
 }
 
 // The candidate who would be worth the most as the next on a viewer's list. A tie goes to the
 // first.
 pub fn Board.best_pick(self, viewer: Size) -> Pick? {
   proved require viewer < @lists.size
-  claim @is_open(viewer, result) and @is_unbeaten(viewer, result, 0, @limits.size)
+  claim @is_open(viewer, result, @spread) and @is_unbeaten(viewer, result, @spread, 0, @limits.size)
 
-  @best_pick_among(viewer, 0, @limits.size)
+  @best_pick_among(viewer, @spread, 0, @limits.size)
 }
 
-// The same, of the candidates in from..to.
-pub fn Board.best_pick_among(self, viewer: Size, from: Size, to: Size) -> Pick? {
+// The same, of the candidates in from..to and with any spread.
+pub fn Board.best_pick_among(self, viewer: Size, spread: Score, from: Size, to: Size) -> Pick? {
   proved require viewer < @lists.size, from <= to <= @limits.size
   claim if result is some(pick) { from <= pick.candidate < to }
-  claim @is_open(viewer, result) and @is_unbeaten(viewer, result, from, to)
+  claim @is_open(viewer, result, spread) and @is_unbeaten(viewer, result, spread, from, to)
 
   var best: Pick? = none
   for candidate in from..to {
-    if @offer(viewer, candidate) is some(pick) and pick.beats(best) { best = pick }
+    if @offer(viewer, candidate, spread) is some(pick) and pick.beats(best) { best = pick }
   }
 
   best
@@ -136,24 +136,32 @@ pub spec fn Board.can_add(self, viewer: Size, candidate: Int) -> Bool {
     and not @lists[viewer].has(candidate)
 }
 
-pub spec fn Board.worth(self, viewer: Size, candidate: Int) -> Int {
-  @scores[viewer][candidate] - @spread * @audiences[candidate].size
+pub spec fn Board.worth(self, viewer: Size, candidate: Int, spread: Int) -> Int {
+  @scores[viewer][candidate] - spread * @audiences[candidate].size
 }
 
 // Whether the pick, if there is one, can be added to this viewer's list and is worth what it says.
-pub spec fn Board.is_open(self, viewer: Size, pick: Pick?) -> Bool {
+pub spec fn Board.is_open(self, viewer: Size, pick: Pick?, spread: Int) -> Bool {
   if pick is some(it) {
     it.viewer == viewer
       and @can_add(viewer, it.candidate)
-      and it.worth == @worth(viewer, it.candidate)
+      and it.worth == @worth(viewer, it.candidate, spread)
   }
 }
 
 // Whether nobody in from..to who can be added is worth more than the pick, or ties and is earlier.
-pub spec fn Board.is_unbeaten(self, viewer: Size, pick: Pick?, from: Int, to: Int) -> Bool {
+pub spec fn Board.is_unbeaten(
+  self,
+  viewer: Size,
+  pick: Pick?,
+  spread: Int,
+  from: Int,
+  to: Int,
+) -> Bool {
   every candidate in from..to {
     if @can_add(viewer, candidate) {
-      pick is some(it) and @worth(viewer, candidate) + Int(candidate < it.candidate) <= it.worth
+      pick is some(it)
+        and @worth(viewer, candidate, spread) + Int(candidate < it.candidate) <= it.worth
     }
   }
 }
