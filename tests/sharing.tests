@@ -23,3 +23,22 @@ test "someone whose pick was taken waits until their next is the best one left" 
   students = [student("Dev", 0), student("Eve", 0), student("Fay", 78)]
   expect mentors_given([mentor("Ada", 0), mentor("Ben", 98)] + students) == ["Ada", "", "Ben"]
 }
+
+// How many of 1,000 students, all near 0, get Ada and how many get Ben.
+fn shares(ada_limit: Size, ben_x: Int) -> (Int, Int) {
+  mentors = [mentor("Ada", 0, ada_limit), mentor("Ben", ben_x, 1000)]
+  given = mentors_given(mentors + List.filled_by(1000, n => student("{n}", 0)))
+  (given.count(id => id == "Ada"), given.count(id => id == "Ben"))
+}
+
+// Ada scores 10,000, and Ben 198.
+test "nobody gets a poor mentor while a good one has room" {
+  expect shares(1000, 99) == (1000, 0)
+  expect shares(600, 99) == (600, 400)
+}
+
+// Ben scores 8023, and then 7951.
+test "mentors share any number of students if they're within ten times the spread" {
+  expect shares(1000, 33) == (505, 495)
+  expect shares(1000, 34) == (1000, 0)
+}
