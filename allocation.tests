@@ -191,3 +191,22 @@ test "nobody loses the name that they'd rather have to someone that it fits wors
     }
   }
 }
+
+// The viewers nearly agree, and are so many that the spread on a favorite passes ten steps.
+test "the lists are the model's when a crowd wants the same few" (seed: u64) {
+  var rng = random.new(seed)
+  limits = List<Size>.filled_by(2 + rng.below(4), _ => rng.below(30))
+  merits = limits.map(_ => 1 + rng.below(30))
+  scores = List.filled_by(12 + rng.below(14), _ => {
+    merits.map(merit => if rng.below(8) == 0 { 0 } else { u16(merit + rng.below(3)) })
+  })
+
+  (length, spread) = (1 + rng.below(3), rng.below(3))
+  firsts = allocate(scores, limits, 1, spread)
+  market(scores, limits, spread).check(firsts, allocate(scores, limits, length, spread), length)
+}
+
+test "a name that's exactly ten times the spread below the best can still be picked" {
+  expect allocate(List.filled(12, [3000, 1000]), [12, 12], 1, 200).last() == [1]
+  expect allocate(List.filled(12, [3000, 999]), [12, 12], 1, 200).last() == [0]
+}

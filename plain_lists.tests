@@ -5,6 +5,12 @@ pub data Market { scores: List<List<Int?>>, limits: List<Size>, spread: Int }
 
 // Checks the lists that were built at a length of 1, and those that were built at the given length.
 pub fn Market.check(self, firsts: [List<Size>], lists: [List<Size>], length: Size) {
+  // However the names were chosen, none is far worse than one that the viewer could still have.
+  for viewer, list in lists {
+    best = @best_open(lists, viewer) else continue
+    expect list.all(name => @scores[viewer][name] is some(score) and best - score <= 10 * @spread)
+  }
+
   // If the first round serves as many as can be served, nobody is moved. Otherwise the moves make
   // up the difference, and cost nobody their only name.
   unmoved = @after_round(List.filled(@scores.size, List<Size>()))
@@ -53,7 +59,9 @@ fn Market.open_to(self, lists: [List<Size>], viewer: Size) -> List<Offer> {
 }
 
 fn Market.pick(self, lists: [List<Size>], viewer: Size) -> Offer? {
-  @open_to(lists, viewer).sorted_by(offer => -offer.worth).first()
+  best = try @best_open(lists, viewer)
+  close = @open_to(lists, viewer).filter(offer => best - offer.score <= 10 * @spread)
+  close.sorted_by(offer => -offer.worth).first()
 }
 
 // The most viewers who can each have a name. Each search starts afresh, and remembers nothing.
