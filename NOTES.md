@@ -2,7 +2,6 @@
 
 ## Open questions about the spec
 - **Who should be moved to fill an empty list?** We move the first who can go elsewhere, which is often the one who fits the place best. One person can drop from 10,000 to 198, where another would have dropped from 9473 to 8888. The alternative is to move whoever loses least, which is slower when limits are high.
-- **Should `spread` be able to outweigh any score?** It can, since it adds up with every list. With the default, a length of 1 and two mentors who score 10,000 and 198 for everyone, 475 of 1,000 students get the worse one, though the better has room. The alternative is a cap.
 
 ## Rules that must always hold
 1. I'm never suggested someone who breaks one of my firm requirements, or whose firm requirement I break.
@@ -12,6 +11,7 @@
 5. A pair that suits only one of us scores low.
 6. As many of us as the limits allow get at least one name, and my list is short only if everyone else that I could be suggested is at their limit.
 7. In an `:eligible` pair, leaving a `:pick_one` or `:number` question unanswered never scores more than my best possible answer to it would.
+8. Nobody on my list scores more than ten times `spread` below someone who could be suggested to me, isn't on it and still has room.
 
 ## Other rules
 - Someone with no preferences is fully content with anyone who meets their requirements.

@@ -69,7 +69,7 @@ Any wish can be a firm `Requirement`, or a `Preference` with a weight from 1 to 
 |-|-|-|
 | `length` | 5 | The most names on a list. |
 | `min_score` | 1 | Pairs that score less aren't suggested. |
-| `spread` | 200 | In choosing a name, each list that it's already on counts this much against its score. |
+| `spread` | 200 | In choosing a name, each list that it's already on counts this much against its score. The choice is only among the open names that score at most ten times this below the best open one. |
 
 Time and memory grow with the number of pairs. With ten preferences each, all the lists took about 1 s for 1,000 people a side, and 30 s and 110 MB for 5,000. `next_question()` takes nearly as long, and the calls about one person look only at that person's pairs.
 

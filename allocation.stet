@@ -1,6 +1,6 @@
 // Decides who goes on whose list. The lists grow in rounds of one name each, so that nobody uses up
 // the best candidates before the others have had a turn.
-import ./board { Board, Pick, has_no_repeats, is_allowed, served, serves_most }
+import ./board { Board, Pick, by_score, has_no_repeats, is_allowed, served, serves_most }
 import ./criteria { Score }
 import ./picker { Picker }
 import ./rescue { fill_empty_lists }
@@ -40,7 +40,7 @@ pub fn allocate(
   is_long_enough = scores.all(row => row.count(score => score > 0) <= length)
   scarce = scarce_candidates(scores, limits)
   var board = Board(scores, limits, spread)
-  var by_score = Picker(board, 0), by_worth = Picker(board, spread)
+  var picker = Picker(board)
   for round in 0..length {
     invariant board.scores == old scores and board.limits == limits
     invariant every viewer, list in board.lists {
@@ -49,7 +49,7 @@ pub fn allocate(
 
     invariant round == 0 or serves_most(board.lists, board.scores, board.limits)
 
-    if not play_round(edit board, edit by_score, edit by_worth) {
+    if not play_round(edit board, edit picker) {
       if round == 0 {
         proof nobody_can_be_served(board)
       }
@@ -60,8 +60,7 @@ pub fn allocate(
     // Taking a name away from someone is worth it to fill an empty list, but not to lengthen one.
     if round == 0 {
       fill_empty_lists(edit board)
-      by_score = Picker(board, 0)
-      by_worth = Picker(board, spread)
+      picker = Picker(board)
     }
 
     // With nothing left to compete for, more rounds would only add everyone, and far more slowly.
@@ -75,9 +74,9 @@ pub fn allocate(
 }
 
 // Gives each viewer one more name, if there's one left for them. Returns whether any list grew.
-fn play_round(edit board: Board, edit by_score: Picker, edit by_worth: Picker) -> Bool {
-  proved require by_score.describes(board), by_worth.describes(board)
-  claim by_score.describes(board) and by_worth.describes(board)
+fn play_round(edit board: Board, edit picker: Picker) -> Bool {
+  proved require picker.describes(board)
+  claim picker.describes(board)
   claim board.scores == old board.scores and board.limits == old board.limits
   claim served(board.lists) >= served(old board.lists)
   claim every viewer, list in board.lists {
@@ -93,16 +92,16 @@ fn play_round(edit board: Board, edit by_score: Picker, edit by_worth: Picker) -
   // fit best. Each viewer who is waiting has that name here, as of when it was last looked up.
   var turns = Heap<Pick>()
   for viewer in 0..board.lists.size {
-    if by_score.best_pick(board, viewer) is some(top) { turns.push(top, goes_before) }
+    if picker.top_pick(board, viewer) is some(top) { turns.push(top, goes_before) }
   }
 
   has_turns = not turns.is_empty()
   while turns.pop(goes_before) is some(turn) {
     // Earlier turns may have filled that name. The next can't score more, so it can be found late.
-    top = by_score.best_pick(board, turn.viewer) else continue
+    top = picker.top_pick(board, turn.viewer) else continue
     if top.worth < turn.worth {
       turns.push(top, goes_before)
-    } else if by_worth.best_pick(board, turn.viewer) is some(pick) {
+    } else if picker.best_pick(board, turn.viewer) is some(pick) {
       board.add(pick.viewer, pick.candidate)
     }
   }
@@ -138,7 +137,8 @@ fn add_the_rest(edit board: Board, length: Size) {
 
   for viewer in 0..board.lists.size {
     for candidate in 0..board.limits.size {
-      if board.lists[viewer].size < length and board.offer(viewer, candidate, 0) is not none {
+      if board.lists[viewer].size < length
+          and board.offer(viewer, candidate, by_score) is not none {
         board.add(viewer, candidate)
       }
     }

@@ -37,6 +37,14 @@ pub type Board {
     every candidate: Size { @listed[viewer].has(candidate) == list.has(candidate) }
   }
 
+// What a viewer goes by in a pick. They pass over anyone who scores less than the floor.
+pub data Terms { spread: Score, floor: Floor }
+
+pub type Floor = Int where it >= 1
+
+// On these terms, the best pick is the open name that scores highest, and is worth just its score.
+pub const by_score = Terms { spread: 0, floor: 1 }
+
 pub data Pick { viewer: Size, candidate: Size, worth: Int }
 
 // Of two picks that are worth the same, the earlier candidate wins. Any pick beats none.
@@ -60,39 +68,49 @@ pub fn Board.has_room(self, candidate: Size) -> Bool {
   @audiences[candidate].size < @limits[candidate]
 }
 
-// What a candidate is worth as the next on a viewer's list, or none if they can't be added to it.
-pub fn Board.offer(self, viewer: Size, candidate: Size, spread: Score) -> Pick? {
+// What a candidate is worth as the next on a viewer's list, or none if they can't be picked.
+pub fn Board.offer(self, viewer: Size, candidate: Size, terms: Terms) -> Pick? {
   proved require viewer < @lists.size, candidate < @limits.size
-  claim (result is not none) == @can_add(viewer, candidate)
+  claim (result is not none) == @can_pick(viewer, candidate, terms)
   claim if result is some(pick) {
     pick.viewer == viewer
       and pick.candidate == candidate
-      and pick.worth == @worth(viewer, candidate, spread)
+      and pick.worth == @worth(viewer, candidate, terms)
   }
 
-  score = @scores[viewer][candidate]
-  if score == 0 or not @has_room(candidate) or @listed[viewer].has(candidate) { return none }
-  Pick { viewer, candidate, worth: Int(score) - spread * @audiences[candidate].size }
+  score = Int(@scores[viewer][candidate])
+  if score < terms.floor or not @has_room(candidate) or @listed[viewer].has(candidate) {
+    return none
+  }
+
+  Pick { viewer, candidate, worth: score - terms.spread * @audiences[candidate].size }
 }
 
-// The candidate who would be worth the most as the next on a viewer's list. A tie goes to the
-// first.
+// The terms for a viewer whose best open name has this score. The floor keeps the spread from
+// outweighing a far better fit.
+pub fn Board.terms_under(self, top_score: Int) -> Terms {
+  Terms { spread: @spread, floor: max(1, top_score - 10 * @spread) }
+}
+
+// The candidate who would be worth the most as the next on a viewer's list, of those who score
+// nearly as well as their best open name. A tie goes to the first.
 pub fn Board.best_pick(self, viewer: Size) -> Pick? {
   proved require viewer < @lists.size
-  claim @is_open(viewer, result, @spread) and @is_unbeaten(viewer, result, @spread, 0, @limits.size)
+  claim @is_best_pick(viewer, result)
 
-  @best_pick_among(viewer, @spread, 0, @limits.size)
+  top = try @best_pick_among(viewer, by_score, 0, @limits.size)
+  @best_pick_among(viewer, @terms_under(top.worth), 0, @limits.size)
 }
 
-// The same, of the candidates in from..to and with any spread.
-pub fn Board.best_pick_among(self, viewer: Size, spread: Score, from: Size, to: Size) -> Pick? {
+// The best pick on these terms, of the candidates in from..to.
+pub fn Board.best_pick_among(self, viewer: Size, terms: Terms, from: Size, to: Size) -> Pick? {
   proved require viewer < @lists.size, from <= to <= @limits.size
   claim if result is some(pick) { from <= pick.candidate < to }
-  claim @is_open(viewer, result, spread) and @is_unbeaten(viewer, result, spread, from, to)
+  claim @is_open(viewer, result, terms) and @is_unbeaten(viewer, result, terms, from, to)
 
   var best: Pick? = none
   for candidate in from..to {
-    if @offer(viewer, candidate, spread) is some(pick) and pick.beats(best) { best = pick }
+    if @offer(viewer, candidate, terms) is some(pick) and pick.beats(best) { best = pick }
   }
 
   best
@@ -136,34 +154,60 @@ pub spec fn Board.can_add(self, viewer: Size, candidate: Int) -> Bool {
     and not @lists[viewer].has(candidate)
 }
 
-pub spec fn Board.worth(self, viewer: Size, candidate: Int, spread: Int) -> Int {
-  @scores[viewer][candidate] - spread * @audiences[candidate].size
+pub spec fn Board.can_pick(self, viewer: Size, candidate: Int, terms: Terms) -> Bool {
+  @can_add(viewer, candidate) and @scores[viewer][candidate] >= terms.floor
 }
 
-// Whether the pick, if there is one, can be added to this viewer's list and is worth what it says.
-pub spec fn Board.is_open(self, viewer: Size, pick: Pick?, spread: Int) -> Bool {
+pub spec fn Board.worth(self, viewer: Size, candidate: Int, terms: Terms) -> Int {
+  @scores[viewer][candidate] - terms.spread * @audiences[candidate].size
+}
+
+// Whether the pick, if there is one, is open to this viewer on these terms and worth what it says.
+pub spec fn Board.is_open(self, viewer: Size, pick: Pick?, terms: Terms) -> Bool {
   if pick is some(it) {
     it.viewer == viewer
-      and @can_add(viewer, it.candidate)
-      and it.worth == @worth(viewer, it.candidate, spread)
+      and @can_pick(viewer, it.candidate, terms)
+      and it.worth == @worth(viewer, it.candidate, terms)
   }
 }
 
-// Whether nobody in from..to who can be added is worth more than the pick, or ties and is earlier.
+// Whether nobody in from..to who can be picked is worth more than the pick, or ties and is earlier.
 pub spec fn Board.is_unbeaten(
   self,
   viewer: Size,
   pick: Pick?,
-  spread: Int,
+  terms: Terms,
   from: Int,
   to: Int,
 ) -> Bool {
   every candidate in from..to {
-    if @can_add(viewer, candidate) {
+    if @can_pick(viewer, candidate, terms) {
       pick is some(it)
-        and @worth(viewer, candidate, spread) + Int(candidate < it.candidate) <= it.worth
+        and @worth(viewer, candidate, terms) + Int(candidate < it.candidate) <= it.worth
     }
   }
+}
+
+// Whether the candidate scores at most ten times the spread below each of the viewer's open names.
+pub spec fn Board.is_close(self, viewer: Size, candidate: Int) -> Bool {
+  every other in 0..@limits.size {
+    if @can_add(viewer, other) {
+      @scores[viewer][other] - @scores[viewer][candidate] <= 10 * @spread
+    }
+  }
+}
+
+// Whether the pick is the one that's worth the most of the open names that are close to the best.
+pub spec fn Board.is_best_pick(self, viewer: Size, pick: Pick?) -> Bool {
+  it = pick else return @is_stuck(viewer)
+  terms = Terms { spread: @spread, floor: 1 }
+  @is_open(viewer, it, terms)
+    and @is_close(viewer, it.candidate)
+    and every candidate in 0..@limits.size {
+      if @can_add(viewer, candidate) and @is_close(viewer, candidate) {
+        @worth(viewer, candidate, terms) + Int(candidate < it.candidate) <= it.worth
+      }
+    }
 }
 
 // Whether nobody can be added to the viewer's list.

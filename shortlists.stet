@@ -6,7 +6,8 @@ pub data Options {
   length: Size = 5,
   // Pairs that score less aren't suggested. The default leaves out only those that score 0.
   min_score: Score = 1,
-  // In choosing a name, each list that it's already on counts this much against its score.
+  // In choosing a name, each list that it's already on counts this much against its score. The
+  // choice is only among the open names that score at most ten times this below the best open one.
   spread: Score = 200,
 }
 
