@@ -1,5 +1,5 @@
 // How students share out mentors, as a user sees it.
-import mutualfit { Options, Participant, Pool, Preference, Question }
+import mutualfit { Options, Participant, Pool, Preference, Question, Requirement }
 
 fn mentor(id: Str, x: Int, limit: Size = 1) -> Participant {
   Participant { id, side: :first, limit, answers: [("x", :number(x))] }
@@ -41,4 +41,26 @@ test "nobody gets a poor mentor while a good one has room" {
 test "mentors share any number of students if they're within ten times the spread" {
   expect shares(1000, 33) == (505, 495)
   expect shares(1000, 34) == (1000, 0)
+}
+
+// Dev and Eve fill Ada's two places, and Fay can have nobody else.
+fn after_making_room(dev_near: Int, eve_near: Int) -> List<Text> {
+  only_ada = Requirement { question: "x", want: :between(0, 50) }
+  mentors_given([
+    mentor("Ada", 0, 2),
+    mentor("Ben", 99),
+    student("Dev", dev_near),
+    student("Eve", eve_near),
+    Participant { ..student("Fay", 45), requirements: [only_ada] },
+  ])
+}
+
+// Near 0, the move is from 10,000 to 198. Near 40, it's from 7500 to 5815.
+test "whoever loses least is moved to fill an empty list" {
+  expect after_making_room(0, 40) == ["Ada", "Ben", "Ada"]
+  expect after_making_room(40, 0) == ["Ben", "Ada", "Ada"]
+}
+
+test "of two who would lose the same, the one who was added last is moved" {
+  expect after_making_room(0, 0) == ["Ada", "Ben", "Ada"]
 }
