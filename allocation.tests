@@ -210,3 +210,32 @@ test "a name that's exactly ten times the spread below the best can still be pic
   expect allocate(List.filled(12, [3000, 1000]), [12, 12], 1, 200).last() == [1]
   expect allocate(List.filled(12, [3000, 999]), [12, 12], 1, 200).last() == [0]
 }
+
+// The last viewers can only have the first candidate, whom the first viewers fill. Its
+// holders have several others to go to, of whom the spread may favor one that scores less.
+test "the lists are the model's when many could be moved" (seed: u64) {
+  var rng = random.new(seed)
+  limits = List<Size>.filled_by(2 + rng.below(4), _ => 2 + rng.below(5))
+  scores = List.filled_by(limits.sum(), viewer => {
+    List.filled_by(limits.size, candidate => {
+      is_barred = candidate > 0 and (viewer >= limits.sum() - 3 or rng.below(3) == 0)
+      if is_barred {
+        0
+      } else {
+        u16(1 + rng.below(6) + if candidate == 0 and viewer < limits[0] { 9 } else { 0 })
+      }
+    })
+  })
+
+  spread = rng.below(3)
+  firsts = allocate(scores, limits, 1, spread)
+  market(scores, limits, spread).check(firsts, allocate(scores, limits, 2, spread), 2)
+}
+
+// Viewer 0 has to leave candidate 0 for candidate 1, so viewer 1 or 2 has to go on to candidate 2.
+test "the last to move in a longer chain is whoever loses least" {
+  for (other, expected) in [(699, [1, 2, 1, 0]), (700, [1, 1, 2, 0])] {
+    scores: List<List<u16>> = [[900, 500, 0], [0, 800, 600], [0, 900, u16(other)], [400, 0, 0]]
+    expect allocate(scores, [1, 2, 1], 1, 0).map(list => Int(list[0])) == expected
+  }
+}

@@ -18,6 +18,7 @@ pub fn Market.check(self, firsts: [List<Size>], lists: [List<Size>], length: Siz
   expect served(firsts) == most
   expect served(unmoved) < most or firsts == unmoved
   expect every viewer, list in firsts { unmoved[viewer].size <= list.size <= 1 }
+  expect @after_moves(unmoved).has(copy firsts)
 
   // The later rounds only add names.
   var expected = firsts.map(list => copy list.first_items(length))
@@ -62,6 +63,80 @@ fn Market.pick(self, lists: [List<Size>], viewer: Size) -> Offer? {
   best = try @best_open(lists, viewer)
   close = @open_to(lists, viewer).filter(offer => best - offer.score <= 10 * @spread)
   close.sorted_by(offer => -offer.worth).first()
+}
+
+// Every way that the empty lists could be filled. The rules leave a choice only where several moves
+// are needed, and several chains are equally short.
+fn Market.after_moves(self, unmoved: [List<Size>]) -> Set<List<List<Size>>> {
+  var outcomes = Set.of([copy unmoved])
+  for viewer in 0..unmoved.size {
+    if not unmoved[viewer].is_empty() { continue }
+    outcomes = Set.of(outcomes.keys().flat_map(lists => @ways_to_fill(lists, viewer)))
+  }
+
+  outcomes
+}
+
+// The viewer gets the best of the names that take the fewest moves to free.
+fn Market.ways_to_fill(self, lists: [List<Size>], viewer: Size) -> List<List<List<Size>>> {
+  moves = @moves_to_free(lists)
+  names = moves.keys().filter(name => @scores[viewer][name] is not none)
+  name = names.min_by(it => (moves[it], -@score(viewer, it), it)) else return [copy lists]
+  @ways_to_give(lists, viewer, name, moves)
+}
+
+fn Market.ways_to_give(
+  self,
+  lists: [List<Size>],
+  viewer: Size,
+  name: Size,
+  moves: Map<Size, Int>,
+) -> List<List<List<Size>>> {
+  holders = List<Size>.filled_by(lists.size, it => it).filter(it => lists[it].has(name))
+  var ways = List<List<List<Size>>>()
+  if moves[name] == 1 {
+    picks = holders.filter_map(holder => (holder, (try @pick(lists, holder)).candidate))
+    (mover, next) = picks.min_by(
+      ((holder, pick)) => (@score(holder, name) - @score(holder, pick), -holder)
+    ) else panic("someone can move")
+    ways.push(copy lists)
+    ways[0][mover] = [next]
+  } else {
+    for holder in holders {
+      for next, count in moves {
+        if count == moves[name] - 1 and @scores[holder][next] is not none {
+          ways.append(@ways_to_give(lists, holder, next, moves))
+        }
+      }
+    }
+  }
+
+  for edit way in ways { way[viewer] = [name] }
+  ways
+}
+
+// For each name that someone holds, the fewest moves that would free a place, if any would.
+fn Market.moves_to_free(self, lists: [List<Size>]) -> Map<Size, Int> {
+  var moves = Map<Size, Int>()
+  for count in 1..=lists.size {
+    nearer = moves.keys()
+    for holder, list in lists {
+      held = list.first() else continue
+      if moves.has(held) { continue }
+      if @best_open(lists, holder) is not none
+          or nearer.any(it => @scores[holder][it] is not none) {
+        moves[held] = count
+      }
+    }
+
+    if moves.size == nearer.size { break }
+  }
+
+  moves
+}
+
+fn Market.score(self, viewer: Size, name: Size) -> Int {
+  @scores[viewer][name] else panic("the pair can't be suggested")
 }
 
 // The most viewers who can each have a name. Each search starts afresh, and remembers nothing.
