@@ -1,7 +1,7 @@
 # Notes
 
 ## Open questions about the spec
-- **Who should be moved to fill an empty list?** We move the first who can go elsewhere, which is often the one who fits the place best. One person can drop from 10,000 to 198, where another would have dropped from 9473 to 8888. The alternative is to move whoever loses least, which is slower when limits are high.
+None.
 
 ## Rules that must always hold
 1. I'm never suggested someone who breaks one of my firm requirements, or whose firm requirement I break.
@@ -29,7 +29,9 @@
 - A name is *open* to me if it may be suggested to me, isn't on my list and has room.
 - Within a round, of those who haven't had their turn, the next is whoever's best open name scores highest at that moment. `spread` plays no part in that order. A tie for a turn, or between two picks, goes to whoever was added first.
 - On a list, of two equal scores the one with the higher `low` comes first, then whoever was added first.
-- Each empty list is filled by moving as few people as it takes.
+- Empty lists are taken in the order that people were added. Each is filled by moving as few people as it takes, and gets the best name that so few moves can free.
+- Of those who hold that name and have another open, the one who loses the least score by taking their own next pick is moved. On a tie, it's whoever was added last.
+- Where it takes more moves, the last to move is chosen in the same way, among the holders of the last name in the chain. Of equally short chains to the same name, the first that's found is used, whatever it costs.
 - Nobody is moved to lengthen a list that already has a name, even where that would make every list full.
 - Between equally good questions, the first side wins, then whoever was added first, then the question declared first.
 - Someone who is removed and added again counts as added last.

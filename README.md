@@ -62,7 +62,7 @@ Any wish can be a firm `Requirement`, or a `Preference` with a weight from 1 to 
 - **Scores** run from 0 to 10,000. One direction is the weighted mean of that person's preferences. The pair's score is the harmonic mean of the two, so 100% one way and 10% the other make 18%.
 - **A missing answer** counts as missed in `low` and as met in `high`. In `score` it earns half of the most that one answer could earn from all of the wisher's preferences on that question. For a `:number`, that's the best of the question's ends, and the `:between` ends and `:near` targets that lie between them. For a `:pick_many` it's every preference met in full, even if they conflict, so there silence can still beat every real answer.
 - **A pair's standing** is `:ruled_out` if a requirement is broken, `:unconfirmed` if one rests on a missing answer, and otherwise `:eligible`. Only eligible pairs are suggested.
-- **Lists** grow by one name each in a round, in which the next turn goes to whoever's best open name scores highest. A name is open if it may be suggested, isn't on the list and has room. If the first round leaves someone without a name, others are moved to another candidate to make room. A list can still be short or empty when requirements or limits leave nobody.
+- **Lists** grow by one name each in a round, in which the next turn goes to whoever's best open name scores highest. A name is open if it may be suggested, isn't on the list and has room. If the first round leaves someone without a name, others are moved to another candidate to make room: as few as it takes, and of those who could give up a place for an open name, the one who loses least. A list can still be short or empty when requirements or limits leave nobody.
 - **The next question** is the one whose answer narrows the ranges most, as the mean of two cases: it meets all of the other person's wishes on that question, or none.
 
 | In `Options` | Default | Meaning |

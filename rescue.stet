@@ -142,20 +142,51 @@ fn Search.find_chain(edit self, board: Board, start: Size) -> Pick? {
       @reached.add(candidate)
       @trail = proof_only(Trail { start, candidates: @trail.candidates + [candidate] })
       prove @has_trail_beyond(board, old @reached)
+      if cheapest_move(board, candidate, edit @is_cornered) is some(pick) { return pick }
       spec queued = waiting.items()
       for seat, holder in board.audiences[candidate] {
-        invariant @describes(board)
         invariant waiting.items() == queued + board.audiences[candidate][..seat]
-        invariant every earlier in board.audiences[candidate][..seat] { board.is_cornered(earlier) }
 
-        if not @is_cornered[holder] and board.best_pick(holder) is some(pick) { return pick }
-        @is_cornered[holder] = true
         waiting.push_back(holder)
       }
     }
   }
 
   none
+}
+
+// The next pick of whichever of the candidate's holders would lose the least score by taking it. On
+// a tie, the last viewer moves.
+fn cheapest_move(board: Board, candidate: Size, edit is_cornered: List<Bool>) -> Pick? {
+  proved require board.has_first_names(), candidate < board.limits.size
+  proved require are_cornered(board, is_cornered)
+  claim never panics
+  claim are_cornered(board, is_cornered)
+  claim if result is some(pick) {
+    board.audiences[candidate].has(pick.viewer) and board.is_best_pick(pick.viewer, pick)
+  }
+
+  claim if result is none {
+    every holder in board.audiences[candidate] { board.is_cornered(holder) }
+  }
+
+  var cheapest: Pick? = none, least = (Int.max_value(), 0)
+  for holder in board.audiences[candidate] {
+    if is_cornered[holder] { continue }
+    pick = board.best_pick(holder) else {
+      is_cornered[holder] = true
+      continue
+    }
+
+    row = board.scores[holder]
+    cost = (Int(row[candidate]) - row[pick.candidate], -holder)
+    if cost < least {
+      cheapest = pick
+      least = cost
+    }
+  }
+
+  cheapest
 }
 
 // The best come first, so that the viewer gets the best one that can be freed.

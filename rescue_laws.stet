@@ -25,12 +25,15 @@ spec fn Trail.is_recorded_in(self, board: Board, wanted_by: [Size?]) -> Bool {
 // Whether `allowed` and `is_cornered` are true of the board.
 spec fn Search.describes(self, board: Board) -> Bool {
   @allowed.size == board.lists.size
-    and @is_cornered.size == board.lists.size
     and @wanted_by.size == board.limits.size
     and (every viewer, allowed in @allowed { is_set_of(allowed, board.scores[viewer]) })
-    and every viewer, is_cornered in @is_cornered {
-      if is_cornered { board.is_cornered(viewer) }
-    }
+    and are_cornered(board, @is_cornered)
+}
+
+spec fn are_cornered(board: Board, flags: [Bool]) -> Bool {
+  flags.size == board.lists.size and every viewer, is_cornered in flags {
+    if is_cornered { board.is_cornered(viewer) }
+  }
 }
 
 spec fn is_set_of(allowed: BitSet, row: [u16]) -> Bool {
