@@ -108,9 +108,15 @@ pub fn Board.best_pick_among(self, viewer: Size, terms: Terms, from: Size, to: S
   claim if result is some(pick) { from <= pick.candidate < to }
   claim @is_open(viewer, result, terms) and @is_unbeaten(viewer, result, terms, from, to)
 
-  var best: Pick? = none
+  // Nobody is worth more than their score, so most of a row can be passed over on that alone.
+  var best: Pick? = none, needed: Int = terms.floor
+  row = @scores[viewer][..to]
   for candidate in from..to {
-    if @offer(viewer, candidate, terms) is some(pick) and pick.beats(best) { best = pick }
+    if row[candidate] < needed { continue }
+    if @offer(viewer, candidate, terms) is some(pick) and pick.beats(best) {
+      best = pick
+      needed = max(needed, pick.worth + 1)
+    }
   }
 
   best
