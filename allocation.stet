@@ -1,9 +1,10 @@
 // Decides who goes on whose list. The lists grow in rounds of one name each, so that nobody uses up
 // the best candidates before the others have had a turn.
-import ./board { Board, Pick, by_score, has_no_repeats, is_allowed, served, serves_most }
+import ./board { Board, by_score, has_no_repeats, is_allowed, served, serves_most }
 import ./criteria { Score }
 import ./picker { Picker }
 import ./rescue { fill_empty_lists }
+import ./turns { Turns }
 
 // Returns the candidates for each viewer, who has a row of scores. A score of 0 bars the pair.
 pub fn allocate(
@@ -43,6 +44,7 @@ pub fn allocate(
   var picker = Picker(board)
   for round in 0..length {
     invariant board.scores == old scores and board.limits == limits
+    invariant picker.describes(board)
     invariant every viewer, list in board.lists {
       list.size == round or (list.size < round and board.is_stuck(viewer))
     }
@@ -88,29 +90,43 @@ fn play_round(edit board: Board, edit picker: Picker) -> Bool {
     }
   }
 
-  // Whoever's best open name scores highest goes next, so a scarce candidate tends to go where they
-  // fit best. Each viewer who is waiting has that name here, as of when it was last looked up.
-  var turns = Heap<Pick>()
-  for viewer in 0..board.lists.size {
-    if picker.top_pick(board, viewer) is some(top) { turns.push(top, goes_before) }
-  }
-
-  has_turns = not turns.is_empty()
-  while turns.pop(goes_before) is some(turn) {
-    // Earlier turns may have filled that name. The next can't score more, so it can be found late.
-    top = picker.top_pick(board, turn.viewer) else continue
-    if top.worth < turn.worth {
-      turns.push(top, goes_before)
-    } else if picker.best_pick(board, turn.viewer) is some(pick) {
-      board.add(pick.viewer, pick.candidate)
+  var turns = Turns(board, edit picker), has_grown = false
+  while turns.next(board, edit picker) is some(top) {
+    invariant picker.describes(board) and turns.describes(board)
+    invariant board.scores == old board.scores and board.limits == old board.limits
+    invariant every viewer, list in board.lists {
+      spec was = (old board.lists)[viewer].size
+      if turns.waits(viewer) {
+        list.size == was and not (old board).is_stuck(viewer)
+      } else if has_grown and list.size == was + 1 {
+        not (old board).is_stuck(viewer)
+      } else {
+        list.size == was and board.is_stuck(viewer)
+      }
     }
+
+    decreases turns.count()
+
+    take_turn(edit board, edit picker, top.viewer)
+    has_grown = true
   }
 
-  has_turns
+  has_grown
 }
 
-fn goes_before(a: Pick, b: Pick) -> Bool {
-  a.worth > b.worth or (a.worth == b.worth and a.viewer < b.viewer)
+fn take_turn(edit board: Board, edit picker: Picker, viewer: Size) {
+  proved require picker.describes(board), viewer < board.lists.size, not board.is_stuck(viewer)
+  claim picker.describes(board)
+  claim board.scores == old board.scores and board.limits == old board.limits
+  claim every each, list in board.lists {
+    list.size == (old board.lists)[each].size + Int(each == viewer)
+      and every candidate in 0..board.limits.size {
+        if board.can_add(each, candidate) { (old board).can_add(each, candidate) }
+      }
+  }
+
+  pick = picker.best_pick(board, viewer) else panic("the viewer has an open name")
+  board.add(viewer, pick.candidate)
 }
 
 // The candidates who have fewer places than there are viewers who could have them.

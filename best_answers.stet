@@ -7,6 +7,10 @@ import ./questionnaire { Kind, Question }
 
 // Works out each preference's `best_credit`.
 pub fn set_best_credits(edit preferences: List<Preference>, questions: [Question]) {
+  claim preferences.size == old preferences.size and every at, wish in preferences {
+    wish == Preference { ..(old preferences)[at], best_credit: wish.best_credit }
+  }
+
   var best = Map<Size, Value>()
   for question, wishes in preferences.group_by(wish => wish.question) {
     if best_answer(questions[question].kind, wishes) is some(answer) { best[question] = answer }

@@ -71,11 +71,25 @@ fn Window.terms(self, board: Board) -> Terms { Terms { spread: board.spread, flo
 // Reads each block again that has a score between the old floor and the new one.
 fn Window.lower_floor(edit self, board: Board, viewer: Size, floor: Floor) {
   proved require @describes(board, viewer), floor <= @floor
+  proved require every candidate, score in board.scores[viewer] {
+    if board.can_add(viewer, candidate) { score - floor <= 10 * board.spread }
+  }
+
+  claim @describes(board, viewer) and @floor == floor
 
   if floor == @floor { return }
   @floor = floor
   @leaders.retain(leader => @below[leader.candidate / block_size] < floor, comes_before)
   for block in 0..@below.size {
+    invariant @floor == floor and @below.size == (old @below).size
+    invariant are_leaders(@leaders.items(), board, viewer, @terms(board), 0)
+    invariant every candidate, score in board.scores[viewer] {
+      spec at = candidate / block_size
+      (score >= floor or score <= @below[at])
+        and ((at >= block and @below[at] >= floor)
+          or is_covered(@leaders.items(), board, viewer, @terms(board), candidate))
+    }
+
     if @below[block] < floor { continue }
     read_block(edit @leaders, board, viewer, @terms(board), block)
     @below[block] =
@@ -84,6 +98,8 @@ fn Window.lower_floor(edit self, board: Board, viewer: Size, floor: Floor) {
 }
 
 fn highest_under(floor: Floor, scores: [u16]) -> u16 {
+  claim every score in scores { score >= floor or score <= result }
+
   var highest: u16 = 0
   for score in scores {
     highest = max(highest, if score < floor { score } else { 0 })

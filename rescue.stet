@@ -159,7 +159,7 @@ fn Search.find_chain(edit self, board: Board, start: Size) -> Pick? {
 // a tie, the last viewer moves.
 fn cheapest_move(board: Board, candidate: Size, edit is_cornered: List<Bool>) -> Pick? {
   proved require board.has_first_names(), candidate < board.limits.size
-  proved require are_cornered(board, is_cornered)
+  proved require not board.has_room(candidate), are_cornered(board, is_cornered)
   claim never panics
   claim are_cornered(board, is_cornered)
   claim if result is some(pick) {
@@ -171,7 +171,15 @@ fn cheapest_move(board: Board, candidate: Size, edit is_cornered: List<Bool>) ->
   }
 
   var cheapest: Pick? = none, least = (Int.max_value(), 0)
-  for holder in board.audiences[candidate] {
+  for seat, holder in board.audiences[candidate] {
+    invariant are_cornered(board, is_cornered)
+    invariant if cheapest is some(pick) {
+      board.audiences[candidate].has(pick.viewer) and board.is_best_pick(pick.viewer, pick)
+    } else {
+      least.0 == Int.max_value()
+        and every earlier in board.audiences[candidate][..seat] { board.is_cornered(earlier) }
+    }
+
     if is_cornered[holder] { continue }
     pick = board.best_pick(holder) else {
       is_cornered[holder] = true
