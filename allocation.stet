@@ -35,6 +35,15 @@ pub fn allocate(
     }
   }
 
+  // Nobody on a list scores far less than someone who isn't on it and has room.
+  claim every viewer, list in result {
+    every other, limit in limits {
+      list.has(other) or result.count(each => each.has(other)) == limit or every candidate in list {
+        (old scores)[viewer][other] - (old scores)[viewer][candidate] <= 10 * spread
+      }
+    }
+  }
+
   // As many viewers as the limits allow get a name.
   claim if length > 0 { serves_most(result, old scores, limits) }
 
@@ -44,7 +53,7 @@ pub fn allocate(
   var picker = Picker(board)
   for round in 0..length {
     invariant board.scores == old scores and board.limits == limits
-    invariant picker.describes(board)
+    invariant board.spread == spread and board.has_close_names() and picker.describes(board)
     invariant every viewer, list in board.lists {
       list.size == round or (list.size < round and board.is_stuck(viewer))
     }
@@ -67,7 +76,8 @@ pub fn allocate(
 
     // With nothing left to compete for, more rounds would only add everyone, and far more slowly.
     if is_long_enough and scarce.all(candidate => not board.has_room(candidate)) {
-      add_the_rest(edit board, length)
+      add_the_rest(edit board)
+      proof lists_fit_rows(board)
       break
     }
   }
@@ -77,8 +87,8 @@ pub fn allocate(
 
 // Gives each viewer one more name, if there's one left for them. Returns whether any list grew.
 fn play_round(edit board: Board, edit picker: Picker) -> Bool {
-  proved require picker.describes(board)
-  claim picker.describes(board)
+  proved require picker.describes(board), board.has_close_names()
+  claim picker.describes(board) and board.has_close_names()
   claim board.scores == old board.scores and board.limits == old board.limits
   claim served(board.lists) >= served(old board.lists)
   claim every viewer, list in board.lists {
@@ -92,7 +102,7 @@ fn play_round(edit board: Board, edit picker: Picker) -> Bool {
 
   var turns = Turns(board, edit picker), has_grown = false
   while turns.next(board, edit picker) is some(top) {
-    invariant picker.describes(board) and turns.describes(board)
+    invariant picker.describes(board) and turns.describes(board) and board.has_close_names()
     invariant board.scores == old board.scores and board.limits == old board.limits
     invariant every viewer, list in board.lists {
       spec was = (old board.lists)[viewer].size
@@ -116,7 +126,8 @@ fn play_round(edit board: Board, edit picker: Picker) -> Bool {
 
 fn take_turn(edit board: Board, edit picker: Picker, viewer: Size) {
   proved require picker.describes(board), viewer < board.lists.size, not board.is_stuck(viewer)
-  claim picker.describes(board)
+  proved require board.has_close_names()
+  claim picker.describes(board) and board.has_close_names()
   claim board.scores == old board.scores and board.limits == old board.limits
   claim every each, list in board.lists {
     list.size == (old board.lists)[each].size + Int(each == viewer)
@@ -143,21 +154,38 @@ fn scarce_candidates(scores: [List<u16>], limits: [Size]) -> List<Size> {
 }
 
 // Fills each list in one go, without taking turns or weighing the candidates.
-fn add_the_rest(edit board: Board, length: Size) {
-  proved require every list in board.lists { list.size <= length }
+fn add_the_rest(edit board: Board) {
   claim board.scores == old board.scores and board.limits == old board.limits
   claim served(board.lists) >= served(old board.lists)
-  claim every viewer, list in board.lists {
-    list.size == length or (list.size < length and board.is_stuck(viewer))
-  }
+  claim every viewer in 0..board.lists.size { board.is_stuck(viewer) }
 
   for viewer in 0..board.lists.size {
     for candidate in 0..board.limits.size {
-      if board.lists[viewer].size < length
-          and board.offer(viewer, candidate, by_score) is not none {
-        board.add(viewer, candidate)
-      }
+      if board.offer(viewer, candidate, by_score) is not none { board.add(viewer, candidate) }
     }
+  }
+}
+
+// No list is longer than the number of candidates that its viewer could have.
+proof fn lists_fit_rows(board: Board) {
+  claim every viewer, list in board.lists {
+    list.size <= board.scores[viewer].count(score => score > 0)
+  } by {
+    list_fits_row(list, board.scores[viewer], board.limits.size)
+  }
+}
+
+proof fn list_fits_row(list: [Size], row: [u16], end: Int) {
+  require 0 <= end <= row.size, has_no_repeats(list)
+  require every candidate in list { candidate < row.size and row[candidate] > 0 }
+  claim list.count(candidate => candidate < end) <= row[..end].count(score => score > 0)
+
+  if end > 0 {
+    list_fits_row(list, row, end - 1)
+    prove list.count(candidate => candidate == end - 1) <= Int(row[end - 1] > 0)
+    prove list.count(candidate => candidate < end)
+      == list.count(candidate => candidate < end - 1)
+        + list.count(candidate => candidate == end - 1)
   }
 }
 

@@ -55,7 +55,7 @@ pub fn Pick.beats(self, rival: Pick?) -> Bool {
 
 pub fn Board.new(take scores: List<List<u16>>, take limits: List<Size>, spread: Score) -> Board {
   require every row in scores { row.size == limits.size }
-  claim result.scores == old scores and result.limits == old limits
+  claim result.scores == old scores and result.limits == old limits and result.spread == spread
   claim every list in result.lists { list.is_empty() }
 
   lists = List.filled(scores.size, List<Size>())
@@ -204,6 +204,13 @@ pub spec fn Board.is_close(self, viewer: Size, candidate: Int) -> Bool {
     if @can_add(viewer, other) {
       @scores[viewer][other] - @scores[viewer][candidate] <= 10 * @spread
     }
+  }
+}
+
+// Whether nobody on a list is far worse than someone who could still be added to it.
+pub spec fn Board.has_close_names(self) -> Bool {
+  every viewer, list in @lists {
+    every candidate in list { @is_close(viewer, candidate) }
   }
 }
 

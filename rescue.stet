@@ -22,10 +22,11 @@ type Search {
 
 // Each list has at most one name, both before and after.
 pub fn fill_empty_lists(edit board: Board) {
-  proved require board.has_first_names()
+  proved require board.has_first_names(), board.has_close_names()
   claim never panics
   claim terminates
   claim board.has_first_names() and serves_most(board.lists, board.scores, board.limits)
+  claim board.has_close_names()
   claim board.scores == old board.scores and board.limits == old board.limits
 
   var search = Search {
@@ -37,7 +38,7 @@ pub fn fill_empty_lists(edit board: Board) {
   }
 
   for viewer in 0..board.lists.size {
-    invariant board.has_first_names() and search.describes(board)
+    invariant board.has_first_names() and board.has_close_names() and search.describes(board)
     invariant are_dead_ends(board, search.reached)
 
     // Each list that stayed empty can only be served at a dead end.
@@ -48,7 +49,15 @@ pub fn fill_empty_lists(edit board: Board) {
     if not board.lists[viewer].is_empty() { continue }
     dead_ends = copy search.reached
     last_move = search.find_chain(board, viewer) else continue
+    spec before = board
     search.follow_chain(edit board, last_move)
+
+    // Each name that was given up is full again, so no name has opened to anyone.
+    prove every each in 0..board.lists.size {
+      every candidate in 0..board.limits.size {
+        if board.can_add(each, candidate) { before.can_add(each, candidate) }
+      }
+    }
 
     // The chain changed who holds what, so what this search reached has to be searched again.
     search.reached = dead_ends
@@ -81,7 +90,7 @@ fn Search.find_chain(edit self, board: Board, start: Size) -> Pick? {
   claim terminates
   claim @describes(board) and @trail.start == start and @has_trail_beyond(board, old @reached)
   claim if result is some(pick) {
-    board.can_add(pick.viewer, pick.candidate)
+    board.is_best_pick(pick.viewer, pick)
       and @trail.leads_to(board, pick.viewer, @trail.candidates.size)
   }
 
@@ -121,7 +130,7 @@ fn Search.find_chain(edit self, board: Board, start: Size) -> Pick? {
       invariant @describes(board)
         and @trail.start == start
         and @has_trail_beyond(board, old @reached)
-      invariant @trail.leads_to(board, viewer, @trail.candidates.size)
+      invariant @trail.leads_to(board, viewer, @trail.candidates.size) and board.is_cornered(viewer)
       invariant @trail.candidates.size == trail_size + at
         and (at > 0 or waiting.size == waiting_size)
       invariant every each: Size {
@@ -226,6 +235,13 @@ fn Search.follow_chain(self, edit board: Board, last_move: Pick) {
     audience.size >= (old board.audiences)[each].size
   }
 
+  // Only the last to move had an open name.
+  claim every each, list in board.lists {
+    list == (old board.lists)[each]
+      or (old board).is_cornered(each)
+      or (each == last_move.viewer and list == [last_move.candidate])
+  }
+
   // The start gets a name, and only those on the trail change theirs.
   claim @trail.start < board.lists.size and board.lists[@trail.start].size == 1
   claim every each, list in board.lists {
@@ -243,6 +259,14 @@ fn Search.follow_chain(self, edit board: Board, last_move: Pick) {
     invariant candidate == last_move.candidate or @trail.candidates.has(candidate)
     invariant every each, audience in board.audiences {
       audience.size + Int(each == candidate) >= (old board.audiences)[each].size
+    }
+
+    invariant (old board).is_cornered(viewer)
+      or (viewer == last_move.viewer and candidate == last_move.candidate)
+    invariant every each, list in board.lists {
+      list == (old board.lists)[each]
+        or (old board).is_cornered(each)
+        or (each == last_move.viewer and list == [last_move.candidate])
     }
 
     // Those who have moved are further along the trail, so nobody moves twice.

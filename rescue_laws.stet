@@ -18,6 +18,7 @@ spec fn Trail.is_recorded_in(self, board: Board, wanted_by: [Size?]) -> Bool {
     candidate < board.limits.size
       and wanted_by[candidate] is some(viewer)
       and @leads_to(board, viewer, at)
+      and board.is_cornered(viewer)
       and board.scores[viewer][candidate] > 0
   }
 }

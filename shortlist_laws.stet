@@ -37,6 +37,23 @@ spec fn are_filled(
   }
 }
 
+spec fn are_close(
+  lists: [Shortlist],
+  viewers: [Member],
+  candidates: [Member],
+  options: Options,
+) -> Bool {
+  lists.size == viewers.size and every at, list in lists {
+    every candidate in candidates {
+      if is_suggestible(viewers[at], candidate, options.min_score) {
+        list.has(candidate.id)
+          or lists.count(each => each.has(candidate.id)) == candidate.limit
+          or list.comes_close_to(viewers[at], candidate, options.spread)
+      }
+    }
+  }
+}
+
 // Whether these lists of positions, one for each viewer, could be suggested within the limits.
 spec fn is_possible(
   rival: [List<Size>],
@@ -130,6 +147,35 @@ proof fn filled_by_id(
     every id, member in pool.members {
       if list.suggestions.size != options.length and pool.may_suggest(list.id, id, options) {
         list.has(id) or lists.count(each => each.has(id)) == member.limit
+      }
+    }
+  } by {
+    eligible_as_given(pool, list.id, id)
+    if candidates.first_where(each => each.id == id) is some(candidate) {
+      prove is_suggestible(viewers[at], candidate, options.min_score)
+    }
+  }
+}
+
+proof fn close_by_id(
+  pool: Pool,
+  side: Side,
+  viewers: [Member],
+  candidates: [Member],
+  lists: [Shortlist],
+  options: Options,
+) {
+  require pool.splits_into(side, viewers, candidates),
+    are_close(lists, viewers, candidates, options)
+  require every at, list in lists { list.id == viewers[at].id }
+  claim pool.are_close(lists, options)
+
+  prove every at, list in lists {
+    every id, member in pool.members {
+      if pool.may_suggest(list.id, id, options)
+          and not list.has(id)
+          and lists.count(each => each.has(id)) < member.limit {
+        list.comes_close_to(pool.members[list.id], member, options.spread)
       }
     }
   } by {

@@ -45,6 +45,7 @@ pub fn Pool.shortlists_for(self, side: Side, options: Options = Options {}) -> L
   claim every list in result { list.keeps_to(options) }
 
   claim @are_filled(result, options)
+  claim @are_close(result, options)
 
   // However else the places were shared out, no more people would get a name.
   claim every names: List<Text?> {
@@ -60,6 +61,7 @@ pub fn Pool.shortlists_for(self, side: Side, options: Options = Options {}) -> L
   proof sound_by_id(self, side, viewers, candidates, lists)
   proof limited_by_id(self, side, viewers, candidates, lists)
   proof filled_by_id(self, side, viewers, candidates, lists, options)
+  proof close_by_id(self, side, viewers, candidates, lists, options)
   prove every names: List<Text?> {
     if options.length > 0 and @could_give(side, names, options) {
       names.count(name => name is not none) <= count_served(lists)
@@ -76,6 +78,7 @@ fn build_lists(viewers: [Member], candidates: [Member], options: Options) -> Lis
   claim are_sound(result, viewers, candidates)
   claim every list in result { list.keeps_to(options) }
   claim are_filled(result, viewers, candidates, options)
+  claim are_close(result, viewers, candidates, options)
   claim if options.length > 0 {
     is_most_served(count_served(result), viewers, candidates, options.min_score)
   }
@@ -164,6 +167,21 @@ pub spec fn Pool.are_filled(self, lists: [Shortlist], options: Options) -> Bool 
   }
 }
 
+// Whether nobody on a list scores more than ten times the spread below someone who could be on it,
+// isn't, and has room.
+pub spec fn Pool.are_close(self, lists: [Shortlist], options: Options) -> Bool {
+  opaque
+  every list in lists {
+    every id, member in @members {
+      if @may_suggest(list.id, id, options)
+          and not list.has(id)
+          and lists.count(each => each.has(id)) < member.limit {
+        list.comes_close_to(@members[list.id], member, options.spread)
+      }
+    }
+  }
+}
+
 // Whether the people on this side, in order, could each be given this name, or none.
 pub spec fn Pool.could_give(self, side: Side, names: [Text?], options: Options) -> Bool {
   opaque
@@ -183,6 +201,12 @@ pub spec fn Shortlist.keeps_to(self, options: Options) -> Bool {
     and @suggestions.all_distinct(suggestion => suggestion.id)
     and @is_in_order()
     and every suggestion in @suggestions { suggestion.fit.score >= options.min_score }
+}
+
+spec fn Shortlist.comes_close_to(self, viewer: Member, other: Member, spread: Score) -> Bool {
+  if mutual_fit(viewer.profile, other.profile) returns fit {
+    every suggestion in @suggestions { fit.score - suggestion.fit.score <= 10 * spread }
+  }
 }
 
 // The higher score comes first, and of two equal scores, the one with the higher low.
