@@ -6,7 +6,7 @@ pub module
 part shortlists, prompts, given, pool_laws, shortlist_laws
 
 import ./allocation { allocate }
-import ./best_answers { set_best_credits }
+import ./best_answers { are_attainable, attains, set_best_credits }
 import ./board { has_no_repeats, is_allowed, served }
 import ./criteria
 import ./profiles { Profile, meets_requirements }
@@ -63,6 +63,7 @@ type Member { id: Text, side: Side, limit: Size, profile: Profile, given: ProofO
 pub type Pool { form: Questionnaire, members: Map<Text, Member> }
   claim every id, member in @members { member.id == id }
   claim every _, member in @members { is_stored(@form, member.given, member.profile) }
+  claim every _, member in @members { are_attainable(member.profile.preferences, @form.questions) }
 
 pub fn Pool.new(questions: [Question]) -> Pool fails Invalid {
   claim succeeds == questionnaire.are_usable(questions)
@@ -176,6 +177,7 @@ fn Pool.check_pair(self, a: Str, b: Str) {
 fn read_profile(form: Questionnaire, participant: Participant) -> Profile {
   claim succeeds == is_valid(form, participant)
   claim if succeeds { is_stored(form, given_by(participant), result) }
+  claim if succeeds { are_attainable(result.preferences, form.questions) }
 
   var profile = Profile {}
   for at, (name, answer) in participant.answers {

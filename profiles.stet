@@ -104,6 +104,13 @@ pub spec fn at_best_from(other: Profile, wish: Preference) -> Int {
   if other.answer_to(wish.question) is none { wish.weight * wish.best_credit } else { 0 }
 }
 
+// Whether this answer to a question would earn each preference about it its best credit.
+pub spec fn earns_best(answer: Value, question: Int, preferences: [Preference]) -> Bool {
+  every wish in preferences {
+    if wish.question == question { wish.criterion.credit(answer) == wish.best_credit }
+  }
+}
+
 // Whether the other has given an answer that meets each of the wisher's requirements.
 pub spec fn meets_requirements(other: Profile, wisher: Profile) -> Bool {
   every wish in wisher.requirements {

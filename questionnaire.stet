@@ -61,6 +61,7 @@ pub type Questionnaire { pub readonly questions: List<Question>, positions: Map<
     position < @questions.size and @questions[position].name == name
   }
   claim every position, question in @questions { @positions.get(question.name) == position }
+  claim every question in @questions { question.can_be_answered() }
 
 pub fn Questionnaire.new(questions: [Question]) -> Questionnaire {
   claim succeeds == are_usable(questions)

@@ -22,14 +22,14 @@ spec fn Answer.chosen(self) -> [Text] {
 
 // What a question allows.
 
-spec fn Question.can_be_answered(self) -> Bool {
+internal spec fn Question.can_be_answered(self) -> Bool {
   match @kind {
     :pick_one(options) | :pick_many(options) => options.size > 0
     :number(low, high) => low <= high
   }
 }
 
-spec fn Question.allows_answer(self, answer: Answer) -> Bool {
+internal spec fn Question.allows_answer(self, answer: Answer) -> Bool {
   if answer is :number(number) { return @kind is :number(low, high) and low <= number <= high }
   @offers(answer.chosen()) and (@kind is :pick_many(_) or is_one_option(answer.chosen()))
 }
@@ -61,7 +61,7 @@ spec fn is_one_option(names: [Text]) -> Bool {
 
 // How answers and wishes are stored.
 
-spec fn Question.stores_answer(self, answer: Answer, value: Value) -> Bool {
+internal spec fn Question.stores_answer(self, answer: Answer, value: Value) -> Bool {
   if answer is :number(number) {
     return @kind is :number(_, _) and value is :number(stored) and stored == number
   }

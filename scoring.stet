@@ -1,9 +1,9 @@
 // Combines the two directions of a pair into one score, with a range for what's still unknown.
 part scoring_laws
 
-import ./criteria { Score, perfect }
+import ./criteria { Score, Value, perfect }
 import ./profiles {
-  Profile, Tally, at_best_from, breaks, earned_by, left_open_by, meets_requirements,
+  Profile, Tally, at_best_from, breaks, earned_by, earns_best, left_open_by, meets_requirements,
 }
 
 pub type Standing =

@@ -95,3 +95,36 @@ proof fn combine_keeps_within(same: Fit, inner: Fit, outer: Fit) {
   harmonic_mean_rises(same.low, outer.low, same.low, inner.low)
   harmonic_mean_rises(same.high, inner.high, same.high, outer.high)
 }
+
+// In an eligible pair, an answer that earns the wisher's best credits scores no less than silence.
+pub proof fn best_answer_beats_silence(
+  silent: Profile,
+  later: Profile,
+  wisher: Profile,
+  question: Size,
+  answer: Value,
+) {
+  require mutual_fit(silent, wisher).standing is :eligible
+  require silent.answer_to(question) is none, only_adds_answers(silent, later)
+  require later.answer_to(question) is some(given) and identical(given, answer)
+  require every other: Size {
+    other == question or identical(later.answer_to(other), silent.answer_to(other))
+  }
+
+  require earns_best(answer, question, wisher.preferences)
+  claim mutual_fit(silent, wisher).score <= mutual_fit(later, wisher).score
+
+  prove every wish in wisher.preferences {
+    2 * earned_by(silent, wish) + at_best_from(silent, wish)
+      <= 2 * earned_by(later, wish) + at_best_from(later, wish)
+  }
+
+  spec was = wisher.tally(silent)
+  spec now = wisher.tally(later)
+  prove 2 * was.earned + was.at_best <= 2 * now.earned + now.at_best
+  prove not now.is_broken
+  prove rate(was).score <= rate(now).score
+  spec own = rate(silent.tally(wisher)).score
+  prove own == rate(later.tally(wisher)).score
+  harmonic_mean_rises(own, rate(was).score, own, rate(now).score)
+}
