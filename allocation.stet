@@ -102,8 +102,6 @@ fn play_round(edit board: Board, edit picker: Picker) -> Bool {
 
   var turns = Turns(board, edit picker), has_grown = false
   while turns.next(board, edit picker) is some(top) {
-    invariant picker.describes(board) and turns.describes(board) and board.has_close_names()
-    invariant board.scores == old board.scores and board.limits == old board.limits
     invariant every viewer, list in board.lists {
       spec was = (old board.lists)[viewer].size
       if turns.waits(viewer) {
@@ -182,7 +180,6 @@ proof fn list_fits_row(list: [Size], row: [u16], end: Int) {
 
   if end > 0 {
     list_fits_row(list, row, end - 1)
-    prove list.count(candidate => candidate == end - 1) <= Int(row[end - 1] > 0)
     prove list.count(candidate => candidate < end)
       == list.count(candidate => candidate < end - 1)
         + list.count(candidate => candidate == end - 1)

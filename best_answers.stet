@@ -31,17 +31,11 @@ pub fn set_best_credits(edit preferences: List<Preference>, questions: [Question
     if best_answer(questions[at], wishes) is some(answer) { best[at] = answer }
   }
 
-  for at, edit wish in preferences {
-    invariant preferences.size == old preferences.size and every each, it in preferences {
-      it == Preference { ..(old preferences)[each], best_credit: it.best_credit }
-        and if each < at and best.get(it.question) is some(answer) {
-          it.best_credit == it.criterion.credit(answer)
-        }
-    }
-
+  for edit wish in preferences {
     if best.get(wish.question) is some(answer) { wish.best_credit = wish.criterion.credit(answer) }
   }
 
+  // A question has a best answer here, unless it's a pick_many or no preference is about it.
   prove every at, question in questions {
     if question.kind is not :pick_many(_) {
       any answer: Answer { attains(answer, question, at, preferences) }

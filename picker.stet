@@ -1,7 +1,8 @@
 // Finds each viewer's best pick without reading their whole row, which would make a long list cost
 // its length times the number of candidates. It remembers the best pick in each block of the row.
 // Adding names never makes a candidate worth more, so a block is only read again when its old best
-// is in the lead and has gone out of date.
+// is in the lead and has gone out of date, or when the least score that may be picked has fallen to
+// one of its names.
 import ./board { Board, Floor, Pick, Terms, by_score }
 
 const block_size = 128

@@ -27,6 +27,8 @@ pub proof fn answering_never_widens(
     spec earlier_b = pool.members[b].profile
     spec later_a = later.members[a].profile
     spec later_b = later.members[b].profile
+
+    // The one who answered has only gained an answer.
     prove scoring.only_adds_answers(pool.members[id].profile, later.members[id].profile)
     scoring.answers_never_widen(earlier_a, later_a, earlier_b)
     scoring.answers_never_widen(earlier_b, later_b, later_a)

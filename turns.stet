@@ -60,12 +60,12 @@ pub fn Turns.next(edit self, board: Board, edit picker: Picker) -> Pick? {
       @waits(viewer) == (old self).waits(viewer) or (not @waits(viewer) and board.is_stuck(viewer))
     }
 
+    // Each pass drops a viewer, or puts them back with a lower score.
     decreases @tops.items().sum(top => top.worth)
 
     proof heap_root_is_minimum(@tops.items(), goes_before)
     spec before = @tops.items()
     first = try @tops.pop(goes_before)
-    prove before.has(first)
     prove every viewer in 0..board.lists.size {
       turns_of(@tops.items(), viewer) == turns_of(before, viewer) - Int(viewer == first.viewer)
     }
