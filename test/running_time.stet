@@ -1,7 +1,7 @@
 // Checks that a call's time keeps in step with its input. Each time is compared with another from
 // the same run, so that the machine's speed doesn't matter.
 import mutualfit {
-  Options, Participant, Pool, Preference, Question, Requirement, Score, Side, Want,
+  Answer, Options, Participant, Pool, Preference, Question, Requirement, Score, Side, Want,
 }
 import random
 
@@ -65,6 +65,27 @@ fn check_long_lists(viewers: Size, candidates: Size, limits: Limits, spread: Sco
   })
 }
 
+// Everyone on the first side gives the second the same scores, which are ranked or else all equal.
+fn agreeing_pool(size: Size, is_ranked: Bool) -> Pool {
+  var pool = Pool([Question { name: "rank", kind: :number(0, size) }])
+  for n in 0..size {
+    wish = Preference { question: "rank", want: :near(0, size) }
+    answer = Answer.number(if is_ranked { n } else { 0 })
+    pool.add(Participant { id: "first {n}", side: :first, limit: 1, preferences: [wish] })
+    pool.add(Participant { id: "second {n}", side: :second, limit: 1, answers: [("rank", answer)] })
+  }
+
+  pool
+}
+
+// Each turn takes the best open name of everyone who is waiting, and so puts them all back in the
+// queue. That mustn't have each of them read their whole row again.
+fn check_one_ranking(size: Size) {
+  (equal, ranked) = (agreeing_pool(size, false), agreeing_pool(size, true))
+  allowed = time_of(() => { _ = equal.shortlists_for(:first) }) * 15
+  check_time("one ranking of {size}", allowed, () => { _ = ranked.shortlists_for(:first) })
+}
+
 type Wish = all_of | any_of | none_of
 
 // No wish can be judged before the last of its options.
@@ -110,6 +131,7 @@ fn check_many_options(wish: Wish, is_firm: Bool) {
 }
 
 fn main() {
+  check_one_ranking(2000)
   for wish in Wish.all {
     for is_firm in [false, true] { check_many_options(wish, is_firm) }
   }
