@@ -71,11 +71,11 @@ Any wish can be a firm `Requirement`, or a `Preference` with a weight from 1 to 
 | `min_score` | 1 | Pairs that score less aren't suggested. |
 | `spread` | 200 | In choosing a name, each list that it's already on counts this much against its score. The choice is only among the open names that score at most ten times this below the best open one. |
 
-Time and memory grow with the number of pairs. With ten preferences each, all the lists took about 1 s for 1,000 people a side, and 30 s and 110 MB for 5,000. `next_question()` takes nearly as long, and the calls about one person look only at that person's pairs.
+Time and memory grow with the number of pairs. With ten preferences each, all the lists took about 1 s for 1,000 people a side, and 17 s and 125 MB for 5,000. `next_question()` takes about as long, and the calls about one person look only at that person's pairs.
 
-Even the longest lists take only some ten times as long as lists of five if one side is small, or if neither `length` nor the limits leave anyone out, as in a full ranking. If both sides are large and compete for places, the time also grows with the length: lists of 500 took 5 s for 1,000 people a side.
+Even the longest lists take only some ten times as long as lists of five if one side is small, or if neither `length` nor the limits leave anyone out, as in a full ranking. If both sides are large and compete for places, the time also grows with the length: lists of 500 took 5 s for 1,000 people a side. Lists are also a few times slower if everyone ranks the other side alike, since each name that fills changes the order of turns, and long ones can be far slower: 2 s for 20 people who share 20,000 names with limits of 15.
 
-Two things grow faster than the pairs. Filling empty lists is slow when limits are in the thousands and nearly used up: 20 hosts took up to 1 s with 25,000 guests, and 16 s with 100,000. And each `remove` goes through the whole pool, so build a new one to drop thousands of people.
+Two things grow faster than the pairs. Filling empty lists is slow when limits are in the thousands and nearly used up: 20 hosts took up to 1 s with 25,000 guests, and 12 s with 100,000. And each `remove` goes through the whole pool, so build a new one to drop thousands of people.
 
 ## What's proved
 These hold for every call that returns. They rely on the claims of Stet's own libraries, a few of which those libraries assume.
@@ -89,8 +89,9 @@ These hold for every call that returns. They rely on the claims of Stet's own li
 - A pair is `:eligible` exactly when each has given answers that meet all of the other's requirements. That's proved of the names and numbers that they gave.
 - A pair's score and range are the same from both sides, in `fit` and on the lists, and the score lies inside the range.
 - After a missing question is answered, every pair's range lies inside the one it had.
+- In an `:eligible` pair, leaving a `:pick_one` or a `:number` unanswered never beats every answer: the question allows one that would score at least as much.
 - A pair's score is at least that of its weaker direction, and at most twice that.
-- One direction's score is 0 if a requirement is broken, and otherwise the weighted mean of what the preferences earn. A wish that's met earns everything, unless it's `:near`, and one that's missed earns nothing, unless it's `:all_of`.
+- One direction's score is 0 if a requirement is broken, and otherwise the weighted mean of what the preferences earn. A wish that's met earns everything, unless it's `:near`, and one that's missed earns nothing, unless it's `:all_of`. How much a missing answer earns is only tested.
 
 **Lists**
 - Two people are suggested only if they're on opposite sides, their pair is `:eligible` and it scores at least `min_score`.
@@ -98,22 +99,22 @@ These hold for every call that returns. They rely on the claims of Stet's own li
 - Everyone gets a list, no longer than `length` and with no name twice. The higher score comes first, and then the higher `low`.
 - No other way of sharing out the places would give more people a name, unless `length` is 0.
 - A list is short only if everyone else who could be on it is at their limit.
+- Nobody on a list scores more than ten times `spread` below someone who could be on it, isn't, and still has room.
 - Once the pairs are scored, sharing out the places always ends, and never panics.
 
 **The next question,** if there is one, is a declared question that the person hasn't answered.
 
 ## What's only tested
 Against a plain model, on random pools in which people come, go and change their answers:
-- The partial credit of `:near` and `:all_of`, a pair's exact score, and the exact ends of a range.
+- The partial credit of `:near` and `:all_of`, what a missing answer earns, a pair's exact score, and the exact ends of a range.
 - Whether a pair that isn't `:eligible` is called `:ruled_out` or `:unconfirmed`, and the standing that `one_way` gives.
-- Which names go on which list: the order of turns in a round, the effect of `spread`, and the ties that go to whoever was added first.
+- Which names go on which list: the order of turns in a round, the effect of `spread`, who is moved to fill an empty list, and the ties. The steps that choose the next turn and the next pick are each proved, but the lists that they add up to are only tested.
 - That the next question is the best one, its `settles`, its ties, and that there is one whenever an answer would narrow a range.
 
 By examples:
 - The defaults in `Options`.
-- Who is moved to fill an empty list.
 - Which failure a refused call gives.
-- That long lists, and wishes with many options, don't take too long.
+- That long lists, wishes with many options, and a side that all rank the other alike, don't take too long.
 
 Outside the sharing of places, sums and indexes that aren't proved safe are checked at run time. A score overflows only if one person has some 900 million preferences of the highest weight.
 
