@@ -9,9 +9,14 @@ None.
 3. Answering a missing question never widens a pair's range.
 4. I never appear on more lists than my limit allows.
 5. A pair that suits only one of us scores low.
-6. As many of us as the limits allow get at least one name, and my list is short only if everyone else that I could be suggested is at their limit.
+6. Counting only pairs in play, as many of us as the limits allow get at least one name, and my list is short only if everyone else that I could be suggested is at their limit.
 7. In an `:eligible` pair, leaving a `:pick_one` or `:number` question unanswered never scores more than my best possible answer to it would.
-8. Nobody on my list scores more than ten times `spread` below someone who could be suggested to me, isn't on it and still has room.
+8. Nobody on my list scores more than ten times `spread` below someone who is in play with me, could be suggested to me, isn't on it and still has room.
+9. Nobody ever has more matches than places, and I'm your partner exactly when you're mine.
+10. While a decline stands, those two are never suggested, proposed or matched to each other.
+11. If we could be proposed and aren't, one of us has spent every opening on pairs that score at least as much as ours.
+
+A pair is *in play* if they aren't matched to each other, neither has declined the other, and neither is *full*, which is to have no free place. Only such pairs are suggested or proposed. My *openings* are my free places or my limit, whichever is less.
 
 ## Other rules
 - Someone with no preferences is fully content with anyone who meets their requirements.
@@ -25,7 +30,8 @@ None.
 - `answer` replaces an earlier answer. Such a change can move a score outside its old range.
 - Each division in a score rounds down. A direction is divided by all of its weights and rounded once, so the half that a missing answer earns isn't rounded by itself.
 - Lists needn't be mutual. Ann can be on Bo's list without Bo being on Ann's.
-- A limit counts the lists of one run. The package remembers no earlier ones.
+- A limit counts the lists of one run. The package remembers no earlier lists or proposals, and matches don't use a limit up.
+- Someone whose limit is 0 is never proposed, but is still in play and can be matched by hand.
 - A name is *open* to me if it may be suggested to me, isn't on my list and has room.
 - Within a round, of those who haven't had their turn, the next is whoever's best open name scores highest at that moment. `spread` plays no part in that order. A tie for a turn, or between two picks, goes to whoever was added first.
 - On a list, of two equal scores the one with the higher `low` comes first, then whoever was added first.
@@ -35,4 +41,8 @@ None.
 - Nobody is moved to lengthen a list that already has a name, even where that would make every list full.
 - Between equally good questions, the first side wins, then whoever was added first, then the question declared first.
 - Someone who is removed and added again counts as added last.
-- The next question counts every pair that isn't ruled out, whether or not it would make a list. Nobody can decline a question, so it's named again until it's answered.
+- The next question counts every pair in play that isn't ruled out, whether or not it would make a list. Nobody can decline a question, so it's named again until it's answered or its pairs are out of play.
+- A match that's ended and made again, or a decline that's withdrawn and made again, counts as recorded last. A decline keeps its place in the order while either of the two is away.
+- A decline can be made whether or not the pair is eligible or anyone is full. Withdrawing it doesn't bring back a match that it ended.
+- A decline can only be withdrawn while both ids are in the pool, on opposite sides. Otherwise the ids are refused, and the decline is kept.
+- A decline belongs to the two ids, so it also holds if both change sides, or if someone new is given one of the ids.
