@@ -3,12 +3,13 @@
 
 pub module
 
-part shortlists, prompts, given, pool_laws, shortlist_laws
+part shortlists, prompts, matches, given, pool_laws, shortlist_laws
 
 import ./allocation { allocate }
 import ./best_answers { are_attainable, attains, set_best_credits }
 import ./board { has_no_repeats, is_allowed, served }
 import ./criteria
+import ./ledger { Ledger }
 import ./profiles { Profile, meets_requirements }
 import ./questionnaire { Questionnaire }
 import ./scoring { is_within, mutual_fit, one_way_fit }
@@ -39,6 +40,7 @@ pub data Participant {
   id: Text,  // It has to be unique across both sides.
   side: Side,
   limit: Size,                         // The most lists that they may appear on.
+  places: Size = 1,                    // The most matches that they can have at once.
   answers: List<(Text, Answer)> = [],  // Each begins with the question's name.
   requirements: List<Requirement> = [],
   preferences: List<Preference> = [],
@@ -57,10 +59,18 @@ IdProblem is Shown {
 }
 
 // `given` is what they told the pool, which only the proofs read.
-type Member { id: Text, side: Side, limit: Size, profile: Profile, given: ProofOnly<Given> }
+type Member {
+  id: Text,
+  side: Side,
+  limit: Size,
+  places: Size,
+  profile: Profile,
+  given: ProofOnly<Given>,
+}
 
-// The questions, and the participants of both sides. A call that fails changes nothing.
-pub type Pool { form: Questionnaire, members: Map<Text, Member> }
+// The questions, the participants of both sides, and what came of their lists. A call that fails
+// changes nothing.
+pub type Pool { form: Questionnaire, members: Map<Text, Member>, ledger: Ledger }
   claim every id, member in @members { member.id == id }
   claim every _, member in @members { is_stored(@form, member.given, member.profile) }
   claim every _, member in @members { are_attainable(member.profile.preferences, @form.questions) }
@@ -71,7 +81,7 @@ pub fn Pool.new(questions: [Question]) -> Pool fails Invalid {
     result.form.questions == questions and result.members.is_empty()
   }
 
-  Pool { form: Questionnaire(questions), members: Map() }
+  Pool { form: Questionnaire(questions), members: Map(), ledger: Ledger() }
 }
 
 pub fn Pool.add(edit self, participant: Participant) fails IdProblem | Invalid {
@@ -80,6 +90,7 @@ pub fn Pool.add(edit self, participant: Participant) fails IdProblem | Invalid {
     @members.get(participant.id) is some(member)
       and member.side == participant.side
       and member.limit == participant.limit
+      and member.places == participant.places
       and identical(member.given, given_by(participant))
   }
 
@@ -91,13 +102,21 @@ pub fn Pool.add(edit self, participant: Participant) fails IdProblem | Invalid {
   claim identical(@form, old @form)
   claim if fails { identical(self, old self) }
 
-  Participant { id, side, limit, .. } = participant
+  Participant { id, side, limit, places, .. } = participant
   if @members.has(id) { fail IdProblem.taken(id) }
   profile = read_profile(@form, participant)
-  @members[id] = Member { id, side, limit, profile, given: proof_only(given_by(participant)) }
+  @members[id] = Member {
+    id,
+    side,
+    limit,
+    places,
+    profile,
+    given: proof_only(given_by(participant)),
+  }
 }
 
-// Takes someone out. To change their wishes or their limit, remove them and add them again.
+// Takes someone out, and ends their matches. To change their wishes, their limit or their places,
+// remove them and add them again.
 pub fn Pool.remove(edit self, id: Str) fails IdProblem {
   claim fails == not (old @members).has(id)
 
@@ -107,6 +126,7 @@ pub fn Pool.remove(edit self, id: Str) fails IdProblem {
   claim if fails { identical(self, old self) }
 
   if not @members.has(id) { fail IdProblem.unknown(id) }
+  @ledger.end_matches_of(id)
   @members.retain((other, _) => other != id)
 }
 
@@ -117,6 +137,7 @@ pub fn Pool.answer(edit self, id: Str, question: Str, answer: Answer) fails IdPr
     spec was = (old @members)[id]
     @members[id].side == was.side
       and @members[id].limit == was.limit
+      and @members[id].places == was.places
       and identical(@members[id].given, was.given.with_answer(question, answer))
   }
 

@@ -1,0 +1,89 @@
+// Places, matches and declines, as a user sees them.
+import mutualfit { IdProblem, Participant, Pool, Preference, Question, Refusal, Requirement }
+
+fn mentor(id: Str, x: Int?, places: Size = 1) -> Participant {
+  var person = Participant { id, side: :first, limit: 3, places }
+  if x is some(number) { person.answers.push(("x", :number(number))) }
+  person
+}
+
+fn student(id: Str, near: Int) -> Participant {
+  preference = Preference { question: "x", want: :near(near, 99) }
+  Participant { id, side: :second, limit: 3, preferences: [preference] }
+}
+
+fn gus() -> Participant {
+  requirement = Requirement { question: "x", want: :between(0, 20) }
+  Participant { ..student("Gus", 10), requirements: [requirement] }
+}
+
+fn students() -> List<Participant> { [student("Dev", 0), student("Eve", 10), student("Fay", 20)] }
+
+fn pool_of(people: [Participant]) -> Pool {
+  var pool = Pool([Question { name: "x", kind: :number(0, 100) }])
+  for person in people { pool.add(person) }
+  pool
+}
+
+// Ada scores 10,000 with Dev, 9473 with Eve and 8888 with Fay. Ben scores 6666, 7500 and 8235.
+fn five_people() -> Pool {
+  pool_of([mentor("Ada", 0, places: 2), mentor("Ben", 50)] + students())
+}
+
+test "partners are read back from both sides, in the order that they were matched" {
+  var pool = five_people()
+  pool.add_match("Eve", "Ada")
+  pool.add_match("Ada", "Dev")
+  expect pool.partners_of("Ada") == ["Eve", "Dev"]
+  expect pool.partners_of("Dev") == ["Ada"] and pool.partners_of("Eve") == ["Ada"]
+
+  pool.end_match("Ada", "Eve")
+  expect pool.partners_of("Ada") == ["Dev"] and pool.partners_of("Eve").is_empty()
+  pool.add_match("Ada", "Eve")
+  expect pool.partners_of("Ada") == ["Dev", "Eve"]
+}
+
+test "a match is refused for the first reason that applies" {
+  var pool = five_people()
+  pool.add_match("Ada", "Dev")
+  pool.add_match("Ben", "Fay")
+  expect pool.add_match("Zed", "Yan") fails IdProblem.unknown("Zed")
+  expect pool.add_match("Ada", "Ben") fails IdProblem.same_side("Ada", "Ben")
+  expect pool.add_match("Dev", "Ada") fails Refusal.already_matched("Dev", "Ada")
+  expect pool.add_match("Ada", "Fay") fails Refusal.full("Fay")
+  expect pool.add_match("Dev", "Ben") fails Refusal.full("Dev")
+  expect pool.add_match("Ben", "Dev") fails Refusal.full("Ben")
+  expect pool.end_match("Ada", "Eve") fails Refusal.not_matched("Ada", "Eve")
+}
+
+test "only an eligible pair can be matched, but the match outlasts a later answer" {
+  var pool = five_people()
+  pool.add(mentor("Cy", none))
+  pool.add(gus())
+  expect pool.add_match("Gus", "Ben") fails Refusal.not_eligible("Gus", "Ben")
+  expect pool.add_match("Gus", "Cy") fails Refusal.not_eligible("Gus", "Cy")
+
+  pool.add_match("Gus", "Ada")
+  pool.answer("Ada", "x", :number(90))
+  expect pool.fit("Gus", "Ada").standing == :ruled_out
+  expect pool.partners_of("Gus") == ["Ada"] and pool.partners_of("Ada") == ["Gus"]
+  expect pool.add_match("Gus", "Ada") fails Refusal.already_matched("Gus", "Ada")
+  expect pool.add_match("Gus", "Ben") fails Refusal.not_eligible("Gus", "Ben")
+}
+
+test "places limit matches, and scores and limits don't" {
+  var pool = pool_of([Participant { ..mentor("Ada", 100), limit: 0 }, mentor("Ben", 0, places: 0)])
+  pool.add(student("Dev", 0))
+  expect pool.add_match("Dev", "Ben") fails Refusal.full("Ben")
+  expect pool.fit("Ada", "Dev").score == 0 and pool.add_match("Ada", "Dev") succeeds
+}
+
+test "removing someone ends their matches, and no others" {
+  var pool = five_people()
+  for (a, b) in [("Ada", "Dev"), ("Ada", "Eve"), ("Ben", "Fay")] { pool.add_match(a, b) }
+  pool.remove("Ada")
+  expect pool.partners_of("Ada") fails IdProblem.unknown("Ada")
+  pool.add(mentor("Ada", 0))
+  expect ["Ada", "Dev", "Eve"].all(id => pool.partners_of(id).is_empty())
+  expect pool.partners_of("Ben") == ["Fay"]
+}
