@@ -1,12 +1,21 @@
-// What came of the lists: who is matched to whom.
+// What came of the lists: who is matched to whom, and who has declined whom. It only knows ids, so
+// a decline outlasts the removal of either person.
 import ./links { Links }
 
-pub type Ledger { pub readonly partners: Links }
+pub type Ledger { pub readonly partners: Links, pub readonly declines: Links }
   claim every a: Text, b: Text { @partners.has(a, b) == @partners.has(b, a) }
+  claim every a: Text, b: Text { not (@partners.has(a, b) and @declines.has(a, b)) }
 
-pub fn Ledger.new() -> Ledger { Ledger { partners: Links() } }
+pub fn Ledger.new() -> Ledger { Ledger { partners: Links(), declines: Links() } }
+
+// Whether either has declined the other.
+pub fn Ledger.is_declined(self, a: Str, b: Str) -> Bool {
+  @declines.has(a, b) or @declines.has(b, a)
+}
 
 pub fn Ledger.add_match(edit self, a: Str, b: Str) {
+  proved require not @is_declined(a, b)
+
   @partners.add(a, b)
   @partners.add(b, a)
 }
@@ -19,4 +28,13 @@ pub fn Ledger.end_match(edit self, a: Str, b: Str) {
 pub fn Ledger.end_matches_of(edit self, id: Str) {
   for partner in @partners.list(id) { @partners.remove(partner, id) }
   @partners.remove_all(id)
+}
+
+pub fn Ledger.decline(edit self, decliner: Str, other: Str) {
+  if @partners.has(decliner, other) { @end_match(decliner, other) }
+  @declines.add(decliner, other)
+}
+
+pub fn Ledger.withdraw_decline(edit self, decliner: Str, other: Str) {
+  @declines.remove(decliner, other)
 }

@@ -54,6 +54,12 @@ test "a match is refused for the first reason that applies" {
   expect pool.add_match("Dev", "Ben") fails Refusal.full("Dev")
   expect pool.add_match("Ben", "Dev") fails Refusal.full("Ben")
   expect pool.end_match("Ada", "Eve") fails Refusal.not_matched("Ada", "Eve")
+
+  pool.decline("Ben", "Dev")
+  expect pool.add_match("Dev", "Ben") fails Refusal.declined("Dev", "Ben")
+  pool.add(gus())
+  pool.decline("Gus", "Ben")
+  expect pool.add_match("Gus", "Ben") fails Refusal.declined("Gus", "Ben")
 }
 
 test "only an eligible pair can be matched, but the match outlasts a later answer" {
@@ -86,4 +92,77 @@ test "removing someone ends their matches, and no others" {
   pool.add(mentor("Ada", 0))
   expect ["Ada", "Dev", "Eve"].all(id => pool.partners_of(id).is_empty())
   expect pool.partners_of("Ben") == ["Fay"]
+}
+
+test "a decline can be withdrawn only by whoever made it" {
+  var pool = five_people()
+  pool.decline("Eve", "Ada")
+  expect pool.withdraw_decline("Ada", "Eve") fails Refusal.not_declined("Ada", "Eve")
+
+  pool.decline("Ada", "Eve")
+  pool.withdraw_decline("Eve", "Ada")
+  expect pool.withdraw_decline("Eve", "Ada") fails Refusal.not_declined("Eve", "Ada")
+  expect pool.add_match("Eve", "Ada") fails Refusal.declined("Eve", "Ada")
+
+  pool.withdraw_decline("Ada", "Eve")
+  expect pool.add_match("Eve", "Ada") succeeds
+}
+
+test "declines are read back in the order that they were first made" {
+  var pool = five_people()
+  for id in ["Fay", "Dev", "Eve", "Fay"] { pool.decline("Ada", id) }
+  expect pool.declines_of("Ada") == ["Fay", "Dev", "Eve"] and pool.declines_of("Fay").is_empty()
+
+  pool.remove("Dev")
+  pool.add(student("Dev", 0))
+  pool.withdraw_decline("Ada", "Fay")
+  pool.decline("Ada", "Fay")
+  expect pool.declines_of("Ada") == ["Dev", "Eve", "Fay"]
+}
+
+test "a decline ends a match, and outlasts a removal" {
+  var pool = five_people()
+  pool.add_match("Ada", "Dev")
+  pool.add_match("Ben", "Fay")
+  pool.decline("Dev", "Ada")
+  expect pool.partners_of("Ada").is_empty() and pool.partners_of("Dev").is_empty()
+
+  pool.remove("Ben")
+  expect pool.partners_of("Fay").is_empty()
+  pool.remove("Ada")
+  expect pool.declines_of("Dev").is_empty()
+  pool.add(mentor("Ada", 0, places: 2))
+  expect pool.declines_of("Dev") == ["Ada"]
+}
+
+test "a decline holds whenever its two ids are on opposite sides" {
+  var pool = five_people()
+  pool.decline("Dev", "Ada")
+  pool.remove("Dev")
+  expect pool.withdraw_decline("Dev", "Ada") fails IdProblem.unknown("Dev")
+  pool.add(mentor("Dev", 0))
+  expect pool.declines_of("Dev").is_empty()
+  expect pool.withdraw_decline("Dev", "Ada") fails IdProblem.same_side("Dev", "Ada")
+
+  pool.remove("Ada")
+  pool.add(student("Ada", 0))
+  expect pool.declines_of("Dev") == ["Ada"]
+  expect pool.add_match("Ada", "Dev") fails Refusal.declined("Ada", "Dev")
+}
+
+test "bad ids are refused before anything else" {
+  var pool = five_people()
+  for (a, b, problem) in [
+    ("Zed", "Dev", IdProblem.unknown("Zed")),
+    ("Ada", "Zed", :unknown("Zed")),
+    ("Dev", "Eve", :same_side("Dev", "Eve")),
+    ("Ada", "Ada", :same_side("Ada", "Ada")),
+  ] {
+    expect pool.add_match(a, b) fails IdProblem(found) and found == problem
+    expect pool.end_match(a, b) fails IdProblem(found) and found == problem
+    expect pool.decline(a, b) fails IdProblem(found) and found == problem
+    expect pool.withdraw_decline(a, b) fails IdProblem(found) and found == problem
+  }
+
+  expect pool.declines_of("Zed") fails IdProblem.unknown("Zed")
 }
