@@ -18,7 +18,8 @@ pub data Shortlist { id: Text, suggestions: List<Suggestion> }
 
 pub fn Shortlist.has(self, id: Str) -> Bool { @suggestions.any(suggestion => suggestion.id == id) }
 
-// A list for everyone: the first side and then the second, each in the order they were added.
+// A list for everyone: the first side and then the second, each in the order they were added. Only
+// pairs in play are suggested, so a full person's list is empty.
 pub fn Pool.shortlists(self, options: Options = Options {}) -> List<Shortlist> {
   claim every list in result {
     every suggestion in list.suggestions { @is_sound(list.id, suggestion) }
@@ -57,7 +58,7 @@ pub fn Pool.shortlists_for(self, side: Side, options: Options = Options {}) -> L
   viewers = @members.values().filter(member => member.side == side)
   candidates = @members.values().filter(member => member.side != side)
   prove @splits_into(side, viewers, candidates)
-  lists = build_lists(viewers, candidates, options)
+  lists = build_lists(viewers, candidates, @lineup_against(side), @ledger, options)
   proof sound_by_id(self, side, viewers, candidates, lists)
   proof limited_by_id(self, side, viewers, candidates, lists)
   proof filled_by_id(self, side, viewers, candidates, lists, options)
@@ -73,7 +74,13 @@ pub fn Pool.shortlists_for(self, side: Side, options: Options = Options {}) -> L
   lists
 }
 
-fn build_lists(viewers: [Member], candidates: [Member], options: Options) -> List<Shortlist> {
+fn build_lists(
+  viewers: [Member],
+  candidates: [Member],
+  lineup: Lineup,
+  ledger: Ledger,
+  options: Options,
+) -> List<Shortlist> {
   proved require has_distinct_ids(candidates)
   claim are_sound(result, viewers, candidates)
   claim every list in result { list.keeps_to(options) }
@@ -87,8 +94,10 @@ fn build_lists(viewers: [Member], candidates: [Member], options: Options) -> Lis
     result.count(list => list.has(candidate.id)) <= candidate.limit
   }
 
-  scores =
-    viewers.map(viewer => candidates.map(other => board_score(viewer, other, options.min_score)))
+  scores = viewers.map(viewer => {
+    board_row(viewer, candidates, lineup.in_play_with(viewer, ledger), options.min_score)
+  })
+
   limits = candidates.map(member => member.limit)
   prove every rival: List<List<Size>> {
     if is_possible(rival, viewers, candidates, options.min_score) {
@@ -109,6 +118,12 @@ fn build_lists(viewers: [Member], candidates: [Member], options: Options) -> Lis
   prove count_served(lists) == served(chosen)
 
   lists
+}
+
+fn board_row(viewer: Member, candidates: [Member], in_play: BitSet, min_score: Score) -> List<u16> {
+  List.filled_by(candidates.size, at => {
+    if in_play.has(at) { board_score(viewer, candidates[at], min_score) } else { 0 }
+  })
 }
 
 // On the board, 0 bars a pair, so the scores of the others are moved up by 1.

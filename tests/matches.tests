@@ -30,6 +30,12 @@ fn five_people() -> Pool {
   pool_of([mentor("Ada", 0, places: 2), mentor("Ben", 50)] + students())
 }
 
+fn lists(pool: Pool) -> Text {
+  pool.shortlists()
+    .map(list => "{list.id}: {list.suggestions.map(it => it.id).join(" ")}")
+    .join(", ")
+}
+
 test "partners are read back from both sides, in the order that they were matched" {
   var pool = five_people()
   pool.add_match("Eve", "Ada")
@@ -97,6 +103,7 @@ test "removing someone ends their matches, and no others" {
 test "a decline can be withdrawn only by whoever made it" {
   var pool = five_people()
   pool.decline("Eve", "Ada")
+  expect lists(pool) == "Ada: Dev Fay, Ben: Fay Eve Dev, Dev: Ada Ben, Eve: Ben, Fay: Ada Ben"
   expect pool.withdraw_decline("Ada", "Eve") fails Refusal.not_declined("Ada", "Eve")
 
   pool.decline("Ada", "Eve")
@@ -133,6 +140,7 @@ test "a decline ends a match, and outlasts a removal" {
   expect pool.declines_of("Dev").is_empty()
   pool.add(mentor("Ada", 0, places: 2))
   expect pool.declines_of("Dev") == ["Ada"]
+  expect lists(pool) == "Ada: Eve Fay, Dev: , Eve: Ada, Fay: Ada"
 }
 
 test "a decline holds whenever its two ids are on opposite sides" {
@@ -165,4 +173,23 @@ test "bad ids are refused before anything else" {
   }
 
   expect pool.declines_of("Zed") fails IdProblem.unknown("Zed")
+}
+
+test "nobody is suggested to their partner, and a full person is off the lists" {
+  var pool = five_people()
+  pool.add_match("Ada", "Dev")
+  expect lists(pool) == "Ada: Eve Fay, Ben: Fay Eve, Dev: , Eve: Ada Ben, Fay: Ada Ben"
+
+  pool.add_match("Eve", "Ada")
+  expect pool.partners_of("Ada") == ["Dev", "Eve"] and pool.fit("Ada", "Dev").score == 10_000
+  expect lists(pool) == "Ada: , Ben: Fay, Dev: , Eve: , Fay: Ben"
+
+  pool.end_match("Dev", "Ada")
+  expect lists(pool) == "Ada: Dev Fay, Ben: Fay Dev, Dev: Ada Ben, Eve: , Fay: Ada Ben"
+}
+
+test "partners who both have a free place aren't suggested to each other" {
+  var pool = pool_of([mentor("Ada", 0, places: 2), Participant { ..student("Dev", 0), places: 2 }])
+  pool.add_match("Ada", "Dev")
+  expect lists(pool) == "Ada: , Dev: "
 }
