@@ -1,8 +1,15 @@
-// Finds the pairs that are in play. They're found a person at a time, as a set of positions, since
-// looking up two ids can take longer than scoring their pair.
+// Finds the pairs that are in play.
 part of mutualfit
 
-// The people of one side, who are known by their position in the order that they were added.
+fn are_in_play(a: Member, b: Member, ledger: Ledger) -> Bool {
+  not ledger.partners.has(a.id, b.id)
+    and not ledger.is_declined(a.id, b.id)
+    and not a.is_full(ledger)
+    and not b.is_full(ledger)
+}
+
+// The people of one side, who are known by their position in the order that they were added. It
+// finds all of someone's pairs at once, since `are_in_play` can take longer than scoring a pair.
 type Lineup {
   free: BitSet,                // Those who aren't full.
   positions: Map<Text, Size>,  // Only of those who are in a match or a decline.

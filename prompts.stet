@@ -1,4 +1,5 @@
-// Names the question to ask next. Each call returns none if no answer would narrow any range.
+// Names the question to ask next. Each call counts only the pairs that are in play, and returns
+// none if no answer would narrow any of their ranges.
 part of mutualfit
 
 // Ask the participant with this id this question. `settles` estimates how much width the answer
@@ -19,7 +20,8 @@ pub fn Pool.next_question_for(self, id: Str) -> Prompt? fails IdProblem {
   claim if succeeds and result is some(prompt) { prompt.id == id and @is_worth_asking(prompt) }
 
   asked = @member(id)
-  @prompt(asked, @judges_of(asked.side))
+  in_play = @lineup_against(asked.side).in_play_with(asked, @ledger)
+  @prompt(asked, @judges_of(asked.side), in_play)
 }
 
 // The best question to ask either of two people, about just their own fit.
@@ -30,8 +32,9 @@ pub fn Pool.next_question_between(self, a: Str, b: Str) -> Prompt? fails IdProbl
   }
 
   @check_pair(a, b)
-  for_a = @prompt(@members[a], [Judge(@members[b].profile)])
-  for_b = @prompt(@members[b], [Judge(@members[a].profile)])
+  if not are_in_play(@members[a], @members[b], @ledger) { return none }
+  for_a = @prompt(@members[a], [Judge(@members[b].profile)], BitSet.of([0]))
+  for_b = @prompt(@members[b], [Judge(@members[a].profile)], BitSet.of([0]))
   if @members[a].side is :first { better(for_a, for_b) } else { better(for_b, for_a) }
 }
 
@@ -39,9 +42,11 @@ fn Pool.best_prompt_on(self, side: Side) -> Prompt? {
   claim if result is some(prompt) { @is_worth_asking(prompt) }
 
   judges = @judges_of(side)
+  lineup = @lineup_against(side)
   var best: Prompt? = none
   for _, member in @members {
-    if member.side == side { best = better(best, @prompt(member, judges)) }
+    if member.side != side { continue }
+    best = better(best, @prompt(member, judges, lineup.in_play_with(member, @ledger)))
   }
 
   best
@@ -56,11 +61,11 @@ fn Pool.judges_of(self, side: Side) -> List<Judge> {
   judges
 }
 
-fn Pool.prompt(self, asked: Member, judges: [Judge]) -> Prompt? {
+fn Pool.prompt(self, asked: Member, judges: [Judge], in_play: BitSet) -> Prompt? {
   proved require @members.has(asked.id), identical(@members[asked.id], asked)
   claim if result is some(prompt) { prompt.id == asked.id and @is_worth_asking(prompt) }
 
-  finding = try best_question(asked.profile, judges, @form.questions.size)
+  finding = try best_question(asked.profile, judges, in_play, @form.questions.size)
   Prompt {
     id: asked.id,
     question: @form.questions[finding.question].name,

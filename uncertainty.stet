@@ -1,6 +1,7 @@
 // Finds the missing answer that would narrow the ranges the most. What an answer does depends on
 // what it is, so we take the mean of two cases: it meets all of the other person's wishes about
 // that question, or it misses them all.
+import bitset { BitSet }
 import ./criteria { perfect }
 import ./profiles { Preference, Profile, Requirement, Tally }
 import ./scoring { Fit, combine, rate }
@@ -27,14 +28,22 @@ pub fn Judge.new(profile: Profile) -> Judge {
 // `settles` is the width that the answer would take off the ranges, added up over the judges.
 pub data Finding { question: Size, settles: Int }
 
-// Returns none if no answer would narrow any range. A tie goes to the first question.
-pub fn best_question(asked: Profile, judges: [Judge], question_count: Size) -> Finding? {
+// Only the judges whose positions are in `counted` count. Returns none if no answer would narrow
+// any of their ranges. A tie goes to the first question.
+pub fn best_question(
+  asked: Profile,
+  judges: [Judge],
+  counted: BitSet,
+  question_count: Size,
+) -> Finding? {
   claim if result is some(finding) {
     asked.answer_to(finding.question) is none and finding.settles > 0
   }
 
   var sums = List.filled(question_count, 0)
-  for judge in judges { add_narrowing(edit sums, asked, judge) }
+  for at, judge in judges {
+    if counted.has(at) { add_narrowing(edit sums, asked, judge) }
+  }
 
   var best: Finding? = none
   for question, sum in sums {

@@ -10,7 +10,8 @@ fn wanting(weights: List<Int>) -> Profile {
 }
 
 fn ask(asked: Profile, judges: [Profile]) -> Finding? {
-  best_question(asked, judges.map(profile => Judge(profile)), 3)
+  everyone = BitSet.new().complement(judges.size)
+  best_question(asked, judges.map(profile => Judge(profile)), everyone, 3)
 }
 
 // The range is 0 to 10,000. It would become 8571 to 10,000, or 0 to 4000.

@@ -1,5 +1,7 @@
 // Places, matches and declines, as a user sees them.
-import mutualfit { IdProblem, Participant, Pool, Preference, Question, Refusal, Requirement }
+import mutualfit {
+  IdProblem, Participant, Pool, Preference, Prompt, Question, Refusal, Requirement,
+}
 
 fn mentor(id: Str, x: Int?, places: Size = 1) -> Participant {
   var person = Participant { id, side: :first, limit: 3, places }
@@ -192,4 +194,19 @@ test "partners who both have a free place aren't suggested to each other" {
   var pool = pool_of([mentor("Ada", 0, places: 2), Participant { ..student("Dev", 0), places: 2 }])
   pool.add_match("Ada", "Dev")
   expect lists(pool) == "Ada: , Dev: "
+}
+
+test "the next question counts only the pairs in play" {
+  var pool = pool_of([mentor("Cy", none)] + students())
+  expect pool.next_question() == Prompt { id: "Cy", question: "x", settles: 30_000 }
+
+  pool.decline("Dev", "Cy")
+  expect pool.next_question() == Prompt { id: "Cy", question: "x", settles: 20_000 }
+  expect pool.next_question_for("Cy") == pool.next_question()
+  expect pool.next_question_between("Cy", "Dev") is none
+  expect pool.next_question_between("Cy", "Fay")?.settles == 10_000
+
+  pool.add_match("Cy", "Eve")
+  expect pool.next_question() is none and pool.next_question_for("Cy") is none
+  expect pool.next_question_between("Cy", "Fay") is none
 }
