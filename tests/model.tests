@@ -1,7 +1,7 @@
 // Compares the package, as a user sees it, with a slow model that works on the names themselves.
 import mutualfit {
-  Answer, Fit, IdProblem, Options, Participant, Pool, Preference, Prompt, Question, Requirement,
-  Shortlist, Side, Want,
+  Answer, Fit, IdProblem, Options, Participant, Pool, Preference, Prompt, Question, Refusal,
+  Requirement, Shortlist, Side, Want,
 }
 import random { Rng }
 import ../plain_lists { Market }
@@ -191,8 +191,39 @@ fn model_one_way(wisher: Participant, other: Participant) -> Fit {
   Fit { standing: :eligible, low: liking(wisher, other, none, :low), score, high }
 }
 
-fn model_prompts(asked: Participant, people: [Participant]) -> List<Prompt> {
-  others = people.filter(other => other.side != asked.side)
+// The matches and declines that stand, in the order that they were recorded.
+data History { matches: List<(Text, Text)> = [], declines: List<(Text, Text)> = [] }
+
+fn joins(pair: (Text, Text), a: Str, b: Str) -> Bool {
+  (pair.0 == a and pair.1 == b) or (pair.0 == b and pair.1 == a)
+}
+
+fn History.partners_of(self, id: Str) -> List<Text> {
+  @matches
+    .filter(((a, b)) => a == id or b == id)
+    .map(((a, b)) => if a == id { copy b } else { copy a })
+}
+
+fn History.free_places(self, person: Participant) -> Int {
+  person.places - @partners_of(person.id).size
+}
+
+fn History.is_in_play(self, a: Participant, b: Participant) -> Bool {
+  a.side != b.side
+    and not (@matches + @declines).any(pair => joins(pair, a.id, b.id))
+    and @free_places(a) > 0
+    and @free_places(b) > 0
+}
+
+fn History.refusal_to_match(self, a: Participant, b: Participant) -> Refusal? {
+  if @matches.any(pair => joins(pair, a.id, b.id)) { return :already_matched(a.id, b.id) }
+  if @declines.any(pair => joins(pair, a.id, b.id)) { return :declined(a.id, b.id) }
+  if model_fit(a, b).standing != :eligible { return :not_eligible(a.id, b.id) }
+  if @free_places(a) == 0 { :full(a.id) } else if @free_places(b) == 0 { :full(b.id) } else { none }
+}
+
+fn model_prompts(asked: Participant, people: [Participant], history: History) -> List<Prompt> {
+  others = people.filter(other => history.is_in_play(asked, other))
   question_names.filter(question => answer_of(asked, question) is none).map(question => {
     sum = [0, 10_000].sum(credit => {
       guess = Guess { id: asked.id, question, credit }
@@ -205,8 +236,8 @@ fn model_prompts(asked: Participant, people: [Participant]) -> List<Prompt> {
 
 // The best question for any of those asked, judged by their pairs with the others. A tie goes to
 // the first side, then to whoever was added first, then to the question declared first.
-fn model_question(asked: [Participant], others: [Participant]) -> Prompt? {
-  prompts = by_side(asked).flat_map(person => model_prompts(person, others))
+fn model_question(asked: [Participant], others: [Participant], history: History) -> Prompt? {
+  prompts = by_side(asked).flat_map(person => model_prompts(person, others, history))
   prompts.first_where(it => it.settles > 0 and prompts.all(other => other.settles <= it.settles))
 }
 
@@ -222,14 +253,14 @@ test "every pair's fit and next question are the model's" (seed: u64) {
   check_pairs(pool_of(people), people)
 }
 
-fn check_pairs(pool: Pool, people: [Participant]) {
-  expect pool.next_question() == model_question(people, people)
+fn check_pairs(pool: Pool, people: [Participant], history: History = History {}) {
+  expect pool.next_question() == model_question(people, people, history)
   for a in people {
-    expect pool.next_question_for(a.id) == model_question([a], people)
+    expect pool.next_question_for(a.id) == model_question([a], people, history)
     for b in people.filter(other => other.side != a.side) {
       expect pool.fit(a.id, b.id) == model_fit(a, b)
       expect pool.one_way(a.id, b.id) == model_one_way(a, b)
-      expect pool.next_question_between(a.id, b.id) == model_question([a, b], [a, b])
+      expect pool.next_question_between(a.id, b.id) == model_question([a, b], [a, b], history)
     }
   }
 }
@@ -240,7 +271,7 @@ test "everyone gets a list that's allowed, in order and as full as it can be" (s
   check_lists(pool_of(people), people, random_options(edit rng))
 }
 
-fn check_lists(pool: Pool, people: [Participant], options: Options) {
+fn check_lists(pool: Pool, people: [Participant], options: Options, history: History = History {}) {
   lists = pool.shortlists(options)
   viewers = by_side(people)
   expect lists.map(list => list.id) == viewers.map(person => person.id)
@@ -255,7 +286,7 @@ fn check_lists(pool: Pool, people: [Participant], options: Options) {
 
     for other in people {
       fit = model_fit(viewers[at], other)
-      is_allowed = other.side != viewers[at].side
+      is_allowed = history.is_in_play(viewers[at], other)
         and fit.standing == :eligible
         and fit.score >= options.min_score
       appearances = lists.count(each => each.has(other.id))
@@ -276,12 +307,19 @@ test "each side's lists have the names that the model chooses" (seed: u64) {
   check_choices(pool_of(people), people, random_options(edit rng))
 }
 
-fn check_choices(pool: Pool, people: [Participant], options: Options) {
+fn check_choices(
+  pool: Pool,
+  people: [Participant],
+  options: Options,
+  history: History = History {},
+) {
   for side in Side.all {
     candidates = people.filter(person => person.side != side)
     scores = people.filter(person => person.side == side).map(viewer => candidates.map(other => {
       fit = model_fit(viewer, other)
-      if fit.standing == :eligible and fit.score >= options.min_score {
+      if history.is_in_play(viewer, other)
+          and fit.standing == :eligible
+          and fit.score >= options.min_score {
         some(Int(fit.score))
       } else {
         none
@@ -359,6 +397,117 @@ test "the pool follows the model as people come, go and change their answers" (s
     check_lists(pool, people, options)
     check_choices(pool, people, options)
   }
+}
+
+type Outcome = add_match | end_match | decline | withdraw_decline
+
+// Makes the call on the pool, and does the same to the history. The ids are good.
+fn record(
+  edit pool: Pool,
+  edit history: History,
+  outcome: Outcome,
+  a: Participant,
+  b: Participant,
+) {
+  pair = (copy a.id, copy b.id)
+  match outcome {
+    :add_match => if history.refusal_to_match(a, b) is some(expected) {
+      expect pool.add_match(a.id, b.id) fails Refusal(given) and given == expected
+    } else {
+      pool.add_match(a.id, b.id)
+      history.matches.push(pair)
+    }
+    :end_match => if history.matches.find_where(it => joins(it, a.id, b.id)) is some(at) {
+      pool.end_match(a.id, b.id)
+      _ = history.matches.remove(at)
+    } else {
+      expect pool.end_match(a.id, b.id) fails Refusal.not_matched(a.id, b.id)
+    }
+    :decline => {
+      pool.decline(a.id, b.id)
+      history.matches.retain(it => not joins(it, a.id, b.id))
+      history.declines.push_unique(pair)
+    }
+    :withdraw_decline => if history.declines.find(pair) is some(at) {
+      pool.withdraw_decline(a.id, b.id)
+      _ = history.declines.remove(at)
+    } else {
+      expect pool.withdraw_decline(a.id, b.id) fails Refusal.not_declined(a.id, b.id)
+    }
+  }
+}
+
+fn record_random_outcome(
+  edit rng: Rng,
+  edit pool: Pool,
+  edit history: History,
+  people: [Participant],
+) {
+  a = rng.choice(people) else return
+  others = people.filter(other => other.side != a.side)
+  b = rng.choice(others) else return
+
+  // Many matches are refused, so they're tried most often.
+  outcome = if rng.below(3) == 0 { Outcome.add_match } else { Outcome.all[rng.below(4)] }
+  record(edit pool, edit history, outcome, a, b)
+}
+
+fn check_everything(pool: Pool, people: [Participant], options: Options, history: History) {
+  for person in people {
+    declined = history.declines.filter(((decliner, id)) => {
+      decliner == person.id and people.any(other => other.id == id and other.side != person.side)
+    })
+
+    expect pool.declines_of(person.id) == declined.map(((_, id)) => id)
+    expect pool.partners_of(person.id) == history.partners_of(person.id)
+  }
+
+  check_pairs(pool, people, history)
+  check_lists(pool, people, options, history)
+  check_choices(pool, people, options, history)
+}
+
+test "the pool follows the model as people match, decline, leave and come back" (seed: u64) {
+  var rng = random.new(seed)
+  var people = random_people(edit rng).map(person => Participant { ..person, places: rng.below(4) })
+  var pool = pool_of(people), history = History {}
+  for _ in 0..6 {
+    for _ in 0..5 {
+      record_random_outcome(edit rng, edit pool, edit history, people)
+    }
+
+    check_everything(pool, people, random_options(edit rng), history)
+
+    // Whoever comes back may be on the other side.
+    id = "p{rng.below(8)}"
+    if people.find_where(person => person.id == id) is some(at) {
+      pool.remove(id)
+      _ = people.remove(at)
+      history.matches.retain(((a, b)) => a != id and b != id)
+    }
+
+    if rng.below(4) > 0 {
+      person = Participant { ..random_person(edit rng, id), places: rng.below(4) }
+      pool.add(person)
+      people.push(person)
+    }
+  }
+}
+
+test "a larger pool with many matches and declines agrees with the model" {
+  var rng = random.new(1)
+  people = List.filled_by(140, n => Participant {
+    ..random_person(edit rng, "p{n}"),
+    places: rng.below(5),
+  })
+
+  var pool = pool_of(people), history = History {}
+  for _ in 0..250 {
+    record_random_outcome(edit rng, edit pool, edit history, people)
+  }
+
+  expect history.matches.size > 20 and history.declines.size > 20
+  check_everything(pool, people, Options { length: 2 }, history)
 }
 
 test "as the answers come in, each range closes in on the final score" (seed: u64) {
