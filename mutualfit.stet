@@ -1,9 +1,10 @@
 // Ranks pairs from two sides, such as mentors and students, by how well each meets the other's
 // wishes. Declare the questions with `Pool.new`, `add` the participants, and ask for `shortlists`.
+// Record what comes of them with `add_match` and `decline`, and pair up the rest with `proposals`.
 
 pub module
 
-part shortlists, prompts, matches, in_play, given, pool_laws, shortlist_laws
+part shortlists, prompts, matches, in_play, proposals, given, pool_laws, shortlist_laws
 
 import bitset { BitSet }
 import ./allocation { allocate }
@@ -11,6 +12,7 @@ import ./best_answers { are_attainable, attains, set_best_credits }
 import ./board { has_no_repeats, is_allowed, served }
 import ./criteria
 import ./ledger { Ledger }
+import ./pairing { Grid, pair_up }
 import ./profiles { Profile, meets_requirements }
 import ./questionnaire { Questionnaire }
 import ./scoring { is_within, mutual_fit, one_way_fit }

@@ -1,6 +1,6 @@
-// Places, matches and declines, as a user sees them.
+// Places, matches, declines and proposals, as a user sees them.
 import mutualfit {
-  IdProblem, Participant, Pool, Preference, Prompt, Question, Refusal, Requirement,
+  IdProblem, Participant, Pool, Preference, Prompt, Proposal, Question, Refusal, Requirement,
 }
 
 fn mentor(id: Str, x: Int?, places: Size = 1) -> Participant {
@@ -37,6 +37,8 @@ fn lists(pool: Pool) -> Text {
     .map(list => "{list.id}: {list.suggestions.map(it => it.id).join(" ")}")
     .join(", ")
 }
+
+fn names(proposals: [Proposal]) -> Text { proposals.map(it => "{it.first} {it.second}").join(", ") }
 
 test "partners are read back from both sides, in the order that they were matched" {
   var pool = five_people()
@@ -106,14 +108,17 @@ test "a decline can be withdrawn only by whoever made it" {
   var pool = five_people()
   pool.decline("Eve", "Ada")
   expect lists(pool) == "Ada: Dev Fay, Ben: Fay Eve Dev, Dev: Ada Ben, Eve: Ben, Fay: Ada Ben"
+  expect names(pool.proposals()) == "Ada Dev, Ada Fay, Ben Eve"
   expect pool.withdraw_decline("Ada", "Eve") fails Refusal.not_declined("Ada", "Eve")
 
   pool.decline("Ada", "Eve")
   pool.withdraw_decline("Eve", "Ada")
   expect pool.withdraw_decline("Eve", "Ada") fails Refusal.not_declined("Eve", "Ada")
   expect pool.add_match("Eve", "Ada") fails Refusal.declined("Eve", "Ada")
+  expect names(pool.proposals()) == "Ada Dev, Ada Fay, Ben Eve"
 
   pool.withdraw_decline("Ada", "Eve")
+  expect names(pool.proposals()) == "Ada Dev, Ada Eve, Ben Fay"
   expect pool.add_match("Eve", "Ada") succeeds
 }
 
@@ -143,6 +148,7 @@ test "a decline ends a match, and outlasts a removal" {
   pool.add(mentor("Ada", 0, places: 2))
   expect pool.declines_of("Dev") == ["Ada"]
   expect lists(pool) == "Ada: Eve Fay, Dev: , Eve: Ada, Fay: Ada"
+  expect names(pool.proposals()) == "Ada Eve, Ada Fay"
 }
 
 test "a decline holds whenever its two ids are on opposite sides" {
@@ -181,6 +187,7 @@ test "nobody is suggested to their partner, and a full person is off the lists" 
   var pool = five_people()
   pool.add_match("Ada", "Dev")
   expect lists(pool) == "Ada: Eve Fay, Ben: Fay Eve, Dev: , Eve: Ada Ben, Fay: Ada Ben"
+  expect names(pool.proposals()) == "Ada Eve, Ben Fay"
 
   pool.add_match("Eve", "Ada")
   expect pool.partners_of("Ada") == ["Dev", "Eve"] and pool.fit("Ada", "Dev").score == 10_000
@@ -188,12 +195,13 @@ test "nobody is suggested to their partner, and a full person is off the lists" 
 
   pool.end_match("Dev", "Ada")
   expect lists(pool) == "Ada: Dev Fay, Ben: Fay Dev, Dev: Ada Ben, Eve: , Fay: Ada Ben"
+  expect names(pool.proposals()) == "Ada Dev, Ben Fay"
 }
 
-test "partners who both have a free place aren't suggested to each other" {
+test "partners who both have a free place aren't suggested or proposed to each other" {
   var pool = pool_of([mentor("Ada", 0, places: 2), Participant { ..student("Dev", 0), places: 2 }])
   pool.add_match("Ada", "Dev")
-  expect lists(pool) == "Ada: , Dev: "
+  expect lists(pool) == "Ada: , Dev: " and pool.proposals().is_empty()
 }
 
 test "the next question counts only the pairs in play" {
@@ -209,4 +217,49 @@ test "the next question counts only the pairs in play" {
   pool.add_match("Cy", "Eve")
   expect pool.next_question() is none and pool.next_question_for("Cy") is none
   expect pool.next_question_between("Cy", "Fay") is none
+}
+
+test "the best pairs are proposed first, and asking records nothing" {
+  pool = five_people()
+  proposals = pool.proposals()
+  expect names(proposals) == "Ada Dev, Ada Eve, Ben Fay"
+  expect proposals.map(it => it.fit.score) == [10_000, 9473, 8235]
+  expect pool.proposals() == proposals
+  expect ["Ada", "Ben", "Dev", "Eve", "Fay"].all(id => pool.partners_of(id).is_empty())
+}
+
+test "a proposal has to reach the minimum score, which is 1 unless given" {
+  expect names(five_people().proposals(min_score: 9473)) == "Ada Dev, Ada Eve"
+  expect names(five_people().proposals(min_score: 9474)) == "Ada Dev"
+
+  hopeless = pool_of([mentor("Ada", 100), student("Dev", 0)])
+  expect hopeless.proposals().is_empty() and names(hopeless.proposals(min_score: 0)) == "Ada Dev"
+}
+
+test "someone has no more openings than their limit" {
+  ada = Participant { ..mentor("Ada", 0, places: 2), limit: 1 }
+  expect names(pool_of([ada, mentor("Ben", 50)] + students()).proposals()) == "Ada Dev, Ben Fay"
+}
+
+test "equal proposals go by the low end, and then by who was added first" {
+  alike = pool_of([mentor("Ada", 0), mentor("Ben", 0), student("Dev", 0), student("Eve", 0)])
+  expect names(alike.proposals()) == "Ada Dev, Ben Eve"
+
+  unsure = pool_of([mentor("Cy", none), mentor("Ben", 50), student("Dev", 0)])
+  expect unsure.fit("Cy", "Dev").score == 6666 and unsure.fit("Ben", "Dev").score == 6666
+  expect names(unsure.proposals()) == "Ben Dev"
+}
+
+test "the proposals may place fewer people than possible" {
+  var pool = pool_of([mentor("Ada", 0), mentor("Ben", 50), student("Dev", 0), gus()])
+  expect names(pool.proposals()) == "Ada Dev"
+  expect pool.add_match("Ada", "Gus") succeeds and pool.add_match("Ben", "Dev") succeeds
+}
+
+test "40 mentors who take three each place all of 120 students" {
+  mentors = List.filled_by(40, n => mentor("mentor {n}", 2 * n, places: 3))
+  var pool = pool_of(mentors + List.filled_by(120, n => student("student {n}", n % 50)))
+  for proposal in pool.proposals() { pool.add_match(proposal.first, proposal.second) }
+  expect mentors.all(it => pool.partners_of(it.id).size == 3)
+  expect pool.proposals().is_empty() and pool.shortlists().all(it => it.suggestions.is_empty())
 }

@@ -1,7 +1,7 @@
 // Compares the package, as a user sees it, with a slow model that works on the names themselves.
 import mutualfit {
-  Answer, Fit, IdProblem, Options, Participant, Pool, Preference, Prompt, Question, Refusal,
-  Requirement, Shortlist, Side, Want,
+  Answer, Fit, IdProblem, Options, Participant, Pool, Preference, Prompt, Proposal, Question,
+  Refusal, Requirement, Shortlist, Side, Want,
 }
 import random { Rng }
 import ../plain_lists { Market }
@@ -245,6 +245,26 @@ fn by_side(people: [Participant]) -> List<Participant> {
   people.sorted_by(person => Int(person.side))
 }
 
+fn model_proposals(people: [Participant], history: History, min_score: Int) -> List<Proposal> {
+  var pairs = List<(Participant, Participant, Fit)>(), proposals = List<Proposal>()
+  for a in people.filter(person => person.side == :first) {
+    for b in people.filter(person => history.is_in_play(a, person)) {
+      fit = model_fit(a, b)
+      if fit.standing == :eligible and fit.score >= min_score { pairs.push((a, b, fit)) }
+    }
+  }
+
+  // The sort is stable, so ties stay in the order that people were added.
+  for (a, b, fit) in pairs.sorted_by(((_, _, it)) => (-it.score, -it.low)) {
+    if proposals.count(it => it.first == a.id) < min(history.free_places(a), a.limit)
+        and proposals.count(it => it.second == b.id) < min(history.free_places(b), b.limit) {
+      proposals.push(Proposal { first: a.id, second: b.id, fit })
+    }
+  }
+
+  proposals
+}
+
 // The comparisons.
 
 test "every pair's fit and next question are the model's" (seed: u64) {
@@ -465,6 +485,13 @@ fn check_everything(pool: Pool, people: [Participant], options: Options, history
   check_pairs(pool, people, history)
   check_lists(pool, people, options, history)
   check_choices(pool, people, options, history)
+
+  proposals = pool.proposals(options.min_score)
+  expect proposals == model_proposals(people, history, options.min_score)
+  var later = copy pool
+  for proposal in proposals {
+    expect later.add_match(proposal.second, proposal.first) succeeds
+  }
 }
 
 test "the pool follows the model as people match, decline, leave and come back" (seed: u64) {
