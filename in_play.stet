@@ -11,28 +11,28 @@ fn are_in_play(a: Member, b: Member, ledger: Ledger) -> Bool {
 // The people of one side, who are known by their position in the order that they were added. It
 // finds all of someone's pairs at once, since `are_in_play` can take longer than scoring a pair.
 type Lineup {
-  free: BitSet,                // Those who aren't full.
+  has_place: List<Bool>,       // Whether each has a free place.
   positions: Map<Text, Size>,  // Only of those who are in a match or a decline.
 }
 
 fn Pool.lineup_against(self, side: Side) -> Lineup {
-  var free = BitSet.new(), positions = Map<Text, Size>(), at: Size = 0
+  var has_place = List<Bool>(), positions = Map<Text, Size>()
   for id, member in @members {
     if member.side == side { continue }
-    if not member.is_full(@ledger) { free.add(at) }
-    if @ledger.mentions(id) { positions[id] = at }
-    at += 1
+    if @ledger.mentions(id) { positions[id] = has_place.size }
+    has_place.push(not member.is_full(@ledger))
   }
 
-  Lineup { free, positions }
+  Lineup { has_place, positions }
 }
 
-// The positions of those who are in play with someone from the other side.
-fn Lineup.in_play_with(self, member: Member, ledger: Ledger) -> BitSet {
-  if member.is_full(ledger) { return BitSet.new() }
-  var in_play = copy @free
+// Whether each of them is in play with someone from the other side.
+fn Lineup.in_play_with(self, member: Member, ledger: Ledger) -> List<Bool> {
+  if member.is_full(ledger) { return List.filled(@has_place.size, false) }
+  var in_play = copy @has_place
+  if not ledger.mentions(member.id) { return in_play }
   for id in ledger.kept_from(member.id) {
-    if @positions.get(id) is some(at) { in_play.remove(at) }
+    if @positions.get(id) is some(at) { in_play[at] = false }
   }
 
   in_play

@@ -8,7 +8,10 @@ pub fn Links.has(self, from: Str, to: Str) -> Bool {
   @targets.get(from) is some(targets) and targets.has(to)
 }
 
-pub fn Links.count(self, from: Str) -> Size { @targets.get(from)?.size else 0 }
+// This is asked about everyone in a pool, which shouldn't slow one that has no links.
+pub inline fn Links.count(self, from: Str) -> Size {
+  if @targets.is_empty() { 0 } else { @targets.get(from)?.size else 0 }
+}
 
 pub fn Links.list(self, from: Str) -> List<Text> {
   targets = @targets.get(from) else return []

@@ -6,7 +6,6 @@ pub module
 
 part shortlists, prompts, matches, in_play, proposals, given, pool_laws, shortlist_laws
 
-import bitset { BitSet }
 import ./allocation { allocate }
 import ./best_answers { are_attainable, attains, set_best_credits }
 import ./board { has_no_repeats, is_allowed, served }

@@ -33,8 +33,8 @@ pub fn Pool.next_question_between(self, a: Str, b: Str) -> Prompt? fails IdProbl
 
   @check_pair(a, b)
   if not are_in_play(@members[a], @members[b], @ledger) { return none }
-  for_a = @prompt(@members[a], [Judge(@members[b].profile)], BitSet.of([0]))
-  for_b = @prompt(@members[b], [Judge(@members[a].profile)], BitSet.of([0]))
+  for_a = @prompt(@members[a], [Judge(@members[b].profile)], [true])
+  for_b = @prompt(@members[b], [Judge(@members[a].profile)], [true])
   if @members[a].side is :first { better(for_a, for_b) } else { better(for_b, for_a) }
 }
 
@@ -61,7 +61,7 @@ fn Pool.judges_of(self, side: Side) -> List<Judge> {
   judges
 }
 
-fn Pool.prompt(self, asked: Member, judges: [Judge], in_play: BitSet) -> Prompt? {
+fn Pool.prompt(self, asked: Member, judges: [Judge], in_play: [Bool]) -> Prompt? {
   proved require @members.has(asked.id), identical(@members[asked.id], asked)
   claim if result is some(prompt) { prompt.id == asked.id and @is_worth_asking(prompt) }
 

@@ -24,9 +24,9 @@ pub fn Pool.proposals(self, min_score: Score = 1) -> List<Proposal> {
 
 fn Member.openings(self, ledger: Ledger) -> Size { min(@free_places(ledger), @limit) }
 
-fn rank_row(first: Member, seconds: [Member], in_play: BitSet, min_score: Score) -> List<u32> {
+fn rank_row(first: Member, seconds: [Member], in_play: [Bool], min_score: Score) -> List<u32> {
   List.filled_by(seconds.size, at => {
-    if in_play.has(at) {
+    if in_play[at] {
       rank(mutual_fit(first.profile, seconds[at].profile), min_score)
     } else {
       0

@@ -120,9 +120,9 @@ fn build_lists(
   lists
 }
 
-fn board_row(viewer: Member, candidates: [Member], in_play: BitSet, min_score: Score) -> List<u16> {
+fn board_row(viewer: Member, candidates: [Member], in_play: [Bool], min_score: Score) -> List<u16> {
   List.filled_by(candidates.size, at => {
-    if in_play.has(at) { board_score(viewer, candidates[at], min_score) } else { 0 }
+    if in_play[at] { board_score(viewer, candidates[at], min_score) } else { 0 }
   })
 }
 

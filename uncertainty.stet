@@ -1,7 +1,6 @@
 // Finds the missing answer that would narrow the ranges the most. What an answer does depends on
 // what it is, so we take the mean of two cases: it meets all of the other person's wishes about
 // that question, or it misses them all.
-import bitset { BitSet }
 import ./criteria { perfect }
 import ./profiles { Preference, Profile, Requirement, Tally }
 import ./scoring { Fit, combine, rate }
@@ -28,12 +27,12 @@ pub fn Judge.new(profile: Profile) -> Judge {
 // `settles` is the width that the answer would take off the ranges, added up over the judges.
 pub data Finding { question: Size, settles: Int }
 
-// Only the judges whose positions are in `counted` count. Returns none if no answer would narrow
+// Only the judges who are marked in `counted` count. Returns none if no answer would narrow
 // any of their ranges. A tie goes to the first question.
 pub fn best_question(
   asked: Profile,
   judges: [Judge],
-  counted: BitSet,
+  counted: [Bool],
   question_count: Size,
 ) -> Finding? {
   claim if result is some(finding) {
@@ -42,7 +41,7 @@ pub fn best_question(
 
   var sums = List.filled(question_count, 0)
   for at, judge in judges {
-    if counted.has(at) { add_narrowing(edit sums, asked, judge) }
+    if counted[at] { add_narrowing(edit sums, asked, judge) }
   }
 
   var best: Finding? = none

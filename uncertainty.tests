@@ -10,7 +10,7 @@ fn wanting(weights: List<Int>) -> Profile {
 }
 
 fn ask(asked: Profile, judges: [Profile]) -> Finding? {
-  everyone = BitSet.new().complement(judges.size)
+  everyone = List.filled(judges.size, true)
   best_question(asked, judges.map(profile => Judge(profile)), everyone, 3)
 }
 
