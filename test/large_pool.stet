@@ -97,6 +97,13 @@ fn check_lists(name: Str, pool: Pool, size: Size, limit: Int) {
   if appearances.any((_, count) => count > limit) { panic("someone is over their limit") }
 }
 
+// Once they're all matched, there's nobody left to propose, since everyone has one place.
+fn check_proposals(name: Str, take pool: Pool) {
+  proposals = timed("{name} proposals", () => pool.proposals())
+  for proposal in proposals { pool.add_match(proposal.first, proposal.second) }
+  if proposals.is_empty() or not pool.proposals().is_empty() { panic("a pair was left out") }
+}
+
 fn main() {
   size = if Env.args() is [arg] {
     Size.of(arg.to_int() else -1) else panic("not a size")
@@ -107,5 +114,7 @@ fn main() {
   pool = varied_pool(size)
   check_lists("varied", pool, size, 5)
   if timed("next question", () => pool.next_question()) is none { panic("no question was found") }
+  check_proposals("varied", pool)
   check_lists("crowded", crowded_pool(size), size, 1)
+  check_proposals("crowded", crowded_pool(size))
 }

@@ -44,6 +44,7 @@ fn pool_of(firsts: Size, seconds: Size, limits: Limits) -> Pool {
         id: "{side.name} {n}",
         side,
         limit: limits.of_nth(n),
+        places: limits.of_nth(n),
         answers: [("taste", :number(rng.below(1000)))],
         preferences: [Preference { question: "taste", want: :near(rng.below(1000), 1000) }],
       })
@@ -84,6 +85,26 @@ fn check_one_ranking(size: Size) {
   (equal, ranked) = (agreeing_pool(size, false), agreeing_pool(size, true))
   allowed = time_of(() => { _ = equal.shortlists_for(:first) }) * 15
   check_time("one ranking of {size}", allowed, () => { _ = ranked.shortlists_for(:first) })
+}
+
+fn check_proposals(name: Str, pool: Pool, length: Size = 5) {
+  allowed = time_of(() => { _ = pool.shortlists(Options { length }) }) * 2
+  check_time("proposals for {name}", allowed, () => {
+    if pool.proposals().is_empty() { panic("nobody was proposed") }
+  })
+}
+
+fn check_declines(size: Size) {
+  var pool = pool_of(size, size, :all_low), rng = random.new(2)
+  allowed = time_of(() => { _ = pool.shortlists() }) * 2
+  for n in 0..size {
+    for _ in 0..10 {
+      pool.decline("first {n}", "second {rng.below(size)}")
+      pool.decline("second {n}", "first {rng.below(size)}")
+    }
+  }
+
+  check_time("ten declines each", allowed, () => { _ = pool.shortlists() })
 }
 
 type Wish = all_of | any_of | none_of
@@ -132,11 +153,16 @@ fn check_many_options(wish: Wish, is_firm: Bool) {
 
 fn main() {
   check_one_ranking(2000)
+  check_declines(2000)
+  check_proposals("one ranking", agreeing_pool(2000, true))
+  check_proposals("equal scores", agreeing_pool(2000, false))
+  check_proposals("every pair", pool_of(500, 500, :none_low), length: unlimited)
   for wish in Wish.all {
     for is_firm in [false, true] { check_many_options(wish, is_firm) }
   }
 
   for (viewers, candidates) in [(1000, 1000), (10, 20_000), (20_000, 10)] {
+    check_proposals("{viewers} by {candidates}", pool_of(viewers, candidates, :all_low))
     for limits in Limits.all {
       for spread in [0, 200] { check_long_lists(viewers, candidates, limits, spread) }
     }
