@@ -2,6 +2,8 @@
 part of mutualfit
 
 fn are_in_play(a: Member, b: Member, ledger: Ledger) -> Bool {
+  claim result == is_in_play(a, b, ledger)
+
   not ledger.partners.has(a.id, b.id)
     and not ledger.is_declined(a.id, b.id)
     and not a.is_full(ledger)
@@ -16,10 +18,18 @@ type Lineup {
 }
 
 fn Pool.lineup_against(self, side: Side) -> Lineup {
+  claim result.describes(@members.values().filter(member => member.side != side), @ledger)
+
   var has_place = List<Bool>(), positions = Map<Text, Size>()
-  for id, member in @members {
+  for at in 0..@members.size {
+    invariant Lineup { has_place, positions }.describes(
+      @members.values()[..at].filter(member => member.side != side),
+      @ledger,
+    )
+
+    member = @members.value_at(at)
     if member.side == side { continue }
-    if @ledger.mentions(id) { positions[id] = has_place.size }
+    if @ledger.mentions(member.id) { positions[member.id] = has_place.size }
     has_place.push(not member.is_full(@ledger))
   }
 
@@ -28,12 +38,47 @@ fn Pool.lineup_against(self, side: Side) -> Lineup {
 
 // Whether each of them is in play with someone from the other side.
 fn Lineup.in_play_with(self, member: Member, ledger: Ledger) -> List<Bool> {
+  claim result.size == @has_place.size
+  claim every others: List<Member> {
+    if @describes(others, ledger) {
+      every at, other in others { result[at] == is_in_play(member, other, ledger) }
+    }
+  }
+
   if member.is_full(ledger) { return List.filled(@has_place.size, false) }
   var in_play = copy @has_place
   if not ledger.mentions(member.id) { return in_play }
-  for id in ledger.kept_from(member.id) {
+  ids = ledger.kept_from(member.id)
+  for done, id in ids {
+    invariant in_play.size == @has_place.size and every at, is_left in in_play {
+      is_left == (@has_place[at] and not ids[..done].any(each => @positions.get(each) == at))
+    }
+
     if @positions.get(id) is some(at) { in_play[at] = false }
   }
 
   in_play
+}
+
+// The claims are written in terms of these definitions.
+
+pub spec fn Pool.is_in_play(self, a: Str, b: Str) -> Bool {
+  @is_pair(a, b) and is_in_play(@members[a], @members[b], @ledger)
+}
+
+spec fn is_in_play(a: Member, b: Member, ledger: Ledger) -> Bool {
+  not ledger.keeps_apart(a.id, b.id) and places_left(a, ledger) > 0 and places_left(b, ledger) > 0
+}
+
+spec fn places_left(member: Member, ledger: Ledger) -> Int {
+  member.places - ledger.partners.targets_of(member.id).size
+}
+
+spec fn Lineup.describes(self, members: [Member], ledger: Ledger) -> Bool {
+  @has_place.size == members.size
+    and (every id, at in @positions { at < members.size and members[at].id == id })
+    and every at, member in members {
+      @has_place[at] == (places_left(member, ledger) > 0)
+        and if ledger.mentions(member.id) { @positions.get(member.id) == at }
+    }
 }

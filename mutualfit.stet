@@ -4,14 +4,22 @@
 
 pub module
 
-part shortlists, prompts, matches, in_play, proposals, given, pool_laws, shortlist_laws
+part shortlists
+part prompts
+part matches
+part in_play
+part proposals
+part given
+part pool_laws
+part shortlist_laws
+part proposal_laws
 
 import ./allocation { allocate }
 import ./best_answers { are_attainable, attains, set_best_credits }
 import ./board { has_no_repeats, is_allowed, served }
 import ./criteria
 import ./ledger { Ledger }
-import ./pairing { Grid, pair_up }
+import ./pairing { Grid, Pair, pair_up }
 import ./profiles { Profile, meets_requirements }
 import ./questionnaire { Questionnaire }
 import ./scoring { is_within, mutual_fit, one_way_fit }
@@ -76,11 +84,18 @@ pub type Pool { form: Questionnaire, members: Map<Text, Member>, ledger: Ledger 
   claim every id, member in @members { member.id == id }
   claim every _, member in @members { is_stored(@form, member.given, member.profile) }
   claim every _, member in @members { are_attainable(member.profile.preferences, @form.questions) }
+  // Nobody has more matches than places, and partners are in the pool, on opposite sides.
+  claim every id, member in @members { @ledger.partners.targets_of(id).size <= member.places }
+  claim every a: Text, b: Text {
+    if @ledger.partners.has(a, b) {
+      @members.has(a) and @members.has(b) and @members[a].side != @members[b].side
+    }
+  }
 
 pub fn Pool.new(questions: [Question]) -> Pool fails Invalid {
   claim succeeds == questionnaire.are_usable(questions)
   claim if succeeds {
-    result.form.questions == questions and result.members.is_empty()
+    result.form.questions == questions and result.members.is_empty() and result.ledger.is_empty()
   }
 
   Pool { form: Questionnaire(questions), members: Map(), ledger: Ledger() }
@@ -101,7 +116,7 @@ pub fn Pool.add(edit self, participant: Participant) fails IdProblem | Invalid {
     identical(@members.values(), (old @members).values() + [@members[participant.id]])
   }
 
-  claim identical(@form, old @form)
+  claim identical(@form, old @form) and identical(@ledger, old @ledger)
   claim if fails { identical(self, old self) }
 
   Participant { id, side, limit, places, .. } = participant
@@ -124,12 +139,15 @@ pub fn Pool.remove(edit self, id: Str) fails IdProblem {
 
   // Everyone else stays as they were, and in their order.
   claim identical(@members.values(), (old @members).values().filter(member => member.id != id))
+  claim if succeeds { @ledger.ends_matches_of(old @ledger, id) }
+  claim identical(@ledger.declines, old @ledger.declines)
   claim identical(@form, old @form)
   claim if fails { identical(self, old self) }
 
   if not @members.has(id) { fail IdProblem.unknown(id) }
-  @ledger.end_matches_of(id)
   @members.retain((other, _) => other != id)
+  prove identical(@members.values(), (old @members).values().filter(member => member.id != id))
+  @ledger.end_matches_of(id)
 }
 
 // Records an answer, in place of any earlier one to that question.
@@ -146,7 +164,7 @@ pub fn Pool.answer(edit self, id: Str, question: Str, answer: Answer) fails IdPr
   // Nobody else changes, and nor does anyone's place in the order.
   claim @members.keys() == (old @members).keys()
   claim every other, member in old @members { other == id or identical(@members[other], member) }
-  claim identical(@form, old @form)
+  claim identical(@form, old @form) and identical(@ledger, old @ledger)
   claim if fails { identical(self, old self) }
 
   edit member = @members.get(id) else fail IdProblem.unknown(id)

@@ -28,7 +28,7 @@ pub fn Pool.next_question_for(self, id: Str) -> Prompt? fails IdProblem {
 pub fn Pool.next_question_between(self, a: Str, b: Str) -> Prompt? fails IdProblem {
   claim succeeds == @is_pair(a, b)
   claim if succeeds and result is some(prompt) {
-    (prompt.id == a or prompt.id == b) and @is_worth_asking(prompt)
+    (prompt.id == a or prompt.id == b) and @is_worth_asking(prompt) and @is_in_play(a, b)
   }
 
   @check_pair(a, b)

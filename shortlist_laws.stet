@@ -5,18 +5,47 @@ spec fn are_compatible(a: Member, b: Member) -> Bool {
   meets_requirements(a.profile, b.profile) and meets_requirements(b.profile, a.profile)
 }
 
-spec fn is_suggestible(viewer: Member, candidate: Member, min_score: Score) -> Bool {
+spec fn is_suggestible(
+  viewer: Member,
+  candidate: Member,
+  ledger: Ledger,
+  min_score: Score,
+) -> Bool {
   are_compatible(viewer, candidate)
+    and is_in_play(viewer, candidate, ledger)
     and if mutual_fit(viewer.profile, candidate.profile) returns fit { fit.score >= min_score }
 }
 
-spec fn are_sound(lists: [Shortlist], viewers: [Member], candidates: [Member]) -> Bool {
+// Whether the row has 1 more than the score of each who may be suggested, and 0 for the others.
+spec fn is_row_of(
+  row: [u16],
+  viewer: Member,
+  candidates: [Member],
+  ledger: Ledger,
+  min_score: Score,
+) -> Bool {
+  row.size == candidates.size and every at, candidate in candidates {
+    (row[at] > 0) == is_suggestible(viewer, candidate, ledger, min_score)
+      and if row[at] > 0 {
+        mutual_fit(viewer.profile, candidate.profile) returns _
+          and row[at] == mutual_fit(viewer.profile, candidate.profile).score + 1
+      }
+  }
+}
+
+spec fn are_sound(
+  lists: [Shortlist],
+  viewers: [Member],
+  candidates: [Member],
+  ledger: Ledger,
+) -> Bool {
   lists.size == viewers.size and every at, list in lists {
     list.id == viewers[at].id and every suggestion in list.suggestions {
       any candidate in candidates {
         candidate.id == suggestion.id
           and suggestion.fit == mutual_fit(viewers[at].profile, candidate.profile)
           and are_compatible(viewers[at], candidate)
+          and is_in_play(viewers[at], candidate, ledger)
       }
     }
   }
@@ -26,11 +55,12 @@ spec fn are_filled(
   lists: [Shortlist],
   viewers: [Member],
   candidates: [Member],
+  ledger: Ledger,
   options: Options,
 ) -> Bool {
   lists.size == viewers.size and every at, list in lists {
     list.suggestions.size == options.length or every candidate in candidates {
-      if is_suggestible(viewers[at], candidate, options.min_score) {
+      if is_suggestible(viewers[at], candidate, ledger, options.min_score) {
         list.has(candidate.id) or lists.count(each => each.has(candidate.id)) == candidate.limit
       }
     }
@@ -41,11 +71,12 @@ spec fn are_close(
   lists: [Shortlist],
   viewers: [Member],
   candidates: [Member],
+  ledger: Ledger,
   options: Options,
 ) -> Bool {
   lists.size == viewers.size and every at, list in lists {
     every candidate in candidates {
-      if is_suggestible(viewers[at], candidate, options.min_score) {
+      if is_suggestible(viewers[at], candidate, ledger, options.min_score) {
         list.has(candidate.id)
           or lists.count(each => each.has(candidate.id)) == candidate.limit
           or list.comes_close_to(viewers[at], candidate, options.spread)
@@ -59,12 +90,14 @@ spec fn is_possible(
   rival: [List<Size>],
   viewers: [Member],
   candidates: [Member],
+  ledger: Ledger,
   min_score: Score,
 ) -> Bool {
   rival.size == viewers.size
     and (every at, list in rival {
       every place in list {
-        place < candidates.size and is_suggestible(viewers[at], candidates[place], min_score)
+        place < candidates.size
+          and is_suggestible(viewers[at], candidates[place], ledger, min_score)
       }
     })
     and every place, candidate in candidates {
@@ -76,10 +109,11 @@ spec fn is_most_served(
   count: Int,
   viewers: [Member],
   candidates: [Member],
+  ledger: Ledger,
   min_score: Score,
 ) -> Bool {
   every rival: List<List<Size>> {
-    if is_possible(rival, viewers, candidates, min_score) { served(rival) <= count }
+    if is_possible(rival, viewers, candidates, ledger, min_score) { served(rival) <= count }
   }
 }
 
@@ -105,7 +139,8 @@ proof fn sound_by_id(
   candidates: [Member],
   lists: [Shortlist],
 ) {
-  require pool.splits_into(side, viewers, candidates), are_sound(lists, viewers, candidates)
+  require pool.splits_into(side, viewers, candidates),
+    are_sound(lists, viewers, candidates, pool.ledger)
   claim every list in lists {
     every suggestion in list.suggestions { pool.is_sound(list.id, suggestion) }
   } by {
@@ -120,7 +155,8 @@ proof fn limited_by_id(
   candidates: [Member],
   lists: [Shortlist],
 ) {
-  require pool.splits_into(side, viewers, candidates), are_sound(lists, viewers, candidates)
+  require pool.splits_into(side, viewers, candidates),
+    are_sound(lists, viewers, candidates, pool.ledger)
   require every candidate in candidates {
     lists.count(list => list.has(candidate.id)) <= candidate.limit
   }
@@ -139,7 +175,7 @@ proof fn filled_by_id(
   options: Options,
 ) {
   require pool.splits_into(side, viewers, candidates),
-    are_filled(lists, viewers, candidates, options)
+    are_filled(lists, viewers, candidates, pool.ledger, options)
   require every at, list in lists { list.id == viewers[at].id }
   claim pool.are_filled(lists, options)
 
@@ -152,7 +188,7 @@ proof fn filled_by_id(
   } by {
     eligible_as_given(pool, list.id, id)
     if candidates.first_where(each => each.id == id) is some(candidate) {
-      prove is_suggestible(viewers[at], candidate, options.min_score)
+      prove is_suggestible(viewers[at], candidate, pool.ledger, options.min_score)
     }
   }
 }
@@ -166,7 +202,7 @@ proof fn close_by_id(
   options: Options,
 ) {
   require pool.splits_into(side, viewers, candidates),
-    are_close(lists, viewers, candidates, options)
+    are_close(lists, viewers, candidates, pool.ledger, options)
   require every at, list in lists { list.id == viewers[at].id }
   claim pool.are_close(lists, options)
 
@@ -181,7 +217,7 @@ proof fn close_by_id(
   } by {
     eligible_as_given(pool, list.id, id)
     if candidates.first_where(each => each.id == id) is some(candidate) {
-      prove is_suggestible(viewers[at], candidate, options.min_score)
+      prove is_suggestible(viewers[at], candidate, pool.ledger, options.min_score)
     }
   }
 }
@@ -197,7 +233,7 @@ proof fn most_served_by_id(
 ) {
   require pool.splits_into(side, viewers, candidates),
     pool.ids_on(side) == viewers.map(viewer => viewer.id)
-  require is_most_served(count, viewers, candidates, options.min_score)
+  require is_most_served(count, viewers, candidates, pool.ledger, options.min_score)
   require pool.could_give(side, names, options)
   claim names.count(name => name is not none) <= count
 
@@ -207,7 +243,7 @@ proof fn most_served_by_id(
       rival[at].size == 1
         and rival[at][0] < candidates.size
         and candidates[rival[at][0]].id == id
-        and is_suggestible(viewers[at], candidates[rival[at][0]], options.min_score)
+        and is_suggestible(viewers[at], candidates[rival[at][0]], pool.ledger, options.min_score)
     } else {
       rival[at].size == 0
     }
@@ -215,7 +251,7 @@ proof fn most_served_by_id(
     if name is some(id) { eligible_as_given(pool, viewers[at].id, id) }
   }
 
-  prove is_possible(rival, viewers, candidates, options.min_score)
+  prove is_possible(rival, viewers, candidates, pool.ledger, options.min_score)
 }
 
 spec fn places_of(name: Text?, candidates: [Member]) -> List<Size> {

@@ -81,26 +81,27 @@ fn build_lists(
   ledger: Ledger,
   options: Options,
 ) -> List<Shortlist> {
-  proved require has_distinct_ids(candidates)
-  claim are_sound(result, viewers, candidates)
+  proved require has_distinct_ids(candidates), lineup.describes(candidates, ledger)
+  claim are_sound(result, viewers, candidates, ledger)
   claim every list in result { list.keeps_to(options) }
-  claim are_filled(result, viewers, candidates, options)
-  claim are_close(result, viewers, candidates, options)
+  claim are_filled(result, viewers, candidates, ledger, options)
+  claim are_close(result, viewers, candidates, ledger, options)
   claim if options.length > 0 {
-    is_most_served(count_served(result), viewers, candidates, options.min_score)
+    is_most_served(count_served(result), viewers, candidates, ledger, options.min_score)
   }
 
   claim every candidate in candidates {
     result.count(list => list.has(candidate.id)) <= candidate.limit
   }
 
-  scores = viewers.map(viewer => {
-    board_row(viewer, candidates, lineup.in_play_with(viewer, ledger), options.min_score)
-  })
+  scores = viewers.map(viewer => board_row(viewer, candidates, lineup, ledger, options.min_score))
+  prove every at, row in scores {
+    is_row_of(row, viewers[at], candidates, ledger, options.min_score)
+  }
 
   limits = candidates.map(member => member.limit)
   prove every rival: List<List<Size>> {
-    if is_possible(rival, viewers, candidates, options.min_score) {
+    if is_possible(rival, viewers, candidates, ledger, options.min_score) {
       is_allowed(rival, scores, limits)
     }
   }
@@ -120,7 +121,17 @@ fn build_lists(
   lists
 }
 
-fn board_row(viewer: Member, candidates: [Member], in_play: [Bool], min_score: Score) -> List<u16> {
+fn board_row(
+  viewer: Member,
+  candidates: [Member],
+  lineup: Lineup,
+  ledger: Ledger,
+  min_score: Score,
+) -> List<u16> {
+  proved require lineup.describes(candidates, ledger)
+  claim is_row_of(result, viewer, candidates, ledger, min_score)
+
+  in_play = lineup.in_play_with(viewer, ledger)
   List.filled_by(candidates.size, at => {
     if in_play[at] { board_score(viewer, candidates[at], min_score) } else { 0 }
   })
@@ -153,9 +164,11 @@ fn shortlist(viewer: Member, candidates: [Member], chosen: [Size]) -> Shortlist 
   Shortlist { id: viewer.id, suggestions }
 }
 
-// Whether the two meet each other's requirements, and the fit that's shown is their own.
+// Whether the two are in play and meet each other's requirements, and the fit that's shown is their
+// own.
 pub spec fn Pool.is_sound(self, viewer: Str, suggestion: Suggestion) -> Bool {
   @meet_each_others_requirements(viewer, suggestion.id)
+    and @is_in_play(viewer, suggestion.id)
     and suggestion.fit == mutual_fit(@members[viewer].profile, @members[suggestion.id].profile)
 }
 
@@ -165,6 +178,7 @@ pub spec fn Pool.ids_on(self, side: Side) -> [Text] {
 
 pub spec fn Pool.may_suggest(self, viewer: Str, other: Str, options: Options) -> Bool {
   @meet_each_others_requirements(viewer, other)
+    and @is_in_play(viewer, other)
     and if mutual_fit(@members[viewer].profile, @members[other].profile) returns fit {
       fit.score >= options.min_score
     }
