@@ -178,12 +178,7 @@ proof fn list_fits_row(list: [Size], row: [u16], end: Int) {
   require every candidate in list { candidate < row.size and row[candidate] > 0 }
   claim list.count(candidate => candidate < end) <= row[..end].count(score => score > 0)
 
-  if end > 0 {
-    list_fits_row(list, row, end - 1)
-    prove list.count(candidate => candidate < end)
-      == list.count(candidate => candidate < end - 1)
-        + list.count(candidate => candidate == end - 1)
-  }
+  if end > 0 { list_fits_row(list, row, end - 1) }
 }
 
 proof fn nobody_can_be_served(board: Board) {

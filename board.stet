@@ -112,6 +112,7 @@ pub fn Board.best_pick_among(self, viewer: Size, terms: Terms, from: Size, to: S
   var best: Pick? = none, needed: Int = terms.floor
   row = @scores[viewer][..to]
   for candidate in from..to {
+    // It's the best of those that have been read so far.
     invariant @is_open(viewer, best, terms) and @is_unbeaten(viewer, best, terms, from, candidate)
     invariant needed == terms.floor or (best is some(it) and needed <= it.worth + 1)
     invariant if best is some(it) { from <= it.candidate < candidate }

@@ -60,6 +60,8 @@ pub fn pair_up(take grid: Grid) -> List<Pair> {
     proof heap_root_is_minimum(leaders.items(), comes_before)
     spec before = leaders.items()
     leader = leaders.pop(comes_before) else break
+
+    // Every open pair has a leader that it doesn't beat, and this is the best of the leaders.
     prove grid.is_unbeaten(leader)
     prove every each in before { each == leader or leaders.items().has(each) }
     if grid.is_open(leader) {
@@ -69,6 +71,7 @@ pub fn pair_up(take grid: Grid) -> List<Pair> {
       pairs.push(leader)
     }
 
+    // Only this leader's block is left without one.
     prove every first, row in grid.ranks {
       every second in 0..row.size {
         (first == leader.first and second / block_size == leader.second / block_size)

@@ -121,8 +121,6 @@ fn Search.find_chain(edit self, board: Board, start: Size) -> Pick? {
     decreases (unreached, waiting.size)
 
     proof pigeonhole_in_range(@trail.candidates, candidate => candidate, 0, board.limits.size)
-    spec trail_size = @trail.candidates.size
-    spec waiting_size = waiting.size
     prove viewer < board.lists.size == board.scores.size
     candidates = @unreached_candidates(viewer, board.scores[viewer])
     spec before = @reached
@@ -131,8 +129,6 @@ fn Search.find_chain(edit self, board: Board, start: Size) -> Pick? {
         and @trail.start == start
         and @has_trail_beyond(board, old @reached)
       invariant @trail.leads_to(board, viewer, @trail.candidates.size) and board.is_cornered(viewer)
-      invariant @trail.candidates.size == trail_size + at
-        and (at > 0 or waiting.size == waiting_size)
       invariant every each: Size {
         @reached.has(each) == (before.has(each) or candidates[..at].has(each))
       }

@@ -26,8 +26,9 @@ proof fn harmonic_mean_rises_with_one(a: Score, larger_a: Score, b: Score) {
   require a <= larger_a
   claim harmonic_mean(a, b) <= harmonic_mean(larger_a, b)
 
-  // The division rounds down.
   spec mean = harmonic_mean(a, b)
+
+  // The division rounds down.
   prove mean * (a + b) <= 2 * a * b
 
   // The mean is at most 2 * b, so raising a adds more to the right side than to the left.

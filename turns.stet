@@ -70,8 +70,6 @@ pub fn Turns.next(edit self, board: Board, edit picker: Picker) -> Pick? {
       turns_of(@tops.items(), viewer) == turns_of(before, viewer) - Int(viewer == first.viewer)
     }
 
-    prove @tops.items().sum(top => top.worth) == before.sum(top => top.worth) - first.worth
-
     // Earlier turns may have filled that name. The next can't score more, so it can be found late.
     top = picker.top_pick(board, first.viewer) else continue
     if top.worth == first.worth { return top }
