@@ -1,5 +1,5 @@
 # mutualfit
-A Stet package that ranks pairs from two sides, such as mentors and students, by how well each meets the other's wishes. It builds a short list for everyone, and names the missing answer that would settle the most. It uses no files, clock or network.
+A Stet package that ranks pairs from two sides, such as mentors and students, by how well each meets the other's wishes. It builds a short list for everyone, and names the missing answer that would settle the most. It records matches and declines, and proposes matches for the rest. It uses no files, clock or network.
 
 Add it to your program with `stet add DIR scope/mutualfit`, where DIR is this folder.
 
@@ -29,26 +29,34 @@ fn main() {
   }
 
   if pool.next_question() is some(prompt) { Console.print("Ask {prompt.id}: {prompt.question}") }
+
+  for proposal in pool.proposals() { pool.add_match(proposal.first, proposal.second) }
+  Console.print("Ada is matched to {pool.partners_of("Ada").join(", ")}")
 }
 ```
 ```text
 Ada: Dev 6666 (0 to 10000)
 Dev: Ada 6666 (0 to 10000)
 Ask Ada: years
+Ada is matched to Dev
 ```
 demo/main.stet is a longer example, which `stet run demo/main.stet` builds and runs.
 
 ## Calls
 | On a Pool | What it does |
 |-|-|
-| `add(participant)`, `remove(id)` | Adds someone with their answers and wishes, or takes them out. |
+| `add(participant)`, `remove(id)` | Adds someone with their answers and wishes, or takes them out and ends their matches. |
 | `answer(id, question, answer)` | Records an answer. |
 | `fit(a, b)` | Returns a pair's `score`, its range from `low` to `high`, and its `standing`. |
 | `one_way(wisher, other)` | Returns the same for just one direction. |
 | `shortlists(options)`, `shortlists_for(side, options)` | Builds the lists of everyone, or of one side. |
 | `next_question()`, `next_question_for(id)`, `next_question_between(a, b)` | Names the best question for the pool, one participant or one pair. |
+| `add_match(a, b)`, `end_match(a, b)` | Matches two people, named in either order, or ends their match. |
+| `decline(decliner, other)`, `withdraw_decline(decliner, other)` | Keeps two people apart and ends any match between them, or takes that decline back. |
+| `partners_of(id)`, `declines_of(id)` | Returns someone's partners, or those now on the other side whom they've declined, in the order recorded. |
+| `proposals(min_score)` | Proposes matches, each with the ids `first` and `second`, and their `fit`. The minimum score is 1 unless given. |
 
-A misspelled name, or an answer or a wish that doesn't suit its question, fails with `Invalid`. A bad id fails with `IdProblem`.
+A misspelled name, or an answer or a wish that doesn't suit its question, fails with `Invalid`. A bad id fails with `IdProblem`, before anything else is checked. Any other call about a match or a decline that can't be done fails with `Refusal`. A call that fails changes nothing.
 
 | A question's kind | Its answer | Wishes about it |
 |-|-|-|
@@ -61,9 +69,9 @@ Any wish can be a firm `Requirement`, or a `Preference` with a weight from 1 to 
 ## How it ranks
 - **Scores** run from 0 to 10,000. One direction is the weighted mean of that person's preferences. The pair's score is the harmonic mean of the two, so 100% one way and 10% the other make 18%.
 - **A missing answer** counts as missed in `low` and as met in `high`. In `score` it earns half of the most that one answer could earn from all of the wisher's preferences on that question. For a `:number`, that's the best of the question's ends, and the `:between` ends and `:near` targets that lie between them. For a `:pick_many` it's every preference met in full, even if they conflict, so there silence can still beat every real answer.
-- **A pair's standing** is `:ruled_out` if a requirement is broken, `:unconfirmed` if one rests on a missing answer, and otherwise `:eligible`. Only eligible pairs are suggested.
+- **A pair's standing** is `:ruled_out` if a requirement is broken, `:unconfirmed` if one rests on a missing answer, and otherwise `:eligible`. Only eligible pairs that are in play, as described below, are suggested.
 - **Lists** grow by one name each in a round, in which the next turn goes to whoever's best open name scores highest. A name is open if it may be suggested, isn't on the list and has room. If the first round leaves someone without a name, others are moved to another candidate to make room: as few as it takes, and of those who could give up a place for an open name, the one who loses least. A list can still be short or empty when requirements or limits leave nobody.
-- **The next question** is the one whose answer narrows the ranges most, as the mean of two cases: it meets all of the other person's wishes on that question, or none.
+- **The next question** is the one whose answer narrows the ranges of the pairs in play most, as the mean of two cases: it meets all of the other person's wishes on that question, or none.
 
 | In `Options` | Default | Meaning |
 |-|-|-|
@@ -71,19 +79,39 @@ Any wish can be a firm `Requirement`, or a `Preference` with a weight from 1 to 
 | `min_score` | 1 | Pairs that score less aren't suggested. |
 | `spread` | 200 | In choosing a name, each list that it's already on counts this much against its score. The choice is only among the open names that score at most ten times this below the best open one. |
 
-Time and memory grow with the number of pairs. With ten preferences each, all the lists took about 1 s for 1,000 people a side, and 17 s and 125 MB for 5,000. `next_question()` takes about as long, and the calls about one person look only at that person's pairs.
+## Matches, declines and proposals
+- **Places.** A participant's `places` is the most matches that they can have at once. It's 1 unless given, and may be 0. Someone with no free place is *full*. Their `limit` still counts the lists of one run.
+- **A match** is refused for the first of these that applies: a bad id, `:already_matched`, `:declined` by either, `:not_eligible`, and `:full(id)`, which names the first of the two who is. Scores, limits and lists play no part, and a match stays if a later answer rules the pair out. Ending one that doesn't exist is refused as `:not_matched`.
+- **A decline** holds whenever its two ids are on opposite sides, even after either is removed and added again. Declining again changes nothing. Only whoever made it can withdraw it, and withdrawing one that doesn't stand is refused as `:not_declined`.
+- **A pair is in play** if they aren't matched to each other, neither has declined the other, and neither is full. Lists, the next question and proposals count only those pairs, so a full person's list is empty. `fit` and `one_way` don't depend on any of this.
+- **Proposals** go through the eligible pairs in play that reach the minimum score, highest score first. Ties go to the higher `low`, then to the first side's person who was added first, then to the second side's. A pair is proposed if both have an *opening* left, and each person starts with their free places or their limit, whichever is less. Asking records nothing, and any or all of them can then be matched without a refusal.
+
+**Proposals may place fewer people than possible.** The best pair is always taken, even if splitting it up would place two more people.
+
+## Time and memory
+Time and memory grow with the number of pairs. With ten preferences each, all the lists took about 1 s for 1,000 people a side, and 17 s and 125 MB for 5,000. `next_question()` takes about as long, and the calls about one person look only at that person's pairs. `proposals()` took about half the time of the lists there, and 150 MB. On the other pools in this section it took less time than the lists, and less than twice their memory. That leaves out the proposals themselves, which can outgrow short lists if people have hundreds of openings.
+
+Ten declines each add little to the lists' time, or up to about half if one side is very small. But like requirements, they can leave empty lists that have to be filled by moves, which is slow in the case below.
 
 Even the longest lists take only some ten times as long as lists of five if one side is small, or if neither `length` nor the limits leave anyone out, as in a full ranking. If both sides are large and compete for places, the time also grows with the length: lists of 500 took 5 s for 1,000 people a side. Lists are also a few times slower if everyone ranks the other side alike, since each name that fills changes the order of turns, and long ones can be far slower: 2 s for 20 people who share 20,000 names with limits of 15.
 
-Two things grow faster than the pairs. Filling empty lists is slow when limits are in the thousands and nearly used up: 20 hosts took up to 1 s with 25,000 guests, and 12 s with 100,000. And each `remove` goes through the whole pool, so build a new one to drop thousands of people.
+Three things grow faster than the pairs. Filling empty lists is slow when limits are in the thousands and nearly used up: 20 hosts took up to 1 s with 25,000 guests, and 12 s with 100,000. Each `remove` goes through the whole pool, so build a new one to drop thousands of people. And ending a match or withdrawing a decline goes through those two people's other matches or declines.
 
 ## What's proved
 These hold for every call that returns. They rely on the claims of Stet's own libraries, a few of which those libraries assume.
 
 **The pool**
-- It keeps every answer, requirement and preference that it's given, and each person's side and limit.
-- `add` puts the newcomer last, `remove` takes out just that person, and `answer` changes just that answer. Everyone else stays as they were, in their order, and a call that fails changes nothing.
-- A call is refused only for a bad id, or a question, an answer or a wish that can't be used, and it's always refused for those.
+- It keeps every answer, requirement and preference that it's given, and each person's side, limit and places.
+- `add` puts the newcomer last, `remove` takes out just that person, and `answer` changes just that answer. Everyone else stays as they were, in their order, except that `remove` ends that person's matches. A call that fails changes nothing.
+- Apart from the calls about matches and declines, a call is refused only for a bad id, or a question, an answer or a wish that can't be used, and it's always refused for those.
+
+**Matches and declines**
+- Nobody ever has more matches than places, and I'm your partner exactly when you're mine. Partners are always in the pool, on opposite sides.
+- While a decline stands, those two are never suggested, proposed or matched to each other.
+- A match is accepted exactly when the pair is `:eligible` and in play. A decline is accepted exactly when its ids are good. Ending a match or withdrawing a decline is accepted exactly when the ids are good and it stands. A bad id is always refused as an `IdProblem`.
+- Each of those calls records or drops just that match or decline, except that a decline also ends the pair's match. None changes anyone's answers or wishes, and so none changes a fit.
+- `add` and `answer` change no match, and neither they nor `remove` change a decline.
+- Partners, and the declined who are now on the other side, are read back in the order recorded.
 
 **Scores**
 - A pair is `:eligible` exactly when each has given answers that meet all of the other's requirements. That's proved of the names and numbers that they gave.
@@ -94,7 +122,7 @@ These hold for every call that returns. They rely on the claims of Stet's own li
 - One direction's score is 0 if a requirement is broken, and otherwise the weighted mean of what the preferences earn. A wish that's met earns everything, unless it's `:near`, and one that's missed earns nothing, unless it's `:all_of`. How much a missing answer earns is only tested.
 
 **Lists**
-- Two people are suggested only if they're on opposite sides, their pair is `:eligible` and it scores at least `min_score`.
+- Two people are suggested only if they're on opposite sides, their pair is in play and `:eligible`, and it scores at least `min_score`. The rules below count only such pairs.
 - Nobody appears on more of one call's lists than their limit allows.
 - Everyone gets a list, no longer than `length` and with no name twice. The higher score comes first, and then the higher `low`.
 - No other way of sharing out the places would give more people a name, unless `length` is 0.
@@ -102,20 +130,28 @@ These hold for every call that returns. They rely on the claims of Stet's own li
 - Nobody on a list scores more than ten times `spread` below someone who could be on it, isn't, and still has room.
 - Once the pairs are scored, sharing out the places always ends, and never panics.
 
-**The next question,** if there is one, is a declared question that the person hasn't answered.
+**Proposals**
+- Each is a pair in play that's `:eligible` and reaches the minimum score, with the first side's id first and the pair's own fit. No pair comes twice, and nobody is in more proposals than their openings.
+- The higher score comes first, and then the higher `low`.
+- If we could be proposed and aren't, one of us has spent every opening on pairs that score at least as much as ours.
+- Any or all of them can be matched, in any order, without a refusal.
+
+**The next question,** if there is one, is a declared question that the person hasn't answered. There's none between two people who aren't in play.
 
 ## What's only tested
-Against a plain model, on random pools in which people come, go and change their answers:
+Against a plain model, on random pools in which people come, go, change their answers, match and decline:
 - The partial credit of `:near` and `:all_of`, what a missing answer earns, a pair's exact score, and the exact ends of a range.
 - Whether a pair that isn't `:eligible` is called `:ruled_out` or `:unconfirmed`, and the standing that `one_way` gives.
 - Which names go on which list: the order of turns in a round, the effect of `spread`, who is moved to fill an empty list, and the ties. The steps that choose the next turn and the next pick are each proved, but the lists that they add up to are only tested.
-- That the next question is the best one, its `settles`, its ties, and that there is one whenever an answer would narrow a range.
+- That the next question is the best one, its `settles`, its ties, that it counts only pairs in play, and that there is one whenever an answer would narrow one of their ranges.
+- Which of two pairs with the same score is proposed, and the order of those that also have the same `low`. The pairing is proved to follow the ranks and positions that it's given, but the ties that those add up to are only tested.
+- Which `Refusal` is given.
 
 By examples:
-- The defaults in `Options`.
-- Which failure a refused call gives.
-- That long lists, wishes with many options, and a side that all rank the other alike, don't take too long.
+- The defaults in `Options`, of `places` and of the proposals' minimum score.
+- Which failure any other refused call gives.
+- That long lists, wishes with many options, a side that all rank the other alike, proposals, and ten declines each don't take too long. Memory was only measured by hand.
 
-Outside the sharing of places, sums and indexes that aren't proved safe are checked at run time. A score overflows only if one person has some 900 million preferences of the highest weight.
+Outside the sharing of places on the lists, sums and indexes that aren't proved safe are checked at run time. A score overflows only if one person has some 900 million preferences of the highest weight.
 
 The lists aren't meant to have the highest possible total score.
