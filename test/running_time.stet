@@ -24,6 +24,17 @@ fn check_time(name: Str, allowed: Duration, work: fn()) {
   panic("too slow")
 }
 
+// With so little to spare, a change in the machine's speed matters, so each try times both.
+fn check_at_most_twice(name: Str, baseline: fn(), work: fn()) {
+  for _ in 0..3 {
+    (allowed, taken) = (time_of(baseline) * 2, time_of(work))
+    Console.print("{name}: took {taken}, and may take {allowed}")
+    if taken <= allowed { return }
+  }
+
+  panic("too slow")
+}
+
 type Limits = all_low | some_low | none_low
 
 fn Limits.of_nth(self, n: Int) -> Size {
@@ -88,15 +99,18 @@ fn check_one_ranking(size: Size) {
 }
 
 fn check_proposals(name: Str, pool: Pool, length: Size = 5) {
-  allowed = time_of(() => { _ = pool.shortlists(Options { length }) }) * 2
-  check_time("proposals for {name}", allowed, () => {
-    if pool.proposals().is_empty() { panic("nobody was proposed") }
-  })
+  check_at_most_twice(
+    "proposals for {name}",
+    () => { _ = pool.shortlists(Options { length }) },
+    () => {
+      if pool.proposals().is_empty() { panic("nobody was proposed") }
+    },
+  )
 }
 
 fn check_declines(size: Size) {
-  var pool = pool_of(size, size, :all_low), rng = random.new(2)
-  allowed = time_of(() => { _ = pool.shortlists() }) * 2
+  plain = pool_of(size, size, :all_low)
+  var pool = copy plain, rng = random.new(2)
   for n in 0..size {
     for _ in 0..10 {
       pool.decline("first {n}", "second {rng.below(size)}")
@@ -104,7 +118,11 @@ fn check_declines(size: Size) {
     }
   }
 
-  check_time("ten declines each", allowed, () => { _ = pool.shortlists() })
+  check_at_most_twice(
+    "ten declines each",
+    () => { _ = plain.shortlists() },
+    () => { _ = pool.shortlists() },
+  )
 }
 
 type Wish = all_of | any_of | none_of
