@@ -89,7 +89,7 @@ Any wish can be a firm `Requirement`, or a `Preference` with a weight from 1 to 
 **Proposals may place fewer people than possible.** The best pair is always taken, even if splitting it up would place two more people.
 
 ## Time and memory
-Time and memory grow with the number of pairs. With ten preferences each, all the lists took about 1 s for 1,000 people a side, and 17 s and 125 MB for 5,000. `next_question()` takes about as long, and the calls about one person look only at that person's pairs. `proposals()` took about half the time of the lists there, and 150 MB. On the other pools in this section it took less time than the lists, and less than twice their memory. That leaves out the proposals themselves, which can outgrow short lists if people have hundreds of openings.
+Time and memory grow with the number of pairs. With ten preferences each, all the lists took about 1 s for 1,000 people a side, and 17 s and 125 MB for 5,000. `next_question()` takes about as long, and the calls about one person look only at that person's pairs. `proposals()` took about half the time of the lists there, and 150 MB. On the other pools in this section it mostly took less time than the lists, and at most some 1.4 times as long, with less than twice their memory. That leaves out the proposals themselves, which can outgrow short lists if people have hundreds of openings.
 
 Ten declines each add little to the lists' time, or up to about half if one side is very small. But like requirements, they can leave empty lists that have to be filled by moves, which is slow in the case below.
 
