@@ -1,7 +1,7 @@
 # Notes
 
 ## Open questions about the spec
-None.
+**Should someone be able to set their places below the number of matches that they have?** The ticket "Change a limit or places without starting over" says that places can go down, even to 0, and that matches are kept. For a mentor with two students who asks for one place, that would break rule 9. So that call is refused as `TooFewPlaces`, and nothing changes. She can end a match first, or set her places to 2, which makes her full. To accept the call, rule 9 would have to become "no match is made for someone who is full", or the package would have to choose a match to end.
 
 ## Rules that must always hold
 1. I'm never suggested someone who breaks one of my firm requirements, or whose firm requirement I break.
@@ -15,6 +15,8 @@ None.
 9. Nobody ever has more matches than places, and I'm your partner exactly when you're mine.
 10. While a decline stands, those two are never suggested, proposed or matched to each other.
 11. If we could be proposed and aren't, one of us has spent every opening on pairs that score at least as much as ours.
+12. Changing my limit or my places keeps my answers, wishes, matches and declines, and my position in the order that people were added.
+13. Changing my limit or my places changes nothing that's recorded about anyone else.
 
 A pair is *in play* if they aren't matched to each other, neither has declined the other, and neither is *full*, which is to have no free place. Only such pairs are suggested or proposed. My *openings* are my free places or my limit, whichever is less.
 
@@ -32,6 +34,7 @@ A pair is *in play* if they aren't matched to each other, neither has declined t
 - Lists needn't be mutual. Ann can be on Bo's list without Bo being on Ann's.
 - A limit counts the lists of one run. The package remembers no earlier lists or proposals, and matches don't use a limit up.
 - Someone whose limit is 0 is never proposed, but is still in play and can be matched by hand.
+- A refused number of places isn't remembered. If one of my matches ends later, its place is free again until I lower my places.
 - A name is *open* to me if it may be suggested to me, isn't on my list and has room.
 - Within a round, of those who haven't had their turn, the next is whoever's best open name scores highest at that moment. `spread` plays no part in that order. A tie for a turn, or between two picks, goes to whoever was added first.
 - On a list, of two equal scores the one with the higher `low` comes first, then whoever was added first.
