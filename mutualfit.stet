@@ -7,6 +7,7 @@ pub module
 part shortlists
 part prompts
 part matches
+part capacity
 part in_play
 part proposals
 part given

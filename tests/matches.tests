@@ -263,3 +263,35 @@ test "40 mentors who take three each place all of 120 students" {
   expect mentors.all(it => pool.partners_of(it.id).size == 3)
   expect pool.proposals().is_empty() and pool.shortlists().all(it => it.suggestions.is_empty())
 }
+
+test "a new limit counts at once, and can be put back" {
+  var pool = five_people()
+  pool.set_limit("Ada", 1)
+  expect pool.limit_of("Ada") == 1
+  expect lists(pool) == "Ada: Dev Eve Fay, Ben: Fay Eve Dev, Dev: Ada Ben, Eve: Ben, Fay: Ben"
+  expect names(pool.proposals()) == "Ada Dev, Ben Fay"
+
+  pool.set_limit("Ada", 3)
+  expect pool.shortlists() == five_people().shortlists()
+  expect pool.proposals() == five_people().proposals()
+}
+
+test "a limit of 0 ends no match, and refuses none" {
+  var pool = five_people()
+  pool.add_match("Ada", "Dev")
+  pool.set_limit("Ada", 0)
+  expect pool.partners_of("Ada") == ["Dev"] and pool.partners_of("Dev") == ["Ada"]
+  expect pool.shortlists().all(list => not list.has("Ada"))
+  expect names(pool.proposals()) == "Ben Fay"
+  expect pool.add_match("Ada", "Eve") succeeds
+}
+
+test "an unknown id, or the number that someone already has, changes nothing" {
+  var pool = five_people()
+  expect pool.set_limit("Zed", 1) fails IdProblem.unknown("Zed")
+  expect pool.limit_of("Zed") fails IdProblem.unknown("Zed")
+
+  pool.set_limit("Ada", 3)
+  expect pool.shortlists() == five_people().shortlists()
+  expect pool.proposals() == five_people().proposals()
+}
