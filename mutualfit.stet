@@ -133,8 +133,8 @@ pub fn Pool.add(edit self, participant: Participant) fails IdProblem | Invalid {
   }
 }
 
-// Takes someone out, and ends their matches. Declines are kept. To change their wishes, their limit
-// or their places, remove them and add them again.
+// Takes someone out, and ends their matches. Declines are kept. To change their wishes, remove them
+// and add them again.
 pub fn Pool.remove(edit self, id: Str) fails IdProblem {
   claim fails == not (old @members).has(id)
 
