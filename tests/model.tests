@@ -1,7 +1,7 @@
 // Compares the package, as a user sees it, with a slow model that works on the names themselves.
 import mutualfit {
   Answer, Fit, IdProblem, Options, Participant, Pool, Preference, Prompt, Proposal, Question,
-  Refusal, Requirement, Shortlist, Side, Want,
+  Refusal, Requirement, Shortlist, Side, TooFewPlaces, Want,
 }
 import random { Rng }
 import ../plain_lists { Market }
@@ -480,6 +480,7 @@ fn check_everything(pool: Pool, people: [Participant], options: Options, history
 
     expect pool.declines_of(person.id) == declined.map(((_, id)) => id)
     expect pool.partners_of(person.id) == history.partners_of(person.id)
+    expect pool.limit_of(person.id) == person.limit and pool.places_of(person.id) == person.places
   }
 
   check_pairs(pool, people, history)
@@ -518,6 +519,41 @@ test "the pool follows the model as people match, decline, leave and come back" 
       pool.add(person)
       people.push(person)
     }
+  }
+}
+
+// Sets a random limit or number of places in the pool, and does the same to the person.
+fn change_random_number(
+  edit rng: Rng,
+  edit pool: Pool,
+  edit person: Participant,
+  history: History,
+) {
+  (id, number) = (copy person.id, rng.below(4))
+  matches = history.partners_of(id).size
+  if rng.below(3) == 0 {
+    pool.set_limit(id, number)
+    person.limit = number
+  } else if number < matches {
+    expect pool.set_places(id, number) fails TooFewPlaces { id, matches }
+  } else {
+    pool.set_places(id, number)
+    person.places = number
+  }
+}
+
+test "the pool follows the model as limits and places change between matches" (seed: u64) {
+  var rng = random.new(seed)
+  var people = random_people(edit rng)
+  var pool = pool_of(people), history = History {}
+  for _ in 0..6 {
+    for _ in 0..5 {
+      record_random_outcome(edit rng, edit pool, edit history, people)
+      at = rng.below(people.size)
+      change_random_number(edit rng, edit pool, edit people[at], history)
+    }
+
+    check_everything(pool, people, random_options(edit rng), history)
   }
 }
 
