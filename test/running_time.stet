@@ -7,7 +7,7 @@ import random
 
 const unlimited = 1_000_000
 
-fn time_of(work: fn()) -> Duration {
+fn time_of<E>(work: fn() fails E) -> Duration {
   start = Clock.monotonic()
   work()
   Clock.monotonic() - start
@@ -25,7 +25,7 @@ fn check_time(name: Str, allowed: Duration, work: fn()) {
 }
 
 // With so little to spare, a change in the machine's speed matters, so each try times both.
-fn check_at_most_twice(name: Str, baseline: fn(), work: fn()) {
+fn check_at_most_twice<E>(name: Str, baseline: fn() fails E, work: fn() fails E) {
   for _ in 0..3 {
     (allowed, taken) = (time_of(baseline) * 2, time_of(work))
     Console.print("{name}: took {taken}, and may take {allowed}")
@@ -125,6 +125,34 @@ fn check_declines(size: Size) {
   )
 }
 
+fn pool_with(people: [Participant]) -> Pool {
+  var pool = Pool([])
+  for person in people { pool.add(person) }
+  pool
+}
+
+// People with no answers or wishes are the quickest to add, and matches make places slower to set.
+fn check_new_numbers(size: Size) {
+  people =
+    List.filled_by(size, n => Participant { id: "person {n}", side: Side.all[n % 2], limit: 3 })
+  var pool = pool_with(people)
+  for n in 1..size by 2 { pool.add_match(people[n - 1].id, people[n].id) }
+  check_at_most_twice(
+    "new numbers for {size}",
+    () => { _ = pool_with(people) },
+    () => {
+      for person in people {
+        pool.set_limit(person.id, 5)
+        pool.set_places(person.id, 2)
+      }
+    },
+  )
+
+  if people.any(person => pool.limit_of(person.id) != 5 or pool.places_of(person.id) != 2) {
+    panic("a number wasn't set")
+  }
+}
+
 type Wish = all_of | any_of | none_of
 
 // No wish can be judged before the last of its options.
@@ -172,6 +200,7 @@ fn check_many_options(wish: Wish, is_firm: Bool) {
 fn main() {
   check_one_ranking(2000)
   check_declines(2000)
+  check_new_numbers(100_000)
   check_proposals("one ranking", agreeing_pool(2000, true))
   check_proposals("equal scores", agreeing_pool(2000, false))
   check_proposals("every pair", pool_of(500, 500, :none_low), length: unlimited)
