@@ -47,6 +47,8 @@ demo/main.stet is a longer example, which `stet run demo/main.stet` builds and r
 |-|-|
 | `add(participant)`, `remove(id)` | Adds someone with their answers and wishes, or takes them out and ends their matches. |
 | `answer(id, question, answer)` | Records an answer. |
+| `set_limit(id, limit)`, `set_places(id, places)` | Changes one of someone's two numbers, and nothing else. |
+| `limit_of(id)`, `places_of(id)` | Reads that number back. |
 | `fit(a, b)` | Returns a pair's `score`, its range from `low` to `high`, and its `standing`. |
 | `one_way(wisher, other)` | Returns the same for just one direction. |
 | `shortlists(options)`, `shortlists_for(side, options)` | Builds the lists of everyone, or of one side. |
@@ -56,7 +58,7 @@ demo/main.stet is a longer example, which `stet run demo/main.stet` builds and r
 | `partners_of(id)`, `declines_of(id)` | Returns someone's partners, or those now on the other side whom they've declined, in the order recorded. |
 | `proposals(min_score)` | Proposes matches, each with the ids `first` and `second`, and their `fit`. The minimum score is 1 unless given. |
 
-A misspelled name, or an answer or a wish that doesn't suit its question, fails with `Invalid`. A bad id fails with `IdProblem`, before anything else is checked. Any other call about a match or a decline that can't be done fails with `Refusal`. A call that fails changes nothing.
+A misspelled name, or an answer or a wish that doesn't suit its question, fails with `Invalid`. A bad id fails with `IdProblem`, before anything else is checked. Any other call about a match or a decline that can't be done fails with `Refusal`. Setting fewer places than someone has matches fails with `TooFewPlaces`. A call that fails changes nothing.
 
 | A question's kind | Its answer | Wishes about it |
 |-|-|-|
@@ -88,10 +90,26 @@ Any wish can be a firm `Requirement`, or a `Preference` with a weight from 1 to 
 
 **Proposals may place fewer people than possible.** The best pair is always taken, even if splitting it up would place two more people.
 
+## Changing a limit or places
+Either number can go up or down during a round, and may be 0. The person keeps their answers, wishes, matches, declines and position in ties. The new number counts at once, so someone who was full and gains a place is back in play. To carry on from the first example, where Ada is full:
+
+```stet
+pool.set_places("Ada", pool.places_of("Ada") + 1)  // She'll take one more student.
+pool.set_limit("Ada", 1)                           // She wants to be on just one list.
+Console.print("Ada has {pool.places_of("Ada")} places and a limit of {pool.limit_of("Ada")}")
+```
+```text
+Ada has 2 places and a limit of 1
+```
+
+**Places can't go below the matches that someone has.** That fails with `TooFewPlaces`, which gives their `id` and their number of `matches`. End a match first. Or, to keep them all and take no more for now, set their places to `pool.partners_of(id).size`.
+
 ## Time and memory
 Time and memory grow with the number of pairs. With ten preferences each, all the lists took about 1 s for 1,000 people a side, and 17 s and 125 MB for 5,000. `next_question()` takes about as long, and the calls about one person look only at that person's pairs. `proposals()` took about half the time of the lists there, and 150 MB. On the other pools in this section it mostly took less time than the lists, and at most some 1.4 times as long, with less than twice their memory. That leaves out the proposals themselves, which can outgrow short lists if people have hundreds of openings.
 
 Ten declines each add little to the lists' time, or up to about half if one side is very small. But like requirements, they can leave empty lists that have to be filled by moves, which is slow in the case below.
+
+Setting both numbers for each of 100,000 people took about 10 ms, which is less than adding them did.
 
 Even the longest lists take only some ten times as long as lists of five if one side is small, or if neither `length` nor the limits leave anyone out, as in a full ranking. If both sides are large and compete for places, the time also grows with the length: lists of 500 took 5 s for 1,000 people a side. Lists are also a few times slower if everyone ranks the other side alike, since each name that fills changes the order of turns, and long ones can be far slower: 2 s for 20 people who share 20,000 names with limits of 15.
 
@@ -103,7 +121,9 @@ These hold for every call that returns. They rely on the claims of Stet's own li
 **The pool**
 - It keeps every answer, requirement and preference that it's given, and each person's side, limit and places.
 - `add` puts the newcomer last, `remove` takes out just that person, and `answer` changes just that answer. Everyone else stays as they were, in their order, except that `remove` ends that person's matches. A call that fails changes nothing.
-- Apart from the calls about matches and declines, a call is refused only for a bad id, or a question, an answer or a wish that can't be used, and it's always refused for those.
+- `set_limit` and `set_places` change just that number, and `limit_of` and `places_of` read it back. That person's answers and wishes stay as they were, and so every fit does. So do everyone else, the order of people, and all matches and declines.
+- `set_places` is accepted exactly when the id is in the pool and has no more matches than the new number. An unknown id is refused as an `IdProblem`, and too few places as `TooFewPlaces`.
+- Apart from that and the calls about matches and declines, a call is refused only for a bad id, or a question, an answer or a wish that can't be used, and it's always refused for those.
 
 **Matches and declines**
 - Nobody ever has more matches than places, and I'm your partner exactly when you're mine. Partners are always in the pool, on opposite sides.
@@ -139,18 +159,18 @@ These hold for every call that returns. They rely on the claims of Stet's own li
 **The next question,** if there is one, is a declared question that the person hasn't answered. There's none between two people who aren't in play.
 
 ## What's only tested
-Against a plain model, on random pools in which people come, go, change their answers, match and decline:
+Against a plain model, on random pools in which people come, go, change their answers, limits and places, match and decline:
 - The partial credit of `:near` and `:all_of`, what a missing answer earns, a pair's exact score, and the exact ends of a range.
 - Whether a pair that isn't `:eligible` is called `:ruled_out` or `:unconfirmed`, and the standing that `one_way` gives.
 - Which names go on which list: the order of turns in a round, the effect of `spread`, who is moved to fill an empty list, and the ties. The steps that choose the next turn and the next pick are each proved, but the lists that they add up to are only tested.
 - That the next question is the best one, its `settles`, its ties, that it counts only pairs in play, and that there is one whenever an answer would narrow one of their ranges.
 - Which of two pairs with the same score is proposed, and the order of those that also have the same `low`. The pairing is proved to follow the ranks and positions that it's given, but the ties that those add up to are only tested.
-- Which `Refusal` is given.
+- Which `Refusal` is given, and the id and number in a `TooFewPlaces`.
 
 By examples:
 - The defaults in `Options`, of `places` and of the proposals' minimum score.
 - Which failure any other refused call gives.
-- That long lists, wishes with many options, a side that all rank the other alike, proposals, and ten declines each don't take too long. Memory was only measured by hand.
+- That long lists, wishes with many options, a side that all rank the other alike, proposals, ten declines each, and new limits and places for 100,000 people don't take too long. Memory was only measured by hand.
 
 Outside the sharing of places on the lists, sums and indexes that aren't proved safe are checked at run time. A score overflows only if one person has some 900 million preferences of the highest weight.
 
