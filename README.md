@@ -70,7 +70,7 @@ Any wish can be a firm `Requirement`, or a `Preference` with a weight from 1 to 
 
 ## How it ranks
 - **Scores** run from 0 to 10,000. One direction is the weighted mean of that person's preferences. The pair's score is the harmonic mean of the two, so 100% one way and 10% the other make 18%.
-- **A missing answer** counts as missed in `low` and as met in `high`. In `score` it earns half of the most that one answer could earn from all of the wisher's preferences on that question. For a `:number`, that's the best of the question's ends, and the `:between` ends and `:near` targets that lie between them. For a `:pick_many` it's every preference met in full, even if they conflict, so there silence can still beat every real answer.
+- **A missing answer** counts as missed in `low` and as met in `high`. In `score` it earns half of the most that one answer could earn from all of the wisher's preferences on that question. For a `:number`, that's the best of the question's ends, and the `:between` ends and `:near` targets that lie between them. For a `:pick_many` it's every preference met in full, even if they conflict, so there silence can score as much as the best real answer.
 - **A pair's standing** is `:ruled_out` if a requirement is broken, `:unconfirmed` if one rests on a missing answer, and otherwise `:eligible`. Only eligible pairs that are in play, as described below, are suggested.
 - **Lists** grow by one name each in a round, in which the next turn goes to whoever's best open name scores highest. A name is open if it may be suggested, isn't on the list and has room. If the first round leaves someone without a name, others are moved to another candidate to make room: as few as it takes, and of those who could give up a place for an open name, the one who loses least. A list can still be short or empty when requirements or limits leave nobody.
 - **The next question** is the one whose answer narrows the ranges of the pairs in play most, as the mean of two cases: it meets all of the other person's wishes on that question, or none.
@@ -121,42 +121,42 @@ These hold for every call that returns. They rely on the claims of Stet's own li
 **The pool**
 - It keeps every answer, requirement and preference that it's given, and each person's side, limit and places.
 - `add` puts the newcomer last, `remove` takes out just that person, and `answer` changes just that answer. Everyone else stays as they were, in their order, except that `remove` ends that person's matches. A call that fails changes nothing.
-- `set_limit` and `set_places` change just that number, and `limit_of` and `places_of` read it back. That person's answers and wishes stay as they were, and so every fit does. So do everyone else, the order of people, and all matches and declines.
-- `set_places` is accepted exactly when the id is in the pool and has no more matches than the new number. An unknown id is refused as an `IdProblem`, and too few places as `TooFewPlaces`.
-- Apart from that and the calls about matches and declines, a call is refused only for a bad id, or a question, an answer or a wish that can't be used, and it's always refused for those.
+- `set_limit` and `set_places` change just that number, and `limit_of` and `places_of` read it back. Everything else stays as it was: answers, wishes, fits, matches, declines and the order of people.
+- `set_places` is accepted exactly when the person is in the pool and has no more matches than the new number. An unknown id is refused as an `IdProblem`, and too few places as `TooFewPlaces`.
+- Every other call, except those that change a match or a decline, is refused exactly when it's given a bad id, or a question, an answer or a wish that can't be used. An id is *bad* if it's unknown, if it's already taken when adding, or if it's on the same side as the other of a pair.
 
 **Matches and declines**
 - Nobody ever has more matches than places, and I'm your partner exactly when you're mine. Partners are always in the pool, on opposite sides.
 - While a decline stands, those two are never suggested, proposed or matched to each other.
 - A match is accepted exactly when the pair is `:eligible` and in play. A decline is accepted exactly when its ids are good. Ending a match or withdrawing a decline is accepted exactly when the ids are good and it stands. A bad id is always refused as an `IdProblem`.
 - Each of those calls records or drops just that match or decline, except that a decline also ends the pair's match. None changes anyone's answers or wishes, and so none changes a fit.
-- `add` and `answer` change no match, and neither they nor `remove` change a decline.
-- Partners, and the declined who are now on the other side, are read back in the order recorded.
+- `add` and `answer` change no match, even if the new answer breaks a partner's requirement. Neither they nor `remove` change a decline.
+- `partners_of` gives someone's partners, and `declines_of` those now on the other side whom they've declined, in the order recorded.
 
 **Scores**
-- A pair is `:eligible` exactly when each has given answers that meet all of the other's requirements. That's proved of the names and numbers that they gave.
+- A pair is `:eligible` exactly when each has given answers that meet all of the other's requirements.
 - A pair's score and range are the same from both sides, in `fit` and on the lists, and the score lies inside the range.
-- After a missing question is answered, every pair's range lies inside the one it had.
-- In an `:eligible` pair, leaving a `:pick_one` or a `:number` unanswered never beats every answer: the question allows one that would score at least as much.
+- After a missing question is answered, every pair's range lies inside the one it had. That doesn't hold for changing an earlier answer.
+- In an `:eligible` pair, leaving a `:pick_one` or a `:number` unanswered never scores more than the best possible answer would.
 - A pair's score is at least that of its weaker direction, and at most twice that.
-- One direction's score is 0 if a requirement is broken, and otherwise the weighted mean of what the preferences earn. A wish that's met earns everything, unless it's `:near`, and one that's missed earns nothing, unless it's `:all_of`. How much a missing answer earns is only tested.
+- One direction's score is 0 if a requirement is broken, and otherwise the weighted mean of what the preferences earn, or 10,000 if there are none. A preference that's met earns full credit, and one that's missed earns nothing. The exceptions are only tested: the partial credit of `:near` and `:all_of`, and what a missing answer earns.
 
 **Lists**
 - Two people are suggested only if they're on opposite sides, their pair is in play and `:eligible`, and it scores at least `min_score`. The rules below count only such pairs.
 - Nobody appears on more of one call's lists than their limit allows.
-- Everyone gets a list, no longer than `length` and with no name twice. The higher score comes first, and then the higher `low`.
-- No other way of sharing out the places would give more people a name, unless `length` is 0.
+- Everyone gets a list, which may be empty. It's no longer than `length`, and has no name twice. The higher score comes first, and then the higher `low`.
+- As many people as the limits allow get at least one name, unless `length` is 0.
 - A list is short only if everyone else who could be on it is at their limit.
 - Nobody on a list scores more than ten times `spread` below someone who could be on it, isn't, and still has room.
-- Once the pairs are scored, sharing out the places always ends, and never panics.
+- Once the pairs are scored, choosing who goes on which list always ends, and never panics.
 
 **Proposals**
 - Each is a pair in play that's `:eligible` and reaches the minimum score, with the first side's id first and the pair's own fit. No pair comes twice, and nobody is in more proposals than their openings.
 - The higher score comes first, and then the higher `low`.
 - If we could be proposed and aren't, one of us has spent every opening on pairs that score at least as much as ours.
-- Any or all of them can be matched, in any order, without a refusal.
+- Any or all of them can be matched, in any order, without a refusal, if nothing else changes first. A later answer, decline, removal or match, or fewer places, can get one refused.
 
-**The next question,** if there is one, is a declared question that the person hasn't answered. There's none between two people who aren't in play.
+**The next question,** if there is one, is a declared question that the person hasn't answered. `next_question_between` names none for a pair that isn't in play.
 
 ## What's only tested
 Against a plain model, on random pools in which people come, go, change their answers, limits and places, match and decline:
@@ -164,14 +164,14 @@ Against a plain model, on random pools in which people come, go, change their an
 - Whether a pair that isn't `:eligible` is called `:ruled_out` or `:unconfirmed`, and the standing that `one_way` gives.
 - Which names go on which list: the order of turns in a round, the effect of `spread`, who is moved to fill an empty list, and the ties. The steps that choose the next turn and the next pick are each proved, but the lists that they add up to are only tested.
 - That the next question is the best one, its `settles`, its ties, that it counts only pairs in play, and that there is one whenever an answer would narrow one of their ranges.
-- Which of two pairs with the same score is proposed, and the order of those that also have the same `low`. The pairing is proved to follow the ranks and positions that it's given, but the ties that those add up to are only tested.
+- Which of two pairs with the same score is proposed, and the order of those that also have the same `low`.
 - Which `Refusal` is given, and the id and number in a `TooFewPlaces`.
 
 By examples:
 - The defaults in `Options`, of `places` and of the proposals' minimum score.
 - Which failure any other refused call gives.
-- That long lists, wishes with many options, a side that all rank the other alike, proposals, ten declines each, and new limits and places for 100,000 people don't take too long. Memory was only measured by hand.
+- That these don't take too long on a few pools: long lists, scoring wishes with many options, a side that all rank the other alike, proposals, ten declines each, and new limits and places for 100,000 people. No test times adding people whose wishes have many options. REVIEWS.md shows that this can be slow, and that proposals can be too. Memory was only measured by hand.
 
-Outside the sharing of places on the lists, sums and indexes that aren't proved safe are checked at run time. A score overflows only if one person has some 900 million preferences of the highest weight.
+Except in choosing who goes on which list, sums and indexes that aren't proved safe are checked at run time. A score overflows only if one person has some 900 million preferences of the highest weight.
 
 The lists aren't meant to have the highest possible total score.
