@@ -1,7 +1,7 @@
 # Notes
 
 ## Open questions about the spec
-**Should someone be able to set their places below the number of matches that they have?** The ticket "Change a limit or places without starting over" says that places can go down, even to 0, and that matches are kept. For a mentor with two students who asks for one place, that would break rule 9. So that call is refused as `TooFewPlaces`, and nothing changes. She can end a match first, or set her places to 2, which makes her full. To accept the call, rule 9 would have to become "no match is made for someone who is full", or the package would have to choose a match to end.
+None.
 
 ## Rules that must always hold
 1. I'm never suggested someone who breaks one of my firm requirements, or whose firm requirement I break.

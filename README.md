@@ -102,7 +102,9 @@ Console.print("Ada has {pool.places_of("Ada")} places and a limit of {pool.limit
 Ada has 2 places and a limit of 1
 ```
 
-**Places can't go below the matches that someone has.** That fails with `TooFewPlaces`, which gives their `id` and their number of `matches`. End a match first. Or, to keep them all and take no more for now, set their places to `pool.partners_of(id).size`.
+**Places can't go below the matches that someone has.** That fails with `TooFewPlaces`, which gives their `id` and their number of `matches`. Nothing changes, and the package never chooses a match to end.
+
+**To wind down, set the limit to 0.** That keeps a mentor off others' lists and out of the proposals as her matches end, and she can lower her places once they have.
 
 ## Time and memory
 Time and memory grow with the number of pairs. With ten preferences each, all the lists took about 1 s for 1,000 people a side, and 17 s and 125 MB for 5,000. `next_question()` takes about as long, and the calls about one person look only at that person's pairs. `proposals()` took about half the time of the lists there, and 150 MB. On the other pools in this section it mostly took less time than the lists, and at most some 1.4 times as long, with less than twice their memory. That leaves out the proposals themselves, which can outgrow short lists if people have hundreds of openings.

@@ -340,6 +340,21 @@ test "places can go down to the number of matches, and no further" {
   expect pool.places_of("Ada") == 1 and pool.partners_of("Ada") == ["Eve"]
 }
 
+test "a mentor who is winding down sets her limit to 0, and isn't offered as her matches end" {
+  var pool = pool_of([Participant { id: "Ada", side: :first, limit: 5, places: 2 }])
+  for id in ["Dev", "Eve", "Fay"] { pool.add(Participant { id, side: :second, limit: 5 }) }
+  pool.add_match("Ada", "Dev")
+  pool.add_match("Ada", "Eve")
+  expect pool.set_places("Ada", 1) fails TooFewPlaces { id: "Ada", matches: 2 }
+  expect pool.places_of("Ada") == 2 and pool.partners_of("Ada") == ["Dev", "Eve"]
+
+  pool.set_limit("Ada", 0)
+  pool.end_match("Ada", "Eve")
+  expect pool.proposals().is_empty()
+  expect pool.shortlists_for(:second).all(list => not list.has("Ada"))
+  expect pool.set_places("Ada", 1) succeeds
+}
+
 expect "{TooFewPlaces { id: "Ada", matches: 2 }}"
   == "\"Ada\" can't have fewer places than their 2 matches"
 
