@@ -4,36 +4,9 @@ import mutualfit {
   Answer, Options, Participant, Pool, Preference, Question, Requirement, Score, Side, Want,
 }
 import random
+import ./stopwatch { check_ratio, check_time, time_of }
 
 const unlimited = 1_000_000
-
-fn time_of<E>(work: fn() fails E) -> Duration {
-  start = Clock.monotonic()
-  work()
-  Clock.monotonic() - start
-}
-
-// A busy machine can slow any one run, so the work gets three tries.
-fn check_time(name: Str, allowed: Duration, work: fn()) {
-  for _ in 0..3 {
-    taken = time_of(work)
-    Console.print("{name}: took {taken}, and may take {allowed}")
-    if taken <= allowed { return }
-  }
-
-  panic("too slow")
-}
-
-// With so little to spare, a change in the machine's speed matters, so each try times both.
-fn check_at_most_twice<E>(name: Str, baseline: fn() fails E, work: fn() fails E) {
-  for _ in 0..3 {
-    (allowed, taken) = (time_of(baseline) * 2, time_of(work))
-    Console.print("{name}: took {taken}, and may take {allowed}")
-    if taken <= allowed { return }
-  }
-
-  panic("too slow")
-}
 
 type Limits = all_low | some_low | none_low
 
@@ -99,8 +72,9 @@ fn check_one_ranking(size: Size) {
 }
 
 fn check_proposals(name: Str, pool: Pool, length: Size = 5) {
-  check_at_most_twice(
+  check_ratio(
     "proposals for {name}",
+    2,
     () => { _ = pool.shortlists(Options { length }) },
     () => {
       if pool.proposals().is_empty() { panic("nobody was proposed") }
@@ -118,8 +92,9 @@ fn check_declines(size: Size) {
     }
   }
 
-  check_at_most_twice(
+  check_ratio(
     "ten declines each",
+    2,
     () => { _ = plain.shortlists() },
     () => { _ = pool.shortlists() },
   )
@@ -137,8 +112,9 @@ fn check_new_numbers(size: Size) {
     List.filled_by(size, n => Participant { id: "person {n}", side: Side.all[n % 2], limit: 3 })
   var pool = pool_with(people)
   for n in 1..size by 2 { pool.add_match(people[n - 1].id, people[n].id) }
-  check_at_most_twice(
+  check_ratio(
     "new numbers for {size}",
+    2,
     () => { _ = pool_with(people) },
     () => {
       for person in people {
