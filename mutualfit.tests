@@ -111,6 +111,19 @@ test "each of a long list of options can meet a wish, or miss it" {
   }
 }
 
+test "an option that's declared or wished for twice counts once, and an unknown one is refused" {
+  var pool = Pool([Question { name: "topics", kind: :pick_many(["a", "b", "a", "c"]) }])
+  all = Preference { question: "topics", want: :all_of(["a", "a", "b"]) }
+  pool.add(Participant { id: "Ann", side: :first, limit: 5, preferences: [all] })
+  pool.add(Participant { id: "Bo", side: :second, limit: 5, answers: [("topics", :choice("a"))] })
+  expect pool.one_way("Ann", "Bo").score == 5000 and pool.fit("Ann", "Bo").score == 6666
+
+  unknown = Preference { question: "topics", want: :any_of(["a", "y", "z"]) }
+  cy = Participant { id: "Cy", side: :second, limit: 5, preferences: [unknown] }
+  expect pool.add(cy) fails Invalid { question: "topics", reason: :unknown_option("y") }
+  expect pool.limit_of("Cy") fails IdProblem.unknown("Cy")
+}
+
 test "someone whose form has a fault isn't added" {
   var pool = empty_pool()
   cy = Participant { id: "cy", side: :first, limit: 1 }
