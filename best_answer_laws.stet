@@ -35,8 +35,16 @@ spec fn can_be_chosen(options: [Text], at: Int) -> Bool {
   0 <= at < options.size and options.find(options[at]) == at
 }
 
+pub spec fn names_options_of(wish: Preference, question: Question) -> Bool {
+  every at in wish.criterion.options() { can_be_chosen(question.options(), at) }
+}
+
+spec fn is_named(at: Size, wishes: [Preference]) -> Bool {
+  any wish in wishes { wish.criterion.options().has(at) }
+}
+
 spec fn is_only(value: Value, at: Int) -> Bool {
-  value is :options(_) and every position: Size { value.has(position) == (position == at) }
+  value is not :number(_) and every position: Size { value.has(position) == (position == at) }
 }
 
 proof fn value_is_attained(value: Value, question: Question, at: Int, preferences: [Preference]) {

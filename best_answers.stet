@@ -2,19 +2,22 @@
 // missing answer earns half of that, so that silence can't beat the best that could be said.
 part best_answer_laws
 
-import bitset { BitSet }
 import ./criteria { Value }
 import ./profiles { Preference, earns_best }
-import ./questionnaire { Answer, Kind, Question }
+import ./questionnaire { Answer, Kind, OptionIndex, Question, Questionnaire }
 
 // Works out each preference's `best_credit`.
-pub fn set_best_credits(edit preferences: List<Preference>, questions: [Question]) {
-  proved require every question in questions { question.can_be_answered() }
-  claim are_attainable(preferences, questions)
+pub fn set_best_credits(edit preferences: List<Preference>, form: Questionnaire) {
+  proved require every wish in preferences {
+    wish.question < form.questions.size and names_options_of(wish, form.questions[wish.question])
+  }
+
+  claim are_attainable(preferences, form.questions)
   claim preferences.size == old preferences.size and every at, wish in preferences {
     wish == Preference { ..(old preferences)[at], best_credit: wish.best_credit }
   }
 
+  questions = form.questions
   var best = Map<Size, Value>()
   groups = preferences.group_by(wish => wish.question)
   for at, wishes in groups {
@@ -28,7 +31,7 @@ pub fn set_best_credits(edit preferences: List<Preference>, questions: [Question
         or (done < questions.size and questions[done].kind is :pick_many(_))
     }
 
-    if best_answer(questions[at], wishes) is some(answer) { best[at] = answer }
+    if best_answer(questions[at], form.indexes[at], wishes) is some(answer) { best[at] = answer }
   }
 
   for edit wish in preferences {
@@ -50,42 +53,53 @@ pub fn set_best_credits(edit preferences: List<Preference>, questions: [Question
 }
 
 // Returns none for a pick_many, which has too many answers to try.
-fn best_answer(question: Question, wishes: [Preference]) -> Value? {
+fn best_answer(question: Question, index: OptionIndex, wishes: [Preference]) -> Value? {
+  proved require question.is_indexed_by(index),
+    every wish in wishes { names_options_of(wish, question) }
   claim if result is some(value) { is_answer_to(question.kind, value) }
   claim if question.can_be_answered() { (result is none) == (question.kind is :pick_many(_)) }
 
-  answers = match question.kind {
-    :pick_one(options) => options_to_try(options, wishes).map(at => Value.options(BitSet.of([at])))
-    :number(low, high) => numbers_to_try(low, high, wishes).map(number => Value.number(number))
-    :pick_many(_) => return none
+  match question.kind {
+    :pick_one(options) => {
+      prove if options.first() is some(first) { index.has(first) }
+      Value.choosing([try best_option(index, wishes)])
+    }
+    :number(low, high) => {
+      answers = numbers_to_try(low, high, wishes).map(number => Value.number(number))
+      answers.max_by(answer => wishes.sum(wish => wish.weight * wish.criterion.credit(answer)))
+    }
+    :pick_many(_) => none
   }
-
-  answers.max_by(answer => wishes.sum(wish => wish.weight * wish.criterion.credit(answer)))
 }
 
-// The options that the wishes name, and one of the rest, which all earn the same.
-fn options_to_try(options: [Text], wishes: [Preference]) -> List<Size> {
-  claim every at in result { can_be_chosen(options, at) }
-  claim result.is_empty() == options.is_empty()
+// Trying each option on each wish would take the square of the options that they name. But a wish
+// about a pick_one is either met or missed, so it's enough to add up the weights by option.
+fn best_option(index: OptionIndex, wishes: [Preference]) -> Size? {
+  claim result is not none or index.is_empty()
+  claim if result is some(at) {
+    (any _, position in index { position == at }) or is_named(at, wishes)
+  }
 
-  var named = BitSet.new()
+  // How much more weight each option meets than one that no wish names.
+  var gains = Map<Size, Int>()
   for wish in wishes {
-    if wish.criterion is :any_of(positions) | :all_of(positions) | :none_of(positions) {
-      named.add_all(BitSet.of(positions))
+    invariant every at, _ in gains { is_named(at, wishes) }
+
+    gain = if wish.criterion is :none_of(_) { -wish.weight } else { wish.weight }
+    for at in wish.criterion.options() {
+      invariant every each, _ in gains { is_named(each, wishes) }
+
+      gains.get_or_insert(at, 0) += gain
     }
   }
 
-  var tried = List<Size>(), has_unnamed = false
-  for at, option in options {
-    if has_unnamed and not named.has(at) { continue }
-
-    // An option that's declared twice is only known by its first position.
-    if options.find(option) != at { continue }
-    tried.push(at)
-    if not named.has(at) { has_unnamed = true }
+  for _, at in index {
+    if gains.has(at) { continue }
+    gains[at] = 0
+    break
   }
 
-  tried
+  gains.keys().max_by(at => gains[at])
 }
 
 // What the wishes earn together can only peak at an end or a target.

@@ -1,5 +1,4 @@
 // A short way for tests to write an answer that chooses options.
-import bitset { BitSet }
 import ./criteria { Value }
 
-pub fn chose(positions: [Size]) -> Value { :options(BitSet.of(positions)) }
+pub fn chose(positions: [Size]) -> Value { Value.choosing(positions.sorted()) }

@@ -1,6 +1,7 @@
 // Judges one answer against one wish. Names have already been turned into numbers here, since this
 // runs for every wish of every pair.
 import bitset { BitSet }
+import ./sparse_set { SparseSet }
 
 // A perfect score. Scores are whole numbers so that they compare exactly, on any machine.
 pub const perfect = 10_000
@@ -8,9 +9,34 @@ pub const perfect = 10_000
 pub type Score = Int where 0 <= it <= perfect
 
 // An answer. Its options are a set of positions, so that a wish never has to search them.
-pub type Value = options(BitSet) | number(Int)
+pub type Value = options(BitSet) | few_options(Box<SparseSet>) | number(Int)
 
-pub fn Value.has(self, option: Size) -> Bool { self is :options(chosen) and chosen.has(option) }
+// A BitSet has a bit for each option up to the last that's chosen. With more than this many for
+// each choice, it would take time and memory by the size of the question.
+const most_bits_per_choice = 1024
+
+// The answer that chooses the options at these positions.
+pub fn Value.choosing(take positions: List<Size>) -> Value {
+  proved require positions.is_sorted()
+  claim result is not :number(_)
+  claim every option: Size { result.has(option) == (old positions).has(option) }
+
+  if positions.last() is some(last) and last / most_bits_per_choice >= positions.size {
+    return :few_options(Box.of(SparseSet(positions)))
+  }
+
+  :options(BitSet.of(positions))
+}
+
+pub inline fn Value.has(self, option: Size) -> Bool {
+  if self is :options(chosen) { return chosen.has(option) }
+  self is :few_options(chosen) and chosen.has_any([option])
+}
+
+inline fn Value.has_any(self, options: [Size]) -> Bool {
+  if self is :options(chosen) { return options.any(option => chosen.has(option)) }
+  self is :few_options(chosen) and chosen.has_any(options)
+}
 
 pub type Criterion =
   | any_of(List<Size>)
@@ -18,6 +44,14 @@ pub type Criterion =
   | none_of(List<Size>)
   | between(Int, Int)
   | near(Int, Size)
+
+// The options that a wish names.
+pub fn Criterion.options(self) -> [Size] {
+  match self {
+    :any_of(options) | :all_of(options) | :none_of(options) => options
+    :between(_, _) | :near(_, _) => []
+  }
+}
 
 // Whether an answer is good enough for a firm requirement.
 pub fn Criterion.accepts(self, answer: Value) -> Bool {
@@ -31,9 +65,9 @@ pub fn Criterion.accepts(self, answer: Value) -> Bool {
   }
 
   match self {
-    :any_of(options) => options.any(option => answer.has(option))
+    :any_of(options) => answer.has_any(options)
     :all_of(options) => options.all(option => answer.has(option))
-    :none_of(options) => not options.any(option => answer.has(option))
+    :none_of(options) => not answer.has_any(options)
     :between(low, high) => answer is :number(number) and low <= number <= high
     :near(target, reach) => answer is :number(number) and distance(number, target) <= reach
   }

@@ -244,7 +244,7 @@ fn read_profile(form: Questionnaire, participant: Participant) -> Profile {
     profile.preferences.push(profiles.Preference { question, criterion, weight: wish.weight })
   }
 
-  set_best_credits(edit profile.preferences, form.questions)
+  set_best_credits(edit profile.preferences, form)
   profile
 }
 

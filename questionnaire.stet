@@ -2,7 +2,6 @@
 // Without that check, a misspelled option in `:none_of` would be a requirement that stops nobody.
 part questionnaire_laws
 
-import bitset { BitSet }
 import ./criteria { Criterion, Value }
 
 pub data Question { name: Text, kind: Kind }
@@ -56,7 +55,16 @@ Invalid is Shown {
   }
 }
 
-pub type Questionnaire { pub readonly questions: List<Question>, positions: Map<Text, Size> }
+// The position of each of a question's options. One that's declared twice has its first.
+pub type OptionIndex = Map<Text, Size>
+
+pub type Questionnaire {
+  pub readonly questions: List<Question>,
+  pub readonly indexes: List<OptionIndex>,  // One for each question.
+  positions: Map<Text, Size>,
+}
+  claim @indexes.size == @questions.size
+    and every position, question in @questions { question.is_indexed_by(@indexes[position]) }
   claim every name, position in @positions {
     position < @questions.size and @questions[position].name == name
   }
@@ -83,7 +91,22 @@ pub fn Questionnaire.new(questions: [Question]) -> Questionnaire {
     positions[question.name] = position
   }
 
-  Questionnaire { questions: copy questions, positions }
+  indexes = questions.map(question => question.index())
+  Questionnaire { questions: copy questions, indexes, positions }
+}
+
+fn Question.index(self) -> OptionIndex {
+  claim @is_indexed_by(result)
+
+  var index = OptionIndex()
+  :pick_one(options) | :pick_many(options) = @kind else return index
+  for position, option in options {
+    invariant every name: Text { index.get(name) == options[..position].find(name) }
+
+    if not index.has(option) { index[option] = position }
+  }
+
+  index
 }
 
 pub fn Questionnaire.position_of(self, name: Str) -> Size {
@@ -100,8 +123,8 @@ pub fn Questionnaire.read_answer(self, name: Str, answer: Answer) -> (Size, Valu
   position = @position_of(name)
   question = @questions[position]
   value = match answer {
-    :choice(option) => question.read_choices([option])
-    :choices(options) => question.read_choices(options)
+    :choice(option) => question.read_choices([option], @indexes[position])
+    :choices(options) => question.read_choices(options, @indexes[position])
     :number(number) => question.read_number(number)
   }
 
@@ -116,18 +139,19 @@ pub fn Questionnaire.read_want(self, name: Str, want: Want) -> (Size, Criterion)
   }
 
   position = @position_of(name)
-  (position, @questions[position].read_want(want))
+  (position, @questions[position].read_want(want, @indexes[position]))
 }
 
-fn Question.read_want(self, want: Want) -> Criterion {
+fn Question.read_want(self, want: Want, index: OptionIndex) -> Criterion {
+  proved require @is_indexed_by(index)
   claim succeeds == @allows_want(want)
   claim if succeeds { @stores_want(want, result) }
 
   match want {
-    :any_of(options) => :any_of(@read_wanted_options(options))
-    :none_of(options) => :none_of(@read_wanted_options(options))
+    :any_of(options) => :any_of(@read_wanted_options(options, index))
+    :none_of(options) => :none_of(@read_wanted_options(options, index))
     :all_of(options) => {
-      wanted = @read_wanted_options(options)
+      wanted = @read_wanted_options(options, index)
       if @kind is :pick_one(_) and wanted.size > 1 { @refuse(:needs_one_option) }
       :all_of(wanted)
     }
@@ -144,33 +168,40 @@ fn Question.read_want(self, want: Want) -> Criterion {
 }
 
 // An empty list could mean "anyone" or "nobody", and a wrong guess would change who is suggested.
-fn Question.read_wanted_options(self, names: [Text]) -> List<Size> {
-  wanted = @read_options(names)
+fn Question.read_wanted_options(self, names: [Text], index: OptionIndex) -> List<Size> {
+  proved require @is_indexed_by(index)
+
+  wanted = @read_options(names, index)
   if wanted.is_empty() { @refuse(:no_options) }
   wanted
 }
 
 // An option that's named twice counts once.
-fn Question.read_options(self, names: [Text]) -> List<Size> {
+fn Question.read_options(self, names: [Text], index: OptionIndex) -> List<Size> {
+  proved require @is_indexed_by(index)
   claim succeeds == @offers(names)
-  claim if succeeds { @stores_options(names, result) }
+  claim if succeeds { @stores_options(names, result) and result.is_sorted() }
   claim if succeeds {
     (result.size == 0) == (names.size == 0) and (result.size == 1) == is_one_option(names)
   }
 
-  :pick_one(options) | :pick_many(options) = @kind else @refuse(:needs_number)
+  if @kind is :number(_, _) { @refuse(:needs_number) }
   var positions = List<Size>()
   for name in names {
-    positions.push_unique(options.find(name) else @refuse(:unknown_option(name)))
+    positions.push(index.get(name) else @refuse(:unknown_option(name)))
   }
 
+  positions.sort()
+  positions.dedup()
   positions
 }
 
-fn Question.read_choices(self, names: [Text]) -> Value {
-  positions = @read_options(names)
+fn Question.read_choices(self, names: [Text], index: OptionIndex) -> Value {
+  proved require @is_indexed_by(index)
+
+  positions = @read_options(names, index)
   if @kind is :pick_one(_) and positions.size != 1 { @refuse(:needs_one_option) }
-  :options(BitSet.of(positions))
+  Value.choosing(positions)
 }
 
 fn Question.read_number(self, number: Int) -> Value {

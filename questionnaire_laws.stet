@@ -48,7 +48,7 @@ spec fn Question.offers(self, names: [Text]) -> Bool {
   @kind is not :number(_, _) and every name in names { @options().has(name) }
 }
 
-spec fn Question.options(self) -> [Text] {
+internal spec fn Question.options(self) -> [Text] {
   match @kind {
     :pick_one(options) | :pick_many(options) => options
     :number(_, _) => []
@@ -61,12 +61,16 @@ spec fn is_one_option(names: [Text]) -> Bool {
 
 // How answers and wishes are stored.
 
+internal spec fn Question.is_indexed_by(self, index: OptionIndex) -> Bool {
+  every name: Text { index.get(name) == @options().find(name) }
+}
+
 internal spec fn Question.stores_answer(self, answer: Answer, value: Value) -> Bool {
   if answer is :number(number) {
     return @kind is :number(_, _) and value is :number(stored) and stored == number
   }
 
-  @offers(answer.chosen()) and value is :options(_) and every position: Size {
+  @offers(answer.chosen()) and value is not :number(_) and every position: Size {
     value.has(position) == any name in answer.chosen() { @options().find(name) == position }
   }
 }

@@ -57,7 +57,9 @@ fn Desk.add_and_answer(edit self) {
 // question has, nor the number in one wish, may add much.
 fn check_adding(option_count: Size, named: Size) {
   var small = Desk(16, 1), large = Desk(option_count, named)
-  allowed = time_of(() => small.add_and_answer()) * 6
+
+  // A large question doesn't fit in the cache, which makes each name a few times slower to find.
+  allowed = time_of(() => small.add_and_answer()) * 20
   check_time("{named} of {option_count} options", allowed, () => {
     large.add_and_answer() catch _ { panic("a form was refused") }
   })
