@@ -20,8 +20,13 @@ pub fn Pool.next_question_for(self, id: Str) -> Prompt? fails IdProblem {
   claim if succeeds and result is some(prompt) { prompt.id == id and @is_worth_asking(prompt) }
 
   asked = @member(id)
-  in_play = @lineup_against(asked.side).in_play_with(asked, @ledger)
-  @prompt(asked, @judges_of(asked.side), in_play)
+  var judges = List<Judge>()
+  for at in @by_side[1 - Int(asked.side)] {
+    other = @members.value_at(at)
+    if are_in_play(asked, other, @ledger) { judges.push(Judge(other.profile)) }
+  }
+
+  @prompt(asked, judges, List.filled(judges.size, true))
 }
 
 // The best question to ask either of two people, about just their own fit.
