@@ -1,6 +1,7 @@
 // Checks the answers and the times of pools that a user has had, at their real size.
 import mutualfit {
-  Invalid, Participant, Pool, Preference, Prompt, Question, Requirement, Side, Want,
+  Answer, Invalid, Participant, Pool, Preference, Prompt, Proposal, Question, Requirement, Side,
+  Want,
 }
 import ./stopwatch { check_ratio }
 
@@ -85,7 +86,37 @@ fn check_reminders() {
   check(pool.next_question_for("guest 1") is none)
 }
 
+// Everyone on the first side ranks the second alike, and not in the order that they were added.
+pub fn check_one_ranking(size: Size) {
+  var pool = Pool([Question { name: "rank", kind: :number(0, size) }])
+  preferences = near("rank", 0, size)
+  for n in 0..size {
+    pool.add(Participant { id: "first {n}", side: :first, limit: 100, preferences })
+  }
+
+  for n in 0..size {
+    answers: List<(Text, Answer)> = [("rank", :number(n * 1237 % size))]
+    pool.add(Participant { id: "second {n}", side: :second, limit: 100, answers })
+  }
+
+  var proposals = List<Proposal>()
+  check_ratio(
+    "proposals for {size} who agree",
+    2,
+    () => check(pool.shortlists().size == 2 * size),
+    () => { proposals = pool.proposals() },
+  )
+
+  check(proposals.size == size)
+  best = proposals[..3].map(it => "{it.first}, {it.second}, {it.fit.score}").join("; ")
+  check(
+    size != 5000
+      or best == "first 0, second 0, 10000; first 1, second 3173, 9998; first 2, second 1346, 9997"
+  )
+}
+
 fn main() {
   for is_firm in [false, true] { check_postcodes(is_firm) }
   check_reminders()
+  check_one_ranking(5000)
 }
