@@ -89,8 +89,8 @@ fn check_reminders() {
 // Everyone on the first side ranks the second alike, and not in the order that they were added.
 pub fn check_one_ranking(size: Size) {
   var pool = Pool([Question { name: "rank", kind: :number(0, size) }])
-  preferences = near("rank", 0, size)
   for n in 0..size {
+    preferences = near("rank", 0, size)
     pool.add(Participant { id: "first {n}", side: :first, limit: 100, preferences })
   }
 
