@@ -1,10 +1,12 @@
 // Pairs people up, taking the best pair that's left each time. People are known by their position
 // on their side. Sorting all the pairs would take several times the memory of their ranks, so a
-// heap holds just the best pair of each block of a row, and a block is read again when that one is
-// used.
+// heap holds just the best pair of each block of the grid, and a block is read again when that one
+// is used or closed.
 part pairing_laws
 
-const block_size = 64
+// A block has this many rows and columns. If it were part of one row, someone whom the whole first
+// side likes best could put a block of every row out of date.
+const block_size = 16
 
 pub data Pair { first: Size, second: Size, rank: u32 }
 
@@ -31,24 +33,25 @@ pub fn pair_up(take grid: Grid) -> List<Pair> {
   }
 
   var leaders = Heap<Pair>(), pairs = List<Pair>()
-  for first in 0..grid.ranks.size {
+  for down in 0..grid.ranks.size.ceil_div(block_size) {
     invariant are_leaders(leaders.items(), grid)
-    invariant every each in 0..first {
-      every second in 0..grid.second_openings.size {
-        is_covered(leaders.items(), grid, each, second)
+    invariant every first, row in grid.ranks {
+      every second in 0..row.size {
+        first / block_size >= down or is_covered(leaders.items(), grid, first, second)
       }
     }
 
-    for block in 0..grid.second_openings.size.ceil_div(block_size) {
+    for across in 0..grid.second_openings.size.ceil_div(block_size) {
       invariant are_leaders(leaders.items(), grid)
-      invariant every each in 0..=first {
-        every second in 0..grid.second_openings.size {
-          (each == first and second / block_size >= block)
-            or is_covered(leaders.items(), grid, each, second)
+      invariant every first, row in grid.ranks {
+        every second in 0..row.size {
+          first / block_size > down
+            or (first / block_size == down and second / block_size >= across)
+            or is_covered(leaders.items(), grid, first, second)
         }
       }
 
-      read_block(edit leaders, grid, first, block)
+      read_block(edit leaders, grid, down, across)
     }
   }
 
@@ -74,41 +77,47 @@ pub fn pair_up(take grid: Grid) -> List<Pair> {
     // Only this leader's block is left without one.
     prove every first, row in grid.ranks {
       every second in 0..row.size {
-        (first == leader.first and second / block_size == leader.second / block_size)
-          or is_covered(leaders.items(), grid, first, second)
+        leader.shares_block_with(first, second) or is_covered(leaders.items(), grid, first, second)
       }
     }
 
-    read_block(edit leaders, grid, leader.first, leader.second / block_size)
+    read_block(edit leaders, grid, leader.first / block_size, leader.second / block_size)
   }
 
   pairs
 }
 
 // Adds the block's best open pair to the leaders, if it has one.
-fn read_block(edit leaders: Heap<Pair>, grid: Grid, first: Size, block: Size) {
-  proved require are_leaders(leaders.items(), grid), first < grid.ranks.size
+fn read_block(edit leaders: Heap<Pair>, grid: Grid, down: Size, across: Size) {
+  proved require are_leaders(leaders.items(), grid)
+  proved require down * block_size < grid.ranks.size,
+    across * block_size < grid.second_openings.size
   claim are_leaders(leaders.items(), grid)
   claim every each in old leaders.items() { leaders.items().has(each) }
-  claim every second in 0..grid.second_openings.size {
-    second / block_size != block or is_covered(leaders.items(), grid, first, second)
-  }
-
-  if grid.first_openings[first] == 0 { return }
-  from = block * block_size
-  row = grid.ranks[first]
-  var best = Pair { first, second: from, rank: 0 }
-  for second in from..min(from + block_size, row.size) {
-    invariant best.first == first
-      and (best.rank == 0 or (from <= best.second < second and best.rank == row[best.second]))
-    invariant every each in from..second {
-      if row[each] > 0 and grid.second_openings[each] > 0 {
-        row[each] + Int(each < best.second) <= best.rank
+  claim every first, row in grid.ranks {
+    every second in 0..row.size {
+      if first / block_size == down and second / block_size == across {
+        is_covered(leaders.items(), grid, first, second)
       }
     }
+  }
 
-    if row[second] > best.rank and grid.second_openings[second] > 0 {
-      best = Pair { first, second, rank: row[second] }
+  (top, left) = (down * block_size, across * block_size)
+  right = min(left + block_size, grid.second_openings.size)
+  openings = grid.second_openings[..right]
+  var best = Pair { first: top, second: left, rank: 0 }
+  for first in top..min(top + block_size, grid.ranks.size) {
+    invariant grid.is_best_so_far(best, top, left, right, first, left)
+
+    if grid.first_openings[first] == 0 { continue }
+    row = grid.ranks[first][..right]
+    for second in left..right {
+      invariant grid.is_best_so_far(best, top, left, right, first, second)
+
+      // Neither test is easy to predict by itself, but both together are rarely true.
+      if (row[second] > best.rank) & (openings[second] > 0) {
+        best = Pair { first, second, rank: row[second] }
+      }
     }
   }
 

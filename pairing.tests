@@ -35,9 +35,9 @@ fn pair_up_by_sorting(grid: Grid) -> List<Pair> {
   kept
 }
 
-test "rows of several blocks give the same pairs as sorting them all" (seed: u64) {
+test "grids of several blocks give the same pairs as sorting them all" (seed: u64) {
   var rng = random.new(seed)
-  (height, width) = (rng.below(6), rng.below(3 * block_size + 2))
+  (height, width) = (rng.below(3 * block_size + 2), rng.below(3 * block_size + 2))
   rank_count = [2, 5, 1000][rng.below(3)]
   most_openings = [2, width + 1][rng.below(2)]
   grid = Grid {

@@ -32,15 +32,43 @@ spec fn are_leaders(leaders: [Pair], grid: Grid) -> Bool {
   }
 }
 
+spec fn Pair.shares_block_with(self, first: Int, second: Int) -> Bool {
+  @first / block_size == first / block_size and @second / block_size == second / block_size
+}
+
 // Whether a pair that's open has a leader in its block that it doesn't beat.
 spec fn is_covered(leaders: [Pair], grid: Grid, first: Int, second: Int) -> Bool {
   if grid.can_take(first, second) {
     any leader in leaders {
-      leader.first == first
-        and leader.second / block_size == second / block_size
+      leader.shares_block_with(first, second)
         and leader.is_level_or_ahead_of(first, second, grid.ranks[first][second])
     }
   }
+}
+
+// Whether it's the best open pair of those that have been read, row by row, in a block with these
+// edges. The next to be read is `first` with `second`. Its rank is 0 if there's none.
+spec fn Grid.is_best_so_far(
+  self,
+  best: Pair,
+  top: Int,
+  left: Int,
+  right: Int,
+  first: Int,
+  second: Int,
+) -> Bool {
+  (best.rank == 0
+      or (top <= best.first < @ranks.size
+        and left <= best.second < right
+        and (best.first < first or (best.first == first and best.second < second))
+        and best.rank == @ranks[best.first][best.second]))
+    and every row in top..=first {
+      every column in left..right {
+        if @can_take(row, column) and (row < first or column < second) {
+          best.is_level_or_ahead_of(row, column, @ranks[row][column])
+        }
+      }
+    }
 }
 
 spec fn covers_all(leaders: [Pair], grid: Grid) -> Bool {
