@@ -98,8 +98,24 @@ pub fn Board.best_pick(self, viewer: Size) -> Pick? {
   proved require viewer < @lists.size
   claim @is_best_pick(viewer, result)
 
-  top = try @best_pick_among(viewer, by_score, 0, @limits.size)
-  @best_pick_among(viewer, @terms_under(top.worth), 0, @limits.size)
+  @pick_close_to(try @top_pick(viewer))
+}
+
+// The viewer's open name that scores highest.
+pub fn Board.top_pick(self, viewer: Size) -> Pick? {
+  proved require viewer < @lists.size
+  claim @is_top_pick(viewer, result)
+
+  @best_pick_among(viewer, by_score, 0, @limits.size)
+}
+
+// The best pick of the viewer whose top pick this is.
+pub fn Board.pick_close_to(self, top: Pick) -> Pick {
+  proved require @is_top_pick(top.viewer, top)
+  claim @is_best_pick(top.viewer, result)
+
+  terms = @terms_under(top.worth)
+  @best_pick_among(top.viewer, terms, 0, @limits.size) else panic("the top pick is close to itself")
 }
 
 // The best pick on these terms, of the candidates in from..to.
@@ -197,6 +213,10 @@ pub spec fn Board.is_unbeaten(
         and @worth(viewer, candidate, terms) + Int(candidate < it.candidate) <= it.worth
     }
   }
+}
+
+pub spec fn Board.is_top_pick(self, viewer: Size, pick: Pick?) -> Bool {
+  @is_open(viewer, pick, by_score) and @is_unbeaten(viewer, pick, by_score, 0, @limits.size)
 }
 
 // Whether the candidate scores at most ten times the spread below each of the viewer's open names.

@@ -14,8 +14,11 @@ type Search {
   reached: BitSet,
   // For each candidate that has been reached, the viewer who would take over one of their places.
   wanted_by: List<Size?>,
-  // The viewers who have no other candidate with room. Nothing here makes more room.
-  is_cornered: List<Bool>,
+  // For each viewer, no candidate with room scores more than this. Nothing here makes more room.
+  ceilings: List<u16>,
+  // For each candidate whose holders are known to have no open name, all the names that they could
+  // have. It saves a search from reading those holders one by one.
+  onward: List<BitSet?>,
   // The path of the latest search, which only the proofs read.
   trail: ProofOnly<Trail>,
 }
@@ -33,7 +36,8 @@ pub fn fill_empty_lists(edit board: Board) {
     allowed: board.scores.map(row => allowed_in(row)),
     reached: BitSet.new(),
     wanted_by: List.filled(board.limits.size, none),
-    is_cornered: List.filled(board.lists.size, false),
+    ceilings: List.filled(board.lists.size, u16.max_value()),
+    onward: List.filled(board.limits.size, none),
     trail: proof_only(Trail { start: 0 }),
   }
 
@@ -100,73 +104,134 @@ fn Search.find_chain(edit self, board: Board, start: Size) -> Pick? {
   }
 
   @trail = proof_only(Trail { start })
+  spec dead_ends = @reached
+
+  // The candidates whose holders have yet to be tried.
   var waiting = Deque<Size>()
-  waiting.push_back(start)
-  while waiting.pop_front() is some(viewer) {
-    invariant @describes(board) and @trail.start == start and @has_trail_beyond(board, old @reached)
-    invariant every next in waiting.items() {
-      @trail.leads_to(board, next, @trail.candidates.size) and board.is_cornered(next)
-    }
+  if @reach_from(board, start, edit waiting, proof_only(dead_ends)) is some(pick) { return pick }
+  while waiting.pop_front() is some(held) {
+    invariant @describes(board) and @trail.start == start and @has_trail_beyond(board, dead_ends)
+    invariant @are_passed(waiting.items()) and is_confined(board, start, @reached)
 
     // Whoever could be moved is either waiting, or has had all of their candidates reached.
-    invariant every other in 0..board.lists.size {
-      if other == start or holds_one_of(board, other, @reached) {
-        waiting.items().has(other) or is_confined(board, other, @reached)
+    invariant every other, list in board.lists {
+      every name in list {
+        if @reached.has(name) {
+          waiting.items().has(name) or is_confined(board, other, @reached)
+        }
       }
     }
 
-    // Each pass reaches a new candidate, or else shortens the queue.
+    // Each candidate waits just once.
     spec unreached = board.limits.size - @trail.candidates.size
 
-    decreases (unreached, waiting.size)
+    decreases unreached + waiting.size
 
-    proof pigeonhole_in_range(@trail.candidates, candidate => candidate, 0, board.limits.size)
-    prove viewer < board.lists.size == board.scores.size
-    candidates = @unreached_candidates(viewer, board.scores[viewer])
-    spec before = @reached
-    for at, candidate in candidates {
-      invariant @describes(board)
-        and @trail.start == start
-        and @has_trail_beyond(board, old @reached)
-      invariant @trail.leads_to(board, viewer, @trail.candidates.size) and board.is_cornered(viewer)
-      invariant every each: Size {
-        @reached.has(each) == (before.has(each) or candidates[..at].has(each))
-      }
+    if @onward[held] is some(names) and @reached.has_all(names) {
+      proof pigeonhole_in_range(@trail.candidates, candidate => candidate, 0, board.limits.size)
+      continue
+    }
 
-      invariant every next in waiting.items() {
-        @trail.leads_to(board, next, @trail.candidates.size) and board.is_cornered(next)
-      }
-
-      invariant every other in 0..board.lists.size {
-        if other == start or holds_one_of(board, other, @reached) {
-          other == viewer or waiting.items().has(other) or is_confined(board, other, @reached)
+    spec tried = @trail.candidates.size - waiting.size
+    for seat, holder in board.audiences[held] {
+      invariant @describes(board) and @trail.start == start and @has_trail_beyond(board, dead_ends)
+      invariant @are_passed(waiting.items()) and is_confined(board, start, @reached)
+      invariant @trail.candidates.has(held) and @trail.candidates.size - waiting.size == tried
+      invariant every other in board.audiences[held] { board.is_cornered(other) }
+      invariant every other in board.audiences[held][..seat] { is_confined(board, other, @reached) }
+      invariant every other, list in board.lists {
+        every name in list {
+          if @reached.has(name) and name != held {
+            waiting.items().has(name) or is_confined(board, other, @reached)
+          }
         }
       }
 
-      @wanted_by[candidate] = viewer
-      @reached.add(candidate)
-      @trail = proof_only(Trail { start, candidates: @trail.candidates + [candidate] })
-      prove @has_trail_beyond(board, old @reached)
-      if cheapest_move(board, candidate, edit @is_cornered) is some(pick) { return pick }
-      spec queued = waiting.items()
-      for seat, holder in board.audiences[candidate] {
-        invariant waiting.items() == queued + board.audiences[candidate][..seat]
-
-        waiting.push_back(holder)
+      if @reached.has_all(@allowed[holder]) { continue }
+      if @reach_from(board, holder, edit waiting, proof_only(dead_ends)) is some(pick) {
+        return pick
       }
     }
+
+    proof pigeonhole_in_range(@trail.candidates, candidate => candidate, 0, board.limits.size)
   }
 
   none
 }
 
+// Reaches each new candidate of this viewer, and stops at one that a single move would free.
+fn Search.reach_from(
+  edit self,
+  board: Board,
+  viewer: Size,
+  edit waiting: Deque<Size>,
+  dead_ends: ProofOnly<BitSet>,
+) -> Pick? {
+  proved require board.has_first_names(), @describes(board), @has_trail_beyond(board, dead_ends)
+  proved require @trail.leads_to(board, viewer, @trail.candidates.size), board.is_cornered(viewer)
+  proved require @are_passed(waiting.items())
+  claim never panics
+  claim @describes(board)
+    and @trail.start == old @trail.start
+    and @has_trail_beyond(board, dead_ends)
+  claim if result is some(pick) {
+    board.is_best_pick(pick.viewer, pick)
+      and @trail.leads_to(board, pick.viewer, @trail.candidates.size)
+  }
+
+  claim if result is none {
+    is_confined(board, viewer, @reached)
+      and @are_passed(waiting.items())
+      and @has_queued_since(old self, waiting.items(), old waiting.items())
+  }
+
+  candidates = @unreached_candidates(viewer, board.scores[viewer])
+  for at, candidate in candidates {
+    invariant @describes(board)
+      and @trail.start == old @trail.start
+      and @has_trail_beyond(board, dead_ends)
+    invariant @trail.leads_to(board, viewer, @trail.candidates.size)
+      and @are_passed(waiting.items())
+    invariant @has_queued_since(old self, waiting.items(), old waiting.items())
+    invariant every each: Size {
+      @reached.has(each) == ((old @reached).has(each) or candidates[..at].has(each))
+    }
+
+    @wanted_by[candidate] = viewer
+    @reached.add(candidate)
+    @trail = proof_only(Trail { start: @trail.start, candidates: @trail.candidates + [candidate] })
+    prove @has_trail_beyond(board, dead_ends)
+    if @onward[candidate] is none {
+      if cheapest_move(board, candidate, edit @ceilings) is some(pick) { return pick }
+      @onward[candidate] = @allowed_to_any(board.audiences[candidate])
+    }
+
+    waiting.push_back(candidate)
+  }
+
+  none
+}
+
+fn Search.allowed_to_any(self, viewers: [Size]) -> BitSet {
+  proved require every viewer in viewers { viewer < @allowed.size }
+  claim every viewer in viewers {
+    every name: Size {
+      if @allowed[viewer].has(name) { result.has(name) }
+    }
+  }
+
+  var names = BitSet.new()
+  for viewer in viewers { names.add_all(@allowed[viewer]) }
+  names
+}
+
 // The next pick of whichever of the candidate's holders would lose the least score by taking it. On
 // a tie, the last viewer moves.
-fn cheapest_move(board: Board, candidate: Size, edit is_cornered: List<Bool>) -> Pick? {
+fn cheapest_move(board: Board, candidate: Size, edit ceilings: List<u16>) -> Pick? {
   proved require board.has_first_names(), candidate < board.limits.size
-  proved require not board.has_room(candidate), are_cornered(board, is_cornered)
+  proved require not board.has_room(candidate), are_ceilings(board, ceilings)
   claim never panics
-  claim are_cornered(board, is_cornered)
+  claim are_ceilings(board, ceilings)
   claim if result is some(pick) {
     board.audiences[candidate].has(pick.viewer) and board.is_best_pick(pick.viewer, pick)
   }
@@ -175,24 +240,34 @@ fn cheapest_move(board: Board, candidate: Size, edit is_cornered: List<Bool>) ->
     every holder in board.audiences[candidate] { board.is_cornered(holder) }
   }
 
+  // No move costs less than one to the ceiling. Starting with the holder for whom that's least lets
+  // most of the others be passed over.
+  var holders = board.audiences[candidate].filter(holder => ceilings[holder] > 0)
+  likeliest = try holders.find_min_by(holder => cost_of(board, holder, candidate, ceilings[holder]))
+  holders.swap(0, likeliest)
+  prove every holder in holders { board.audiences[candidate].has(holder) }
+  prove every holder in board.audiences[candidate] {
+    holders.has(holder) or board.is_cornered(holder)
+  }
+
   var cheapest: Pick? = none, least = (Int.max_value(), 0)
-  for seat, holder in board.audiences[candidate] {
-    invariant are_cornered(board, is_cornered)
+  for at, holder in holders {
+    invariant are_ceilings(board, ceilings)
     invariant if cheapest is some(pick) {
       board.audiences[candidate].has(pick.viewer) and board.is_best_pick(pick.viewer, pick)
     } else {
-      least.0 == Int.max_value()
-        and every earlier in board.audiences[candidate][..seat] { board.is_cornered(earlier) }
+      least.0 == Int.max_value() and every earlier in holders[..at] { board.is_cornered(earlier) }
     }
 
-    if is_cornered[holder] { continue }
-    pick = board.best_pick(holder) else {
-      is_cornered[holder] = true
+    if cost_of(board, holder, candidate, ceilings[holder]) > least { continue }
+    top = board.top_pick(holder) else {
+      ceilings[holder] = 0
       continue
     }
 
-    row = board.scores[holder]
-    cost = (Int(row[candidate]) - row[pick.candidate], -holder)
+    ceilings[holder] = u16(top.worth)
+    pick = board.pick_close_to(top)
+    cost = cost_of(board, holder, candidate, board.scores[holder][pick.candidate])
     if cost < least {
       cheapest = pick
       least = cost
@@ -200,6 +275,11 @@ fn cheapest_move(board: Board, candidate: Size, edit is_cornered: List<Bool>) ->
   }
 
   cheapest
+}
+
+// What ranks a holder's move from this candidate to one with this score.
+fn cost_of(board: Board, holder: Size, candidate: Size, score: u16) -> (Int, Int) {
+  (Int(board.scores[holder][candidate]) - score, -holder)
 }
 
 // The best come first, so that the viewer gets the best one that can be freed.
@@ -220,12 +300,15 @@ fn Search.unreached_candidates(self, viewer: Size, row: [u16]) -> List<Size> {
 }
 
 // Works back from the end of the chain, so that each move frees the place that the next one takes.
-fn Search.follow_chain(self, edit board: Board, last_move: Pick) {
+fn Search.follow_chain(edit self, edit board: Board, last_move: Pick) {
   proved require board.has_first_names(), @trail.is_recorded_in(board, @wanted_by)
+  proved require @onward.size == board.limits.size
   proved require board.can_add(last_move.viewer, last_move.candidate)
   proved require @trail.leads_to(board, last_move.viewer, @trail.candidates.size)
   claim never panics
   claim terminates
+  claim identical(self, Search { ..old self, onward: @onward })
+    and @forgets_moves(old self, board, old board)
   claim board.scores == old board.scores and board.limits == old board.limits
   claim every each, audience in board.audiences {
     audience.size >= (old board.audiences)[each].size
@@ -248,6 +331,7 @@ fn Search.follow_chain(self, edit board: Board, last_move: Pick) {
   var viewer = last_move.viewer, candidate = last_move.candidate
   spec var steps = @trail.candidates.size
   loop {
+    invariant @forgets_moves(old self, board, old board)
     invariant @trail.leads_to(old board, viewer, steps)
     invariant candidate < board.limits.size
       and board.scores[viewer][candidate] > 0
@@ -277,6 +361,7 @@ fn Search.follow_chain(self, edit board: Board, last_move: Pick) {
 
     given_up = board.withdraw(viewer)
     board.add(viewer, candidate)
+    @onward[candidate] = none
     candidate = given_up else return
     spec steps = @trail.candidates.find(candidate) else 0
     viewer = @wanted_by[candidate] else panic("the search came through this candidate")

@@ -23,18 +23,61 @@ spec fn Trail.is_recorded_in(self, board: Board, wanted_by: [Size?]) -> Bool {
   }
 }
 
-// Whether `allowed` and `is_cornered` are true of the board.
+// Whether `allowed`, `ceilings` and `onward` are true of the board.
 spec fn Search.describes(self, board: Board) -> Bool {
   @allowed.size == board.lists.size
     and @wanted_by.size == board.limits.size
     and (every viewer, allowed in @allowed { is_set_of(allowed, board.scores[viewer]) })
-    and are_cornered(board, @is_cornered)
+    and are_ceilings(board, @ceilings)
+    and are_onward(board, @onward)
 }
 
-spec fn are_cornered(board: Board, flags: [Bool]) -> Bool {
-  flags.size == board.lists.size and every viewer, is_cornered in flags {
-    if is_cornered { board.is_cornered(viewer) }
+spec fn are_ceilings(board: Board, ceilings: [u16]) -> Bool {
+  ceilings.size == board.lists.size and every viewer, ceiling in ceilings {
+    every candidate, score in board.scores[viewer] {
+      score <= ceiling or not board.has_room(candidate)
+    }
   }
+}
+
+spec fn are_onward(board: Board, onward: [BitSet?]) -> Bool {
+  onward.size == board.limits.size and every viewer, list in board.lists {
+    every held in list {
+      if onward[held] is some(names) {
+        board.is_cornered(viewer) and is_confined(board, viewer, names)
+      }
+    }
+  }
+}
+
+// Whether `onward` has only lost entries, and has none for a name that someone has moved to.
+spec fn Search.forgets_moves(self, earlier: Search, board: Board, before: Board) -> Bool {
+  @onward.size == earlier.onward.size
+    and (every name, names in @onward { names is none or identical(names, earlier.onward[name]) })
+    and every viewer, list in board.lists {
+      list == before.lists[viewer] or every held in list { @onward[held] is none }
+    }
+}
+
+// Whether each of these candidates is on the trail, and has no holder with an open name.
+spec fn Search.are_passed(self, candidates: [Size]) -> Bool {
+  every each in candidates {
+    @trail.candidates.has(each) and each < @onward.size and @onward[each] is not none
+  }
+}
+
+// Whether each candidate who has been reached since then has joined the trail and the queue.
+spec fn Search.has_queued_since(self, earlier: Search, waiting: [Size], waited: [Size]) -> Bool {
+  @trail.candidates.size - waiting.size == earlier.trail.candidates.size - waited.size
+    and (every each in earlier.trail.candidates { @trail.candidates.has(each) })
+    and (every each in waited { waiting.has(each) })
+    and every each: Size {
+      if earlier.reached.has(each) {
+        @reached.has(each)
+      } else if @reached.has(each) {
+        waiting.has(each)
+      }
+    }
 }
 
 spec fn is_set_of(allowed: BitSet, row: [u16]) -> Bool {
