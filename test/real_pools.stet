@@ -1,9 +1,9 @@
 // Checks the answers and the times of pools that a user has had, at their real size.
 import mutualfit {
-  Answer, Invalid, Participant, Pool, Preference, Prompt, Proposal, Question, Requirement, Side,
-  Want,
+  Answer, Invalid, Options, Participant, Pool, Preference, Prompt, Proposal, Question, Requirement,
+  Shortlist, Side, Want,
 }
-import ./stopwatch { check_ratio }
+import ./stopwatch { check_ratio, check_time, time_of }
 
 fn check(is_right: Bool) {
   if not is_right { panic("wrong answer") }
@@ -146,9 +146,82 @@ fn check_order_of_signing_up() {
   )
 }
 
+// A hundred hosts each have their own taste in 100,000 guests.
+fn pool_of_tastes(limit: Size) -> Pool {
+  var pool = Pool([Question { name: "x", kind: :number(0, 999) }])
+  for n in 0..100 {
+    preferences = near("x", n * 373 % 1000, 1000)
+    pool.add(Participant { id: "host {n}", side: :first, limit: 5, preferences })
+  }
+
+  for n in 0..100_000 {
+    answers: List<(Text, Answer)> = [("x", :number(n * 617 % 1000))]
+    pool.add(Participant { id: "guest {n}", side: :second, limit, answers })
+  }
+
+  pool
+}
+
+fn check_lengths(pool: Pool, length: Size) {
+  lists = pool.shortlists_for(:first, Options { length })
+  check(lists.size == 100 and lists.all(list => list.suggestions.size == length))
+}
+
+// Lists that leave some names out take a small multiple of the time for a full ranking.
+fn check_long_lists() {
+  (roomy, tight) = (pool_of_tastes(100), pool_of_tastes(50))
+  allowed = time_of(() => check_lengths(roomy, 100_000)) * 5
+  check_time("all names but one", allowed, () => check_lengths(roomy, 99_999))
+
+  var lists = List<Shortlist>(), appearances = Map<Text, Int>()
+  check_time("limits of 50", allowed, () => {
+    lists = tight.shortlists_for(:first, Options { length: 100_000 })
+  })
+
+  for list in lists {
+    for suggestion in list.suggestions { appearances.increment(suggestion.id) }
+  }
+
+  check(appearances.size == 100_000 and appearances.all((_, count) => count == 50))
+}
+
+fn two_hosts(guests: Size) -> Pool {
+  var pool = Pool([])
+  for n in 0..2 {
+    pool.add(Participant { id: "host {n}", side: :first, limit: 5 })
+  }
+
+  for n in 0..guests {
+    pool.add(Participant { id: "guest {n}", side: :second, limit: 1 })
+  }
+
+  pool
+}
+
+fn check_taking_turns(pool: Pool, guests: Size) {
+  lists = pool.shortlists_for(:first, Options { length: guests })
+  for host in 0..2 {
+    ids = lists[host].suggestions.map(it => it.id)
+    check(ids == List.filled_by(guests / 2, n => "guest {2 * n + host}"))
+  }
+}
+
+// Four times the guests take about four times as long, and not sixteen.
+fn check_equal_guests() {
+  (few, many) = (two_hosts(100_000), two_hosts(400_000))
+  check_ratio(
+    "400,000 equal guests",
+    8,
+    () => check_taking_turns(few, 100_000),
+    () => check_taking_turns(many, 400_000),
+  )
+}
+
 fn main() {
   for is_firm in [false, true] { check_postcodes(is_firm) }
   check_reminders()
   check_one_ranking(5000)
   check_order_of_signing_up()
+  check_long_lists()
+  check_equal_guests()
 }
