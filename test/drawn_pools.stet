@@ -1,5 +1,7 @@
 // Times pools of many shapes, each against a pool or a call that has as much to do.
-import mutualfit { Answer, Participant, Pool, Preference, Question, Requirement, Side, Want }
+import mutualfit {
+  Answer, Options, Participant, Pool, Preference, Question, Requirement, Side, Want,
+}
 import random { Rng }
 import ./stopwatch { check_ratio, check_time, time_of }
 
@@ -225,6 +227,30 @@ fn check_moves(seed: u64, hosts: Size, order: Order) {
   )
 }
 
+// Whatever a small side's taste, the limits and the length, its lists take a small multiple of the
+// time for lists of five.
+fn check_long_lists(edit rng: Rng, hosts: Size, taste: Taste) {
+  guests = min(2_000_000 / hosts, 150_000)
+  limit = [1, hosts / 2, hosts - 1, hosts][rng.below(4)]
+  options = Options {
+    length: [guests / 20, guests / 3, guests - 1, guests][rng.below(4)],
+    spread: [0, 20, 200, 200, 2000][rng.below(5)],
+  }
+
+  pool = pool_of(
+    edit rng,
+    Crowd { size: hosts, taste, order: :rising, limit: 5 },
+    Crowd { size: guests, taste: :indifferent, order: Order.all[rng.below(3)], limit },
+  )
+
+  check_ratio(
+    "{hosts} hosts, {taste}, limits of {limit}, {options}",
+    30,
+    () => { _ = pool.shortlists_for(:first) },
+    () => { _ = pool.shortlists_for(:first, options) },
+  )
+}
+
 fn main() {
   var rng = random.new(1)
   for hosts in [100, 300, 600] {
@@ -235,6 +261,10 @@ fn main() {
     check_proposals(edit rng, :alike, :indifferent, order)
     check_proposals(edit rng, :indifferent, :alike, order)
     for taste in Taste.all { check_proposals(edit rng, taste, taste, order) }
+  }
+
+  for hosts in [2, 20, 50, 100] {
+    for taste in Taste.all { check_long_lists(edit rng, hosts, taste) }
   }
 
   for side in Side.all { check_one_person(side) }
