@@ -48,7 +48,7 @@ pub fn allocate(
   claim if length > 0 { serves_most(result, old scores, limits) }
 
   is_long_enough = scores.all(row => row.count(score => score > 0) <= length)
-  scarce = scarce_candidates(scores, limits)
+  var scarce = scarce_candidates(scores, limits)
   var board = Board(scores, limits, spread)
   var picker = Picker(board)
   for round in 0..length {
@@ -58,6 +58,7 @@ pub fn allocate(
       list.size == round or (list.size < round and board.is_stuck(viewer))
     }
 
+    invariant every candidate in scarce { candidate < limits.size }
     invariant round == 0 or serves_most(board.lists, board.scores, board.limits)
 
     if not play_round(edit board, edit picker) {
@@ -75,7 +76,8 @@ pub fn allocate(
     }
 
     // With nothing left to compete for, more rounds would only add everyone, and far more slowly.
-    if is_long_enough and scarce.all(candidate => not board.has_room(candidate)) {
+    drop_full(edit scarce, board)
+    if is_long_enough and scarce.is_empty() {
       add_the_rest(edit board)
       proof lists_fit_rows(board)
       break
@@ -149,6 +151,15 @@ fn scarce_candidates(scores: [List<u16>], limits: [Size]) -> List<Size> {
   }
 
   scarce
+}
+
+// Drops candidates from the end until one has room. Nobody who is full gets room again, so they
+// needn't be looked at in every round.
+fn drop_full(edit candidates: List<Size>, board: Board) {
+  proved require every candidate in candidates { candidate < board.limits.size }
+  claim every candidate in candidates { candidate < board.limits.size }
+
+  while candidates.last() is some(last) and not board.has_room(last) { _ = candidates.pop() }
 }
 
 // Fills each list in one go, without taking turns or weighing the candidates.
