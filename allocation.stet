@@ -6,6 +6,9 @@ import ./picker { Picker }
 import ./rescue { fill_empty_lists }
 import ./turns { Turns }
 
+// Lists up to this long are never worth the memory of sorted rows.
+const short_length = 16
+
 // Returns the candidates for each viewer, who has a row of scores. A score of 0 bars the pair.
 pub fn allocate(
   take scores: List<List<u16>>,
@@ -61,6 +64,7 @@ pub fn allocate(
     invariant every candidate in scarce { candidate < limits.size }
     invariant round == 0 or serves_most(board.lists, board.scores, board.limits)
 
+    if round >= short_length { picker.sort_if_slow(board) }
     if not play_round(edit board, edit picker) {
       if round == 0 {
         proof nobody_can_be_served(board)

@@ -1,4 +1,5 @@
 import random
+import ./picker { candidates_per_viewer }
 import ./plain_lists { Market }
 
 test "without competition, each viewer gets their best candidates" {
@@ -160,6 +161,19 @@ test "the lists are the model's on wide boards" (seed: u64) {
 
   scores.push(scores[0].map(score => u16(score == 4)))
   (length, spread) = (rng.below(12), rng.below(3))
+  firsts = allocate(scores, limits, 1, spread)
+  market(scores, limits, spread).check(firsts, allocate(scores, limits, length, spread), length)
+}
+
+// The lists are long enough for the picker to sort the rows partway, and the viewers nearly agree.
+test "the lists are the model's when a few viewers share many names" (seed: u64) {
+  var rng = random.new(seed)
+  viewers = 2 + rng.below(2)
+  count = viewers * candidates_per_viewer + rng.below(12)
+  limits = List<Size>.filled_by(count, _ => 1 + rng.below(viewers))
+  merits = limits.map(_ => 1 + rng.below(30))
+  scores = List.filled_by(viewers, _ => merits.map(merit => u16(merit + rng.below(3))))
+  (length, spread) = (limits.size - rng.below(8), rng.below(3))
   firsts = allocate(scores, limits, 1, spread)
   market(scores, limits, spread).check(firsts, allocate(scores, limits, length, spread), length)
 }

@@ -68,6 +68,13 @@ pub fn Board.has_room(self, candidate: Size) -> Bool {
   @audiences[candidate].size < @limits[candidate]
 }
 
+// Whether a candidate has room and isn't on the viewer's list, whatever their score.
+pub inline fn Board.is_free(self, viewer: Size, candidate: Size) -> Bool {
+  claim result == (@has_room(candidate) and not @lists[viewer].has(candidate))
+
+  @has_room(candidate) and not @listed[viewer].has(candidate)
+}
+
 // What a candidate is worth as the next on a viewer's list, or none if they can't be picked.
 pub fn Board.offer(self, viewer: Size, candidate: Size, terms: Terms) -> Pick? {
   proved require viewer < @lists.size, candidate < @limits.size
@@ -79,9 +86,7 @@ pub fn Board.offer(self, viewer: Size, candidate: Size, terms: Terms) -> Pick? {
   }
 
   score = Int(@scores[viewer][candidate])
-  if score < terms.floor or not @has_room(candidate) or @listed[viewer].has(candidate) {
-    return none
-  }
+  if score < terms.floor or not @is_free(viewer, candidate) { return none }
 
   Pick { viewer, candidate, worth: score - terms.spread * @audiences[candidate].size }
 }

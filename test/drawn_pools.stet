@@ -228,7 +228,8 @@ fn check_moves(seed: u64, hosts: Size, order: Order) {
 }
 
 // Whatever a small side's taste, the limits and the length, its lists take a small multiple of the
-// time for lists of five.
+// time for lists of five. These scores are nearly all different, so as README.md says, the multiple
+// grows with the hosts.
 fn check_long_lists(edit rng: Rng, hosts: Size, taste: Taste) {
   guests = min(2_000_000 / hosts, 150_000)
   limit = [1, hosts / 2, hosts - 1, hosts][rng.below(4)]
@@ -245,7 +246,7 @@ fn check_long_lists(edit rng: Rng, hosts: Size, taste: Taste) {
 
   check_ratio(
     "{hosts} hosts, {taste}, limits of {limit}, {options}",
-    30,
+    max(30, hosts),
     () => { _ = pool.shortlists_for(:first) },
     () => { _ = pool.shortlists_for(:first, options) },
   )
