@@ -86,11 +86,7 @@ fn best_option(index: OptionIndex, wishes: [Preference]) -> Size? {
     invariant every at, _ in gains { is_named(at, wishes) }
 
     gain = if wish.criterion is :none_of(_) { -wish.weight } else { wish.weight }
-    for at in wish.criterion.options() {
-      invariant every each, _ in gains { is_named(each, wishes) }
-
-      gains.get_or_insert(at, 0) += gain
-    }
+    for at in wish.criterion.options() { gains.get_or_insert(at, 0) += gain }
   }
 
   for _, at in index {

@@ -252,7 +252,6 @@ fn read_profile(form: Questionnaire, participant: Participant) -> Profile {
   var profile = Profile {}
   for at, (name, answer) in participant.answers {
     invariant are_answers_stored(form, participant.answers[..at], profile)
-    invariant participant.answers[..at].all_distinct(entry => entry.0)
 
     (question, value) = form.read_answer(name, answer)
     if profile.answer_to(question) is not none {

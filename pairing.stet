@@ -107,8 +107,6 @@ fn read_block(edit leaders: Heap<Pair>, grid: Grid, down: Size, across: Size) {
   openings = grid.second_openings[..right]
   var best = Pair { first: top, second: left, rank: 0 }
   for first in top..min(top + block_size, grid.ranks.size) {
-    invariant grid.is_best_so_far(best, top, left, right, first, left)
-
     if grid.first_openings[first] == 0 { continue }
     row = grid.ranks[first][..right]
     for second in left..right {

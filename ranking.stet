@@ -52,7 +52,6 @@ pub fn Ranking.new(board: Board, viewer: Size) -> Ranking {
   }
 
   names.sort_by_int(name => -Int(row[name]))
-  prove are_ranked(names, board, viewer)
   Ranking { names }
 }
 
@@ -62,8 +61,6 @@ pub fn Ranking.top_pick(edit self, board: Board, viewer: Size) -> Pick? {
   claim @describes(board, viewer) and board.is_top_pick(viewer, result)
 
   while @top < @names.size {
-    invariant @describes(board, viewer)
-
     if board.offer(viewer, @names[@top], by_score) is some(pick) { return pick }
     @top += 1
   }
@@ -82,12 +79,12 @@ pub fn Ranking.best_pick(edit self, board: Board, viewer: Size) -> Pick? {
 
   floor = board.terms_under(top.worth).floor
   while @close < @names.size and board.scores[viewer][@names[@close]] >= floor {
-    invariant @describes(board, viewer)
     decreases @names.size - @close
 
     @add_tier(board, viewer)
   }
 
+  // The tiers now have every open name that may be picked.
   prove every at in @close..@names.size { not board.is_close(viewer, @names[at]) }
   @best_of_tiers(board, viewer)
 }
@@ -102,11 +99,7 @@ fn Ranking.add_tier(edit self, board: Board, viewer: Size) {
   (from, candidate) = (@close, @names[@close])
   score = row[candidate]
   var to = from + 1
-  while to < @names.size and row[@names[to]] == score {
-    invariant from < to <= @names.size and every at in from..to { row[@names[at]] == score }
-
-    to += 1
-  }
+  while to < @names.size and row[@names[to]] == score { to += 1 }
 
   tier = Tier {
     from: u32(from),

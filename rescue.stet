@@ -331,7 +331,6 @@ fn Search.follow_chain(edit self, edit board: Board, last_move: Pick) {
   var viewer = last_move.viewer, candidate = last_move.candidate
   spec var steps = @trail.candidates.size
   loop {
-    invariant @forgets_moves(old self, board, old board)
     invariant @trail.leads_to(old board, viewer, steps)
     invariant candidate < board.limits.size
       and board.scores[viewer][candidate] > 0

@@ -16,7 +16,6 @@ pub fn Turns.new(board: Board, edit picker: Picker) -> Turns {
 
   var tops = Heap<Pick>()
   for viewer in 0..board.lists.size {
-    invariant picker.describes(board) and are_tops(tops.items(), board)
     invariant every each in 0..board.lists.size {
       turns_of(tops.items(), each) == Int(each < viewer and not board.is_stuck(each))
     }
