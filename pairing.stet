@@ -88,7 +88,7 @@ pub fn pair_up(take grid: Grid) -> List<Pair> {
 }
 
 // Adds the block's best open pair to the leaders, if it has one.
-fn read_block(edit leaders: Heap<Pair>, grid: Grid, down: Size, across: Size) {
+simd fn read_block(edit leaders: Heap<Pair>, grid: Grid, down: Size, across: Size) {
   proved require are_leaders(leaders.items(), grid)
   proved require down * block_size < grid.ranks.size,
     across * block_size < grid.second_openings.size
@@ -103,20 +103,51 @@ fn read_block(edit leaders: Heap<Pair>, grid: Grid, down: Size, across: Size) {
   }
 
   (top, left) = (down * block_size, across * block_size)
-  right = min(left + block_size, grid.second_openings.size)
-  openings = grid.second_openings[..right]
-  var best = Pair { first: top, second: left, rank: 0 }
-  for first in top..min(top + block_size, grid.ranks.size) {
-    if grid.first_openings[first] == 0 { continue }
-    row = grid.ranks[first][..right]
-    for second in left..right {
-      invariant grid.is_best_so_far(best, top, left, right, first, second)
+  width = min(block_size, grid.second_openings.size - left)
 
-      // Neither test is easy to predict by itself, but both together are rarely true.
-      if (row[second] > best.rank) & (openings[second] > 0) {
-        best = Pair { first, second, rank: row[second] }
+  // Each column's best rank with someone who has an opening, and the first row that has it. The
+  // columns are read side by side, since this runs again for each pair that's taken.
+  var ranks = [u32(0); block_size], rows = [u32(0); block_size]
+  for row in 0..min(block_size, grid.ranks.size - top) {
+    invariant every column in 0..width {
+      grid.is_best_of_column(top + rows[column], left + column, ranks[column], top, top + row)
+    }
+
+    if grid.first_openings[top + row] == 0 { continue }
+    cells = grid.ranks[top + row][left..left + width]
+    for column in 0..width {
+      invariant every each in 0..width {
+        grid.is_best_of_column(
+          top + rows[each],
+          left + each,
+          ranks[each],
+          top,
+          top + row + Int(each < column),
+        )
+      }
+
+      rows[column] = if cells[column] > ranks[column] { u32(row) } else { rows[column] }
+      ranks[column] = max(ranks[column], cells[column])
+    }
+  }
+
+  var best = Pair { first: top, second: left, rank: 0 }
+  for column in 0..width {
+    invariant best.rank == 0
+      or (best.shares_block_with(top, left)
+        and best.first < grid.ranks.size
+        and best.second < left + column
+        and best.rank == grid.ranks[best.first][best.second])
+    invariant every first in top..min(top + block_size, grid.ranks.size) {
+      every second in left..left + column {
+        if grid.can_take(first, second) {
+          best.is_level_or_ahead_of(first, second, grid.ranks[first][second])
+        }
       }
     }
+
+    pair = Pair { first: top + rows[column], second: left + column, rank: ranks[column] }
+    if grid.second_openings[pair.second] > 0 and pair.beats(best) { best = pair }
   }
 
   if best.rank > 0 { leaders.push(best, comes_before) }

@@ -46,27 +46,20 @@ spec fn is_covered(leaders: [Pair], grid: Grid, first: Int, second: Int) -> Bool
   }
 }
 
-// Whether it's the best open pair of those that have been read, row by row, in a block with these
-// edges. The next to be read is `first` with `second`. Its rank is 0 if there's none.
-spec fn Grid.is_best_so_far(
+// Whether, of those in from..to who have an opening, this one ranks highest with `second`, and is
+// the earliest who does. The rank is 0 if they're all barred.
+spec fn Grid.is_best_of_column(
   self,
-  best: Pair,
-  top: Int,
-  left: Int,
-  right: Int,
   first: Int,
   second: Int,
+  rank: Int,
+  from: Int,
+  to: Int,
 ) -> Bool {
-  (best.rank == 0
-      or (top <= best.first < @ranks.size
-        and left <= best.second < right
-        and (best.first < first or (best.first == first and best.second < second))
-        and best.rank == @ranks[best.first][best.second]))
-    and every row in top..=first {
-      every column in left..right {
-        if @can_take(row, column) and (row < first or column < second) {
-          best.is_level_or_ahead_of(row, column, @ranks[row][column])
-        }
+  (rank == 0 or (from <= first < to and rank == @ranks[first][second]))
+    and every other in from..to {
+      if @first_openings[other] > 0 and @ranks[other][second] > 0 {
+        @ranks[other][second] + Int(other < first) <= rank
       }
     }
 }
