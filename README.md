@@ -107,15 +107,36 @@ Ada has 2 places and a limit of 1
 **To wind down, set the limit to 0.** That keeps a mentor off others' lists and out of the proposals as her matches end, and she can lower her places once they have.
 
 ## Time and memory
-Time and memory grow with the number of pairs. With ten preferences each, all the lists took about 1 s for 1,000 people a side, and 17 s and 125 MB for 5,000. `next_question()` takes about as long, and the calls about one person look only at that person's pairs. `proposals()` took about half the time of the lists there, and 150 MB. On the other pools in this section it mostly took less time than the lists, and at most some 1.4 times as long, with less than twice their memory. That leaves out the proposals themselves, which can outgrow short lists if people have hundreds of openings.
+These were measured on one core of a shared machine. They're its slower times, and other runs took up to a third less.
 
-Ten declines each add little to the lists' time, or up to about half if one side is very small. But like requirements, they can leave empty lists that have to be filled by moves, which is slow in the case below.
+**Scoring.** Lists, proposals and `next_question()` take time by the number of pairs, and lists and proposals take memory by it too. That includes people who are full. With ten preferences each, all the lists took about 1 s for 1,000 people a side, and 25 s and 125 MB for 5,000. `next_question()` takes about as long. Each option in a wish is tried for each pair, so with 500 postcodes each, the lists for 2,500 a side took 12 s. Ten declines each add little, or up to about half if one side is very small.
 
-Setting both numbers for each of 100,000 people took about 10 ms, which is less than adding them did.
+**Adding someone,** or recording an answer, takes time by the options that they name, and hardly more for the number that the question has. Adding those 5,000 people, where the question had 40,000 postcodes, took 0.15 s.
 
-Even the longest lists take only some ten times as long as lists of five if one side is small, or if neither `length` nor the limits leave anyone out, as in a full ranking. If both sides are large and compete for places, the time also grows with the length: lists of 500 took 5 s for 1,000 people a side. Lists are also a few times slower if everyone ranks the other side alike, since each name that fills changes the order of turns, and long ones can be far slower: 2 s for 20 people who share 20,000 names with limits of 15.
+**The calls about one person** look only at that person's pairs, apart from `remove`. The next question for each of 100,000 guests, who have 20 hosts, took 0.3 s in all. Setting both numbers for each of them took about 10 ms, which is less than adding them did.
 
-Three things grow faster than the pairs. Filling empty lists is slow when limits are in the thousands and nearly used up: 20 hosts took up to 1 s with 25,000 guests, and 12 s with 100,000. Each `remove` goes through the whole pool, so build a new one to drop thousands of people. And ending a match or withdrawing a decline goes through those two people's other matches or declines.
+**Proposals** took half the time of the lists for those 5,000 a side, and 145 MB. Where one side of 10,000 ranks the other alike, they took 10 s and 425 MB, and the lists 13 s and 290 MB. With any ranking, limits and order of adding that was tried, they took less time than all the lists, and less than twice their memory. That leaves out the proposals themselves, which outgrow short lists if people have hundreds of openings: two million took 1.6 s and 270 MB.
+
+**Long lists** take some 90 bytes a name. They're slower if `length` or the limits leave anyone out, since the names are then picked in turns. Here 100 hosts have lists of 100,000 guests:
+
+| The hosts' lists | Time | Memory |
+|-|-|-|
+| Lists of five | 0.5 s | 80 MB |
+| A full ranking | 3 s | 870 MB |
+| Lists of 99,999 | 7 s | 870 MB |
+| No cap on the length, and limits of 50 | 4 s | 460 MB |
+
+Those guests gave 1,000 different answers. If they nearly all differ, the lists of 99,999 take 11 s, or 22 s with a `spread` of 2,000, and limits of 50 take 14 s if the hosts also agree. So allow 50 times as long as lists of five. Two hosts who share 400,000 equally good guests took 0.3 s, and four times the guests take about four times as long. Once a small side's lists pass 16 names, they may take some 4 bytes more for each pair.
+
+Each pick takes longer as more people compete for the names. Lists of 500 took 4 s for 1,000 people a side, and 500 hosts took 25 s to share 20,000 guests with limits of 100. Lists of 99 of 100 hosts, for each of 100,000 guests, took 20 s. Even lists of five take some four times as long if everyone ranks the other side alike and the limits are low, since each name that fills changes the order of turns.
+
+**Filling empty lists** is needed when requirements or declines are strict and the limits are nearly used up, and how many there are depends on the order of adding. For 100,000 guests who each need one of two days, the slow order took 5 s against 4.5 s with 1,000 hosts whose limits are 100. It took 10 s if each guest also ruled out most hosts at random, and 1.1 s against 0.6 s with 100 hosts whose limits are 1,000.
+
+**Four things grow faster than the pairs.**
+- Filling empty lists goes through a name's holders for each move, which shows when limits are in the thousands. With 20 hosts, the slow order took 0.4 s for 25,000 guests and 6.5 s for 100,000, where the quick one took 0.2 s.
+- Each `remove` goes through the whole pool, which took 2 ms for 100,000 people. Build a new one to drop thousands.
+- Ending a match or withdrawing a decline goes through those two people's other matches or declines, which took 1 ms for 100,000.
+- Adding someone takes time by the square of their preferences about one `:number` question, which was 0.5 s for 10,000.
 
 ## What's proved
 These hold for every call that returns. They rely on the claims of Stet's own libraries, a few of which those libraries assume.
@@ -172,7 +193,7 @@ Against a plain model, on random pools in which people come, go, change their an
 By examples:
 - The defaults in `Options`, of `places` and of the proposals' minimum score.
 - Which failure any other refused call gives.
-- That these don't take too long on a few pools: long lists, scoring wishes with many options, a side that all rank the other alike, proposals, ten declines each, and new limits and places for 100,000 people. No test times adding people whose wishes have many options. REVIEWS.md shows that this can be slow, and that proposals can be too. Memory was only measured by hand.
+- That these don't take too long, on fixed and drawn pools: adding and answering with many options, scoring such wishes, the calls about one person, proposals, long lists, filling empty lists, a side that all rank the other alike, ten declines each, and new limits and places for 100,000 people. Memory was only measured by hand.
 
 Except in choosing who goes on which list, sums and indexes that aren't proved safe are checked at run time. A score overflows only if one person has some 900 million preferences of the highest weight.
 
