@@ -1,7 +1,6 @@
 // A set of a few numbers that may be large. It's about as quick to ask as a BitSet, which a Set or
 // a search alone isn't, but its size doesn't depend on how large they are.
 import bitset { BitSet }
-import hint
 
 const mark_count = 4096
 
@@ -20,7 +19,6 @@ pub fn SparseSet.new(take numbers: List<Size>) -> SparseSet {
 pub fn SparseSet.has_any(self, numbers: [Size]) -> Bool {
   claim result == any number in numbers { @numbers.has(number) }
 
-  hint.no_inline()  // Inlined, it slows the scoring of all the answers that don't use it.
   numbers.any(number => {
     @marks.has(number % mark_count)
       and @numbers.get(@numbers.partition_point(each => each < number)) == number
