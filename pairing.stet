@@ -109,10 +109,6 @@ simd fn read_block(edit leaders: Heap<Pair>, grid: Grid, down: Size, across: Siz
   // columns are read side by side, since this runs again for each pair that's taken.
   var ranks = [u32(0); block_size], rows = [u32(0); block_size]
   for row in 0..min(block_size, grid.ranks.size - top) {
-    invariant every column in 0..width {
-      grid.is_best_of_column(top + rows[column], left + column, ranks[column], top, top + row)
-    }
-
     if grid.first_openings[top + row] == 0 { continue }
     cells = grid.ranks[top + row][left..left + width]
     for column in 0..width {

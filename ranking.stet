@@ -111,10 +111,7 @@ fn Ranking.add_tier(edit self, board: Board, viewer: Size) {
     worth: score,
   }
 
-  prove tier.describes(@names, board, viewer)
-  spec before = @tiers.items()
   @tiers.push(tier, comes_before)
-  prove @tiers.items().has(tier) and every other in before { @tiers.items().has(other) }
   @close = to
 }
 

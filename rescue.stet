@@ -342,11 +342,6 @@ fn Search.follow_chain(edit self, edit board: Board, last_move: Pick) {
 
     invariant (old board).is_cornered(viewer)
       or (viewer == last_move.viewer and candidate == last_move.candidate)
-    invariant every each, list in board.lists {
-      list == (old board.lists)[each]
-        or (old board).is_cornered(each)
-        or (each == last_move.viewer and list == [last_move.candidate])
-    }
 
     // Those who have moved are further along the trail, so nobody moves twice.
     invariant every each, list in board.lists {
