@@ -4,9 +4,11 @@
 // is used or closed.
 part pairing_laws
 
-// A block has this many rows and columns. If it were part of one row, someone whom the whole first
-// side likes best could put a block of every row out of date.
+// A block has this many columns, and usually as many rows. If it were part of one row, someone whom
+// the whole first side likes best could put a block of every row out of date.
 const block_size = 16
+
+type Height = Int where it == block_size or it == block_size / 4
 
 pub data Pair { first: Size, second: Size, rank: u32 }
 
@@ -32,12 +34,13 @@ pub fn pair_up(take grid: Grid) -> List<Pair> {
     every second, rank in row { rank == 0 or (old grid).settles(result, first, second) }
   }
 
+  height = grid.block_height()
   var leaders = Heap<Pair>(), pairs = List<Pair>()
-  for down in 0..grid.ranks.size.ceil_div(block_size) {
+  for down in 0..grid.ranks.size.ceil_div(height) {
     invariant are_leaders(leaders.items(), grid)
     invariant every first, row in grid.ranks {
       every second in 0..row.size {
-        first / block_size >= down or is_covered(leaders.items(), grid, first, second)
+        first / height >= down or is_covered(leaders.items(), grid, height, first, second)
       }
     }
 
@@ -45,19 +48,19 @@ pub fn pair_up(take grid: Grid) -> List<Pair> {
       invariant are_leaders(leaders.items(), grid)
       invariant every first, row in grid.ranks {
         every second in 0..row.size {
-          first / block_size > down
-            or (first / block_size == down and second / block_size >= across)
-            or is_covered(leaders.items(), grid, first, second)
+          first / height > down
+            or (first / height == down and second / block_size >= across)
+            or is_covered(leaders.items(), grid, height, first, second)
         }
       }
 
-      read_block(edit leaders, grid, down, across)
+      read_block(edit leaders, grid, height, down, across)
     }
   }
 
   // A leader may have been closed since its block was read, but nothing open can beat it.
   loop {
-    invariant are_leaders(leaders.items(), grid) and covers_all(leaders.items(), grid)
+    invariant are_leaders(leaders.items(), grid) and covers_all(leaders.items(), grid, height)
     invariant grid.is_left_of(old grid, pairs)
 
     proof heap_root_is_minimum(leaders.items(), comes_before)
@@ -77,38 +80,46 @@ pub fn pair_up(take grid: Grid) -> List<Pair> {
     // Only this leader's block is left without one.
     prove every first, row in grid.ranks {
       every second in 0..row.size {
-        leader.shares_block_with(first, second) or is_covered(leaders.items(), grid, first, second)
+        leader.shares_block_with(first, second, height)
+          or is_covered(leaders.items(), grid, height, first, second)
       }
     }
 
-    read_block(edit leaders, grid, leader.first / block_size, leader.second / block_size)
+    read_block(edit leaders, grid, height, leader.first / height, leader.second / block_size)
   }
 
   pairs
 }
 
+// A block is also read again for each pair that's taken, so it's lower if many of them may be.
+fn Grid.block_height(self) -> Height {
+  (firsts, seconds) = (@first_openings.size, @second_openings.size)
+  most_taken =
+    min(@first_openings.sum(it => min(it, seconds)), @second_openings.sum(it => min(it, firsts)))
+  if most_taken > firsts * seconds / 8 { block_size / 4 } else { block_size }
+}
+
 // Adds the block's best open pair to the leaders, if it has one.
-simd fn read_block(edit leaders: Heap<Pair>, grid: Grid, down: Size, across: Size) {
+simd fn read_block(edit leaders: Heap<Pair>, grid: Grid, height: Height, down: Size, across: Size) {
   proved require are_leaders(leaders.items(), grid)
-  proved require down * block_size < grid.ranks.size,
-    across * block_size < grid.second_openings.size
+  proved require down * height < grid.ranks.size, across * block_size < grid.second_openings.size
   claim are_leaders(leaders.items(), grid)
   claim every each in old leaders.items() { leaders.items().has(each) }
   claim every first, row in grid.ranks {
     every second in 0..row.size {
-      if first / block_size == down and second / block_size == across {
-        is_covered(leaders.items(), grid, first, second)
+      if first / height == down and second / block_size == across {
+        is_covered(leaders.items(), grid, height, first, second)
       }
     }
   }
 
-  (top, left) = (down * block_size, across * block_size)
+  (top, left) = (down * height, across * block_size)
   width = min(block_size, grid.second_openings.size - left)
 
   // Each column's best rank with someone who has an opening, and the first row that has it. The
   // columns are read side by side, since this runs again for each pair that's taken.
   var ranks = [u32(0); block_size], rows = [u32(0); block_size]
-  for row in 0..min(block_size, grid.ranks.size - top) {
+  for row in 0..min(height, grid.ranks.size - top) {
     if grid.first_openings[top + row] == 0 { continue }
     cells = grid.ranks[top + row][left..left + width]
     for column in 0..width {
@@ -130,11 +141,11 @@ simd fn read_block(edit leaders: Heap<Pair>, grid: Grid, down: Size, across: Siz
   var best = Pair { first: top, second: left, rank: 0 }
   for column in 0..width {
     invariant best.rank == 0
-      or (best.shares_block_with(top, left)
+      or (best.shares_block_with(top, left, height)
         and best.first < grid.ranks.size
         and best.second < left + column
         and best.rank == grid.ranks[best.first][best.second])
-    invariant every first in top..min(top + block_size, grid.ranks.size) {
+    invariant every first in top..min(top + height, grid.ranks.size) {
       every second in left..left + column {
         if grid.can_take(first, second) {
           best.is_level_or_ahead_of(first, second, grid.ranks[first][second])

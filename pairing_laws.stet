@@ -32,15 +32,15 @@ spec fn are_leaders(leaders: [Pair], grid: Grid) -> Bool {
   }
 }
 
-spec fn Pair.shares_block_with(self, first: Int, second: Int) -> Bool {
-  @first / block_size == first / block_size and @second / block_size == second / block_size
+spec fn Pair.shares_block_with(self, first: Int, second: Int, height: Height) -> Bool {
+  @first / height == first / height and @second / block_size == second / block_size
 }
 
 // Whether a pair that's open has a leader in its block that it doesn't beat.
-spec fn is_covered(leaders: [Pair], grid: Grid, first: Int, second: Int) -> Bool {
+spec fn is_covered(leaders: [Pair], grid: Grid, height: Height, first: Int, second: Int) -> Bool {
   if grid.can_take(first, second) {
     any leader in leaders {
-      leader.shares_block_with(first, second)
+      leader.shares_block_with(first, second, height)
         and leader.is_level_or_ahead_of(first, second, grid.ranks[first][second])
     }
   }
@@ -64,9 +64,9 @@ spec fn Grid.is_best_of_column(
     }
 }
 
-spec fn covers_all(leaders: [Pair], grid: Grid) -> Bool {
+spec fn covers_all(leaders: [Pair], grid: Grid, height: Height) -> Bool {
   every first, row in grid.ranks {
-    every second in 0..row.size { is_covered(leaders, grid, first, second) }
+    every second in 0..row.size { is_covered(leaders, grid, height, first, second) }
   }
 }
 
