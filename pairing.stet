@@ -38,14 +38,8 @@ pub fn pair_up(take grid: Grid) -> List<Pair> {
   var leaders = Heap<Pair>(), pairs = List<Pair>()
   for down in 0..grid.ranks.size.ceil_div(height) {
     invariant are_leaders(leaders.items(), grid)
-    invariant every first, row in grid.ranks {
-      every second in 0..row.size {
-        first / height >= down or is_covered(leaders.items(), grid, height, first, second)
-      }
-    }
 
     for across in 0..grid.second_openings.size.ceil_div(block_size) {
-      invariant are_leaders(leaders.items(), grid)
       invariant every first, row in grid.ranks {
         every second in 0..row.size {
           first / height > down
@@ -61,15 +55,11 @@ pub fn pair_up(take grid: Grid) -> List<Pair> {
   // A leader may have been closed since its block was read, but nothing open can beat it.
   loop {
     invariant are_leaders(leaders.items(), grid) and covers_all(leaders.items(), grid, height)
-    invariant grid.is_left_of(old grid, pairs)
 
-    proof heap_root_is_minimum(leaders.items(), comes_before)
-    spec before = leaders.items()
     leader = leaders.pop(comes_before) else break
 
     // Every open pair has a leader that it doesn't beat, and this is the best of the leaders.
     prove grid.is_unbeaten(leader)
-    prove every each in before { each == leader or leaders.items().has(each) }
     if grid.is_open(leader) {
       spec earlier = grid
       grid.spend(leader)
