@@ -56,6 +56,9 @@ pub fn pair_up(take grid: Grid) -> List<Pair> {
   loop {
     invariant are_leaders(leaders.items(), grid) and covers_all(leaders.items(), grid, height)
 
+    // Each pair that hasn't been taken is either settled, or open and behind all those that have.
+    invariant grid.is_left_of(old grid, pairs)
+
     leader = leaders.pop(comes_before) else break
 
     // Every open pair has a leader that it doesn't beat, and this is the best of the leaders.
