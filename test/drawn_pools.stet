@@ -3,7 +3,8 @@ import mutualfit {
   Answer, Options, Participant, Pool, Preference, Question, Requirement, Side, Want,
 }
 import random { Rng }
-import ./stopwatch { check_ratio, check_time, time_of }
+import ./support/crowds { Crowd, Order, Taste, orders, pool_of }
+import ./support/stopwatch { check_ratio, check_time, time_of }
 
 fn some_of(edit rng: Rng, options: [Text], count: Size) -> List<Text> {
   List.filled_by(count, _ => options[rng.below(options.size)])
@@ -119,63 +120,14 @@ fn check_one_person(side: Side) {
   )
 }
 
-// How the people on one side rank those on the other.
-type Taste = indifferent | alike | nearly_alike | own
-
-fn Taste.preferences(self, edit rng: Rng, range: Size) -> List<Preference> {
-  target = match self {
-    :indifferent => return []
-    :alike => 0
-    :nearly_alike => rng.below(range / 50)
-    :own => rng.below(range)
-  }
-
-  [Preference { question: "x", want: :near(target, range) }]
-}
-
-// The order in which people are added, by their answers.
-type Order = rising | falling | shuffled
-
-fn Order.numbers(self, edit rng: Rng, count: Size) -> List<Int> {
-  var numbers = List<Int>.filled_by(count, n => n)
-  match self {
-    :rising => {}
-    :falling => numbers.reverse()
-    :shuffled => rng.shuffle(edit numbers)
-  }
-
-  numbers
-}
-
-data Crowd { size: Size, taste: Taste, order: Order, limit: Size, places: Size = 1 }
-
-fn pool_of(edit rng: Rng, firsts: Crowd, seconds: Crowd) -> Pool {
-  range = max(firsts.size, seconds.size)
-  var pool = Pool([Question { name: "x", kind: :number(0, range) }])
-  for (side, crowd) in [(Side.first, firsts), (Side.second, seconds)] {
-    for n in crowd.order.numbers(edit rng, crowd.size) {
-      pool.add(Participant {
-        id: "{side.name} {n}",
-        side,
-        limit: crowd.limit,
-        places: crowd.places,
-        answers: [("x", :number(n * range / crowd.size))],
-        preferences: crowd.taste.preferences(edit rng, range),
-      })
-    }
-  }
-
-  pool
-}
-
 // Whatever the order and either side's taste, proposals take at most three times as long as the
 // lists of just one side. The limits are high, since low ones slow the lists.
 fn check_proposals(edit rng: Rng, first: Taste, second: Taste, order: Order) {
   places = [1, 1, 10][rng.below(3)]
   pool = pool_of(
-    edit rng,
-    Crowd { size: 2500, taste: first, order: Order.all[rng.below(3)], limit: 100, places },
+    Crowd { size: 2500, taste: first, order: orders[rng.below(3)], limit: 100, places },
     Crowd { size: 2500, taste: second, order, limit: 100, places },
+    range: 2500,
   )
 
   check_ratio(
@@ -239,9 +191,9 @@ fn check_long_lists(edit rng: Rng, hosts: Size, taste: Taste) {
   }
 
   pool = pool_of(
-    edit rng,
     Crowd { size: hosts, taste, order: :rising, limit: 5 },
-    Crowd { size: guests, taste: :indifferent, order: Order.all[rng.below(3)], limit },
+    Crowd { size: guests, taste: :indifferent, order: orders[rng.below(3)], limit },
+    range: guests,
   )
 
   check_ratio(
@@ -258,7 +210,7 @@ fn main() {
     for order in [Order.falling, Order.shuffled] { check_moves(u64(rng.below(1000)), hosts, order) }
   }
 
-  for order in Order.all {
+  for order in orders {
     check_proposals(edit rng, :alike, :indifferent, order)
     check_proposals(edit rng, :indifferent, :alike, order)
     for taste in Taste.all { check_proposals(edit rng, taste, taste, order) }

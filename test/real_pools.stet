@@ -3,7 +3,8 @@ import mutualfit {
   Answer, Invalid, Options, Participant, Pool, Preference, Prompt, Proposal, Question, Requirement,
   Shortlist, Side, Want,
 }
-import ./stopwatch { check_ratio, check_time, time_of }
+import ./support/crowds { Crowd, agreeing_pool, pool_of }
+import ./support/stopwatch { check_ratio, check_time, time_of }
 
 fn check(is_right: Bool) {
   if not is_right { panic("wrong answer") }
@@ -88,17 +89,7 @@ fn check_reminders() {
 
 // Everyone on the first side ranks the second alike, and not in the order that they were added.
 pub fn check_one_ranking(size: Size) {
-  var pool = Pool([Question { name: "rank", kind: :number(0, size) }])
-  for n in 0..size {
-    preferences = near("rank", 0, size)
-    pool.add(Participant { id: "first {n}", side: :first, limit: 100, preferences })
-  }
-
-  for n in 0..size {
-    answers: List<(Text, Answer)> = [("rank", :number(n * 1237 % size))]
-    pool.add(Participant { id: "second {n}", side: :second, limit: 100, answers })
-  }
-
+  pool = agreeing_pool(size, 100, :stepped(1237))
   var proposals = List<Proposal>()
   check_ratio(
     "proposals for {size} who agree",
@@ -146,20 +137,10 @@ fn check_order_of_signing_up() {
   )
 }
 
-// A hundred hosts each have their own taste in 100,000 guests.
-fn pool_of_tastes(limit: Size) -> Pool {
-  var pool = Pool([Question { name: "x", kind: :number(0, 999) }])
-  for n in 0..100 {
-    preferences = near("x", n * 373 % 1000, 1000)
-    pool.add(Participant { id: "host {n}", side: :first, limit: 5, preferences })
-  }
-
-  for n in 0..100_000 {
-    answers: List<(Text, Answer)> = [("x", :number(n * 617 % 1000))]
-    pool.add(Participant { id: "guest {n}", side: :second, limit, answers })
-  }
-
-  pool
+// A hundred hosts each have their own taste in 100,000 guests, who give 1,000 different answers.
+fn hundred_hosts(limit: Size) -> Pool {
+  hosts = Crowd { size: 100, limit: 5, taste: :own }
+  pool_of(hosts, Crowd { size: 100_000, limit, order: :shuffled }, range: 1000)
 }
 
 fn check_lengths(pool: Pool, length: Size) {
@@ -169,7 +150,7 @@ fn check_lengths(pool: Pool, length: Size) {
 
 // Lists that leave some names out take a small multiple of the time for a full ranking.
 fn check_long_lists() {
-  (roomy, tight) = (pool_of_tastes(100), pool_of_tastes(50))
+  (roomy, tight) = (hundred_hosts(100), hundred_hosts(50))
   allowed = time_of(() => check_lengths(roomy, 100_000)) * 5
   check_time("all names but one", allowed, () => check_lengths(roomy, 99_999))
 
@@ -186,23 +167,14 @@ fn check_long_lists() {
 }
 
 fn two_hosts(guests: Size) -> Pool {
-  var pool = Pool([])
-  for n in 0..2 {
-    pool.add(Participant { id: "host {n}", side: :first, limit: 5 })
-  }
-
-  for n in 0..guests {
-    pool.add(Participant { id: "guest {n}", side: :second, limit: 1 })
-  }
-
-  pool
+  pool_of(Crowd { size: 2, limit: 5 }, Crowd { size: guests, limit: 1 }, range: 0)
 }
 
 fn check_taking_turns(pool: Pool, guests: Size) {
   lists = pool.shortlists_for(:first, Options { length: guests })
   for host in 0..2 {
     ids = lists[host].suggestions.map(it => it.id)
-    check(ids == List.filled_by(guests / 2, n => "guest {2 * n + host}"))
+    check(ids == List.filled_by(guests / 2, n => "second {2 * n + host}"))
   }
 }
 

@@ -4,7 +4,8 @@ import mutualfit {
   Answer, Options, Participant, Pool, Preference, Question, Requirement, Score, Side, Want,
 }
 import random
-import ./stopwatch { check_ratio, check_time, time_of }
+import ./support/crowds { agreeing_pool, mixed_pool }
+import ./support/stopwatch { check_ratio, check_time, time_of }
 
 const unlimited = 1_000_000
 
@@ -18,21 +19,10 @@ fn Limits.of_nth(self, n: Int) -> Size {
   }
 }
 
-// Every pair may be suggested, and the scores vary.
-fn pool_of(firsts: Size, seconds: Size, limits: Limits) -> Pool {
-  var rng = random.new(1)
-  var pool = Pool([Question { name: "taste", kind: :number(0, 999) }])
+fn pool_with_limits(firsts: Size, seconds: Size, limits: Limits) -> Pool {
+  var pool = mixed_pool(firsts, seconds, unlimited)
   for (side, size) in [(Side.first, firsts), (Side.second, seconds)] {
-    for n in 0..size {
-      pool.add(Participant {
-        id: "{side.name} {n}",
-        side,
-        limit: limits.of_nth(n),
-        places: limits.of_nth(n),
-        answers: [("taste", :number(rng.below(1000)))],
-        preferences: [Preference { question: "taste", want: :near(rng.below(1000), 1000) }],
-      })
-    }
+    for n in 0..size { pool.set_limit("{side.name} {n}", limits.of_nth(n)) }
   }
 
   pool
@@ -41,7 +31,7 @@ fn pool_of(firsts: Size, seconds: Size, limits: Limits) -> Pool {
 // Lists of any length that the limits allow take a small multiple of the time for lists of five.
 // That leaves out two large sides that compete for long lists, which README.md says are slower.
 fn check_long_lists(viewers: Size, candidates: Size, limits: Limits, spread: Score) {
-  pool = pool_of(viewers, candidates, limits)
+  pool = pool_with_limits(viewers, candidates, limits)
   places = List.filled_by(candidates, n => min(limits.of_nth(n), viewers)).sum()
   allowed = time_of(() => { _ = pool.shortlists_for(:first, Options { spread }) }) * 30
   check_time("{viewers} by {candidates}, {limits}, spread {spread}", allowed, () => {
@@ -50,23 +40,10 @@ fn check_long_lists(viewers: Size, candidates: Size, limits: Limits, spread: Sco
   })
 }
 
-// Everyone on the first side gives the second the same scores, which are ranked or else all equal.
-fn agreeing_pool(size: Size, is_ranked: Bool) -> Pool {
-  var pool = Pool([Question { name: "rank", kind: :number(0, size) }])
-  for n in 0..size {
-    wish = Preference { question: "rank", want: :near(0, size) }
-    answer = Answer.number(if is_ranked { n } else { 0 })
-    pool.add(Participant { id: "first {n}", side: :first, limit: 1, preferences: [wish] })
-    pool.add(Participant { id: "second {n}", side: :second, limit: 1, answers: [("rank", answer)] })
-  }
-
-  pool
-}
-
 // Each turn takes the best open name of everyone who is waiting, and so puts them all back in the
 // queue. That mustn't have each of them read their whole row again.
 fn check_one_ranking(size: Size) {
-  (equal, ranked) = (agreeing_pool(size, false), agreeing_pool(size, true))
+  (equal, ranked) = (agreeing_pool(size, 1, :stepped(0)), agreeing_pool(size, 1, :rising))
   allowed = time_of(() => { _ = equal.shortlists_for(:first) }) * 15
   check_time("one ranking of {size}", allowed, () => { _ = ranked.shortlists_for(:first) })
 }
@@ -83,7 +60,7 @@ fn check_proposals(name: Str, pool: Pool, length: Size = 5) {
 }
 
 fn check_declines(size: Size) {
-  plain = pool_of(size, size, :all_low)
+  plain = mixed_pool(size, size, 3)
   var pool = copy plain, rng = random.new(2)
   for n in 0..size {
     for _ in 0..10 {
@@ -177,15 +154,15 @@ fn main() {
   check_one_ranking(2000)
   check_declines(2000)
   check_new_numbers(100_000)
-  check_proposals("one ranking", agreeing_pool(2000, true))
-  check_proposals("equal scores", agreeing_pool(2000, false))
-  check_proposals("every pair", pool_of(500, 500, :none_low), length: unlimited)
+  check_proposals("one ranking", agreeing_pool(2000, 1, :rising))
+  check_proposals("equal scores", agreeing_pool(2000, 1, :stepped(0)))
+  check_proposals("every pair", mixed_pool(500, 500, unlimited), length: unlimited)
   for wish in Wish.all {
     for is_firm in [false, true] { check_many_options(wish, is_firm) }
   }
 
   for (viewers, candidates) in [(1000, 1000), (10, 20_000), (20_000, 10)] {
-    check_proposals("{viewers} by {candidates}", pool_of(viewers, candidates, :all_low))
+    check_proposals("{viewers} by {candidates}", mixed_pool(viewers, candidates, 3))
     for limits in Limits.all {
       for spread in [0, 200] { check_long_lists(viewers, candidates, limits, spread) }
     }
