@@ -1,4 +1,4 @@
 // Times proposals for 10,000 a side, which would hold up the scripts in test/.
-import ../test/real_pools { check_one_ranking }
+import ../test/proposals { check_scattered_ranking }
 
-fn main() { check_one_ranking(10_000) }
+fn main() { check_scattered_ranking(10_000) }

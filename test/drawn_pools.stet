@@ -120,24 +120,6 @@ fn check_one_person(side: Side) {
   )
 }
 
-// Whatever the order and either side's taste, proposals take at most three times as long as the
-// lists of just one side. The limits are high, since low ones slow the lists.
-fn check_proposals(edit rng: Rng, first: Taste, second: Taste, order: Order) {
-  places = [1, 1, 10][rng.below(3)]
-  pool = pool_of(
-    Crowd { size: 2500, taste: first, order: orders[rng.below(3)], limit: 100, places },
-    Crowd { size: 2500, taste: second, order, limit: 100, places },
-    range: 2500,
-  )
-
-  check_ratio(
-    "proposals for {first} and {second}, {order}, with {places} places",
-    3,
-    () => { _ = pool.shortlists_for(:first) },
-    () => { _ = pool.proposals() },
-  )
-}
-
 const guest_count = 30_000
 
 // The hosts have just enough places. Each guest needs a host of their own day, or of one of the few
@@ -208,12 +190,6 @@ fn main() {
   var rng = random.new(1)
   for hosts in [100, 300, 600] {
     for order in [Order.falling, Order.shuffled] { check_moves(u64(rng.below(1000)), hosts, order) }
-  }
-
-  for order in orders {
-    check_proposals(edit rng, :alike, :indifferent, order)
-    check_proposals(edit rng, :indifferent, :alike, order)
-    for taste in Taste.all { check_proposals(edit rng, taste, taste, order) }
   }
 
   for hosts in [2, 20, 50, 100] {

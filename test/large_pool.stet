@@ -1,80 +1,7 @@
 // Runs a large pool through every call that looks at all pairs, and prints how long each took. The
 // argument, if there is one, is the number of people on each side.
-import mutualfit { Participant, Pool, Preference, Question, Requirement, Side, Want }
-import random { Rng }
-
-const options: List<Text> = ["a", "b", "c", "d", "e", "f"]
-const question_count = 20
-
-// Even questions have options, and odd ones take a number.
-fn random_want(edit rng: Rng, question: Int) -> Want {
-  if question % 2 == 1 { return :near(rng.below(100), 60) }
-  :any_of(List.filled_by(4, _ => options[rng.below(options.size)]))
-}
-
-// Everyone has one requirement and ten preferences, and has skipped a tenth of the questions.
-fn varied_pool(size: Size) -> Pool {
-  var rng = random.new(1)
-  var pool = Pool(List.filled_by(question_count, n => {
-    Question { name: "q{n}", kind: if n % 2 == 0 { :pick_one(options) } else { :number(0, 99) } }
-  }))
-
-  for side in Side.all {
-    for n in 0..size {
-      var person = Participant { id: "{side.name} {n}", side, limit: 5 }
-      for question in 0..question_count {
-        if rng.below(10) == 0 { continue }
-        person.answers.push(
-          (
-            "q{question}",
-            if question % 2 == 0 {
-              :choice(options[rng.below(options.size)])
-            } else {
-              :number(rng.below(100))
-            },
-          )
-        )
-      }
-
-      firm = rng.below(question_count)
-      person.requirements.push(Requirement {
-        question: "q{firm}",
-        want: random_want(edit rng, firm),
-      })
-
-      for _ in 0..10 {
-        question = rng.below(question_count)
-        person.preferences.push(Preference {
-          question: "q{question}",
-          want: random_want(edit rng, question),
-          weight: 1 + rng.below(5),
-        })
-      }
-
-      pool.add(person)
-    }
-  }
-
-  pool
-}
-
-// The nth of the first side accepts only the first size - n of the second, who each have one place.
-// The least choosy pick first, so half of the lists have to be filled by moving others along.
-fn crowded_pool(size: Size) -> Pool {
-  var pool = Pool([Question { name: "rank", kind: :number(1, size) }])
-  for n in 0..size {
-    wish = Requirement { question: "rank", want: :between(1, size - n) }
-    pool.add(Participant { id: "first {n}", side: :first, limit: 1, requirements: [wish] })
-    pool.add(Participant {
-      id: "second {n}",
-      side: :second,
-      limit: 1,
-      answers: [("rank", :number(n + 1))],
-    })
-  }
-
-  pool
-}
+import mutualfit { Pool }
+import ./support/large_pools { crowded_pool, varied_pool }
 
 fn timed<T>(name: Str, work: fn() -> T) -> T {
   start = Clock.monotonic()
@@ -97,13 +24,6 @@ fn check_lists(name: Str, pool: Pool, size: Size, limit: Int) {
   if appearances.any((_, count) => count > limit) { panic("someone is over their limit") }
 }
 
-// Once they're all matched, there's nobody left to propose, since everyone has one place.
-fn check_proposals(name: Str, take pool: Pool) {
-  proposals = timed("{name} proposals", () => pool.proposals())
-  for proposal in proposals { pool.add_match(proposal.first, proposal.second) }
-  if proposals.is_empty() or not pool.proposals().is_empty() { panic("a pair was left out") }
-}
-
 fn main() {
   size = if Env.args() is [arg] {
     Size.of(arg.to_int() else -1) else panic("not a size")
@@ -114,7 +34,5 @@ fn main() {
   pool = varied_pool(size)
   check_lists("varied", pool, size, 5)
   if timed("next question", () => pool.next_question()) is none { panic("no question was found") }
-  check_proposals("varied", pool)
   check_lists("crowded", crowded_pool(size), size, 1)
-  check_proposals("crowded", crowded_pool(size))
 }

@@ -87,25 +87,6 @@ fn check_reminders() {
   check(pool.next_question_for("guest 1") is none)
 }
 
-// Everyone on the first side ranks the second alike, and not in the order that they were added.
-pub fn check_one_ranking(size: Size) {
-  pool = agreeing_pool(size, 100, :stepped(1237))
-  var proposals = List<Proposal>()
-  check_ratio(
-    "proposals for {size} who agree",
-    2,
-    () => check(pool.shortlists().size == 2 * size),
-    () => { proposals = pool.proposals() },
-  )
-
-  check(proposals.size == size)
-  best = proposals[..3].map(it => "{it.first}, {it.second}, {it.fit.score}").join("; ")
-  check(
-    size != 5000
-      or best == "first 0, second 0, 10000; first 1, second 3173, 9998; first 2, second 1346, 9997"
-  )
-}
-
 // There are just enough places, and each guest needs a host of their own day or the one before.
 fn week_of_guests(is_latest_first: Bool) -> Pool {
   var pool = Pool([Question { name: "day", kind: :number(0, 6) }])
@@ -192,7 +173,6 @@ fn check_equal_guests() {
 fn main() {
   for is_firm in [false, true] { check_postcodes(is_firm) }
   check_reminders()
-  check_one_ranking(5000)
   check_order_of_signing_up()
   check_long_lists()
   check_equal_guests()

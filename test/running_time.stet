@@ -4,10 +4,8 @@ import mutualfit {
   Answer, Options, Participant, Pool, Preference, Question, Requirement, Score, Side, Want,
 }
 import random
-import ./support/crowds { agreeing_pool, mixed_pool }
+import ./support/crowds { agreeing_pool, mixed_pool, unlimited }
 import ./support/stopwatch { check_ratio, check_time, time_of }
-
-const unlimited = 1_000_000
 
 type Limits = all_low | some_low | none_low
 
@@ -46,17 +44,6 @@ fn check_one_ranking(size: Size) {
   (equal, ranked) = (agreeing_pool(size, 1, :stepped(0)), agreeing_pool(size, 1, :rising))
   allowed = time_of(() => { _ = equal.shortlists_for(:first) }) * 15
   check_time("one ranking of {size}", allowed, () => { _ = ranked.shortlists_for(:first) })
-}
-
-fn check_proposals(name: Str, pool: Pool, length: Size = 5) {
-  check_ratio(
-    "proposals for {name}",
-    2,
-    () => { _ = pool.shortlists(Options { length }) },
-    () => {
-      if pool.proposals().is_empty() { panic("nobody was proposed") }
-    },
-  )
 }
 
 fn check_declines(size: Size) {
@@ -154,15 +141,11 @@ fn main() {
   check_one_ranking(2000)
   check_declines(2000)
   check_new_numbers(100_000)
-  check_proposals("one ranking", agreeing_pool(2000, 1, :rising))
-  check_proposals("equal scores", agreeing_pool(2000, 1, :stepped(0)))
-  check_proposals("every pair", mixed_pool(500, 500, unlimited), length: unlimited)
   for wish in Wish.all {
     for is_firm in [false, true] { check_many_options(wish, is_firm) }
   }
 
   for (viewers, candidates) in [(1000, 1000), (10, 20_000), (20_000, 10)] {
-    check_proposals("{viewers} by {candidates}", mixed_pool(viewers, candidates, 3))
     for limits in Limits.all {
       for spread in [0, 200] { check_long_lists(viewers, candidates, limits, spread) }
     }

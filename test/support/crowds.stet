@@ -2,6 +2,9 @@
 import mutualfit { Participant, Pool, Preference, Question, Side }
 import random { Rng }
 
+// As a limit or a length, this is more than any side has.
+pub const unlimited = 1_000_000
+
 // The people on one side. They're called "first 0", "first 1" and so on, as they're added.
 pub data Crowd {
   size: Size,

@@ -6,6 +6,9 @@ pub fn time_of<E>(work: fn() fails E) -> Duration {
   Clock.monotonic() - start
 }
 
+// For a figure that's only measured, and has no limit.
+pub fn print_time(name: Str, work: fn()) { Console.print("{name}: took {time_of(work)}") }
+
 // A busy machine can slow any one run, so the work gets three tries.
 pub fn check_time(name: Str, allowed: Duration, work: fn()) {
   for _ in 0..3 {

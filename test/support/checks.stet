@@ -1,0 +1,13 @@
+// Stops a script at a wrong answer, and says what was wrong.
+
+pub fn check(rule: Str, holds: Bool) {
+  if holds { return }
+  Console.print("It isn't true that {rule}.")
+  panic("wrong answer")
+}
+
+pub fn check_equal<T: Equal + Shown>(name: Str, found: T, expected: T) {
+  if found == expected { return }
+  Console.print("{name}: found {found}, but expected {expected}")
+  panic("wrong answer")
+}
