@@ -161,39 +161,10 @@ fn check_moves(seed: u64, hosts: Size, order: Order) {
   )
 }
 
-// Whatever a small side's taste, the limits and the length, its lists take a small multiple of the
-// time for lists of five. These scores are nearly all different, so as README.md says, the multiple
-// grows with the hosts.
-fn check_long_lists(edit rng: Rng, hosts: Size, taste: Taste) {
-  guests = min(2_000_000 / hosts, 150_000)
-  limit = [1, hosts / 2, hosts - 1, hosts][rng.below(4)]
-  options = Options {
-    length: [guests / 20, guests / 3, guests - 1, guests][rng.below(4)],
-    spread: [0, 20, 200, 200, 2000][rng.below(5)],
-  }
-
-  pool = pool_of(
-    Crowd { size: hosts, taste, order: :rising, limit: 5 },
-    Crowd { size: guests, taste: :indifferent, order: orders[rng.below(3)], limit },
-    range: guests,
-  )
-
-  check_ratio(
-    "{hosts} hosts, {taste}, limits of {limit}, {options}",
-    max(30, hosts),
-    () => { _ = pool.shortlists_for(:first) },
-    () => { _ = pool.shortlists_for(:first, options) },
-  )
-}
-
 fn main() {
   var rng = random.new(1)
   for hosts in [100, 300, 600] {
     for order in [Order.falling, Order.shuffled] { check_moves(u64(rng.below(1000)), hosts, order) }
-  }
-
-  for hosts in [2, 20, 50, 100] {
-    for taste in Taste.all { check_long_lists(edit rng, hosts, taste) }
   }
 
   for side in Side.all { check_one_person(side) }

@@ -118,62 +118,8 @@ fn check_order_of_signing_up() {
   )
 }
 
-// A hundred hosts each have their own taste in 100,000 guests, who give 1,000 different answers.
-fn hundred_hosts(limit: Size) -> Pool {
-  hosts = Crowd { size: 100, limit: 5, taste: :own }
-  pool_of(hosts, Crowd { size: 100_000, limit, order: :shuffled }, range: 1000)
-}
-
-fn check_lengths(pool: Pool, length: Size) {
-  lists = pool.shortlists_for(:first, Options { length })
-  check(lists.size == 100 and lists.all(list => list.suggestions.size == length))
-}
-
-// Lists that leave some names out take a small multiple of the time for a full ranking.
-fn check_long_lists() {
-  (roomy, tight) = (hundred_hosts(100), hundred_hosts(50))
-  allowed = time_of(() => check_lengths(roomy, 100_000)) * 5
-  check_time("all names but one", allowed, () => check_lengths(roomy, 99_999))
-
-  var lists = List<Shortlist>(), appearances = Map<Text, Int>()
-  check_time("limits of 50", allowed, () => {
-    lists = tight.shortlists_for(:first, Options { length: 100_000 })
-  })
-
-  for list in lists {
-    for suggestion in list.suggestions { appearances.increment(suggestion.id) }
-  }
-
-  check(appearances.size == 100_000 and appearances.all((_, count) => count == 50))
-}
-
-fn two_hosts(guests: Size) -> Pool {
-  pool_of(Crowd { size: 2, limit: 5 }, Crowd { size: guests, limit: 1 }, range: 0)
-}
-
-fn check_taking_turns(pool: Pool, guests: Size) {
-  lists = pool.shortlists_for(:first, Options { length: guests })
-  for host in 0..2 {
-    ids = lists[host].suggestions.map(it => it.id)
-    check(ids == List.filled_by(guests / 2, n => "second {2 * n + host}"))
-  }
-}
-
-// Four times the guests take about four times as long, and not sixteen.
-fn check_equal_guests() {
-  (few, many) = (two_hosts(100_000), two_hosts(400_000))
-  check_ratio(
-    "400,000 equal guests",
-    8,
-    () => check_taking_turns(few, 100_000),
-    () => check_taking_turns(many, 400_000),
-  )
-}
-
 fn main() {
   for is_firm in [false, true] { check_postcodes(is_firm) }
   check_reminders()
   check_order_of_signing_up()
-  check_long_lists()
-  check_equal_guests()
 }

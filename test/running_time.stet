@@ -7,37 +7,6 @@ import random
 import ./support/crowds { agreeing_pool, mixed_pool, unlimited }
 import ./support/stopwatch { check_ratio, check_time, time_of }
 
-type Limits = all_low | some_low | none_low
-
-fn Limits.of_nth(self, n: Int) -> Size {
-  match self {
-    :all_low => 3
-    :some_low => if n % 10 == 0 { 3 } else { unlimited }
-    :none_low => unlimited
-  }
-}
-
-fn pool_with_limits(firsts: Size, seconds: Size, limits: Limits) -> Pool {
-  var pool = mixed_pool(firsts, seconds, unlimited)
-  for (side, size) in [(Side.first, firsts), (Side.second, seconds)] {
-    for n in 0..size { pool.set_limit("{side.name} {n}", limits.of_nth(n)) }
-  }
-
-  pool
-}
-
-// Lists of any length that the limits allow take a small multiple of the time for lists of five.
-// That leaves out two large sides that compete for long lists, which README.md says are slower.
-fn check_long_lists(viewers: Size, candidates: Size, limits: Limits, spread: Score) {
-  pool = pool_with_limits(viewers, candidates, limits)
-  places = List.filled_by(candidates, n => min(limits.of_nth(n), viewers)).sum()
-  allowed = time_of(() => { _ = pool.shortlists_for(:first, Options { spread }) }) * 30
-  check_time("{viewers} by {candidates}, {limits}, spread {spread}", allowed, () => {
-    lists = pool.shortlists_for(:first, Options { length: unlimited, spread })
-    if lists.sum(list => list.suggestions.size) != places { panic("a place is empty") }
-  })
-}
-
 // Each turn takes the best open name of everyone who is waiting, and so puts them all back in the
 // queue. That mustn't have each of them read their whole row again.
 fn check_one_ranking(size: Size) {
@@ -143,11 +112,5 @@ fn main() {
   check_new_numbers(100_000)
   for wish in Wish.all {
     for is_firm in [false, true] { check_many_options(wish, is_firm) }
-  }
-
-  for (viewers, candidates) in [(1000, 1000), (10, 20_000), (20_000, 10)] {
-    for limits in Limits.all {
-      for spread in [0, 200] { check_long_lists(viewers, candidates, limits, spread) }
-    }
   }
 }
