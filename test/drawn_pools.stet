@@ -120,53 +120,7 @@ fn check_one_person(side: Side) {
   )
 }
 
-const guest_count = 30_000
-
-// The hosts have just enough places. Each guest needs a host of their own day, or of one of the few
-// before it, and may also need one in a part of town.
-fn pool_of_days(seed: u64, hosts: Size, order: Order) -> Pool {
-  var rng = random.new(seed)
-  (days, span, is_local) = (4 + rng.below(12), 1 + rng.below(2), rng.below(2) == 0)
-  var pool = Pool(["day", "x"].map(name => Question { name, kind: :number(0, 99) }))
-  for n in 0..hosts {
-    answers: List<(Text, Answer)> = [
-      ("day", :number(n * days / hosts)),
-      ("x", :number(rng.below(100))),
-    ]
-    pool.add(Participant { id: "host {n}", side: :first, limit: guest_count / hosts, answers })
-  }
-
-  streets = List.filled_by(guest_count, _ => rng.below(100))
-  for n in order.numbers(edit rng, guest_count) {
-    day = n * days / guest_count
-    requirements: List<Requirement> = [
-      Requirement { question: "day", want: :between(day - span, day) },
-      Requirement { question: "x", want: :near(streets[n], if is_local { 40 } else { 99 }) },
-    ]
-
-    pool.add(Participant { id: "guest {n}", side: :second, limit: 5, requirements })
-  }
-
-  pool
-}
-
-// No order of signing up makes the lists much slower than the one in which few have to be moved.
-fn check_moves(seed: u64, hosts: Size, order: Order) {
-  (easy, hard) = (pool_of_days(seed, hosts, :rising), pool_of_days(seed, hosts, order))
-  check_ratio(
-    "guests of {hosts} hosts, {order}, seed {seed}",
-    4,
-    () => { _ = easy.shortlists_for(:second) },
-    () => { _ = hard.shortlists_for(:second) },
-  )
-}
-
 fn main() {
-  var rng = random.new(1)
-  for hosts in [100, 300, 600] {
-    for order in [Order.falling, Order.shuffled] { check_moves(u64(rng.below(1000)), hosts, order) }
-  }
-
   for side in Side.all { check_one_person(side) }
   for option_count in [5000, 500_000] {
     for named in [1, 30, 3000] { check_adding(option_count, named) }

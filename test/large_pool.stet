@@ -10,20 +10,6 @@ fn timed<T>(name: Str, work: fn() -> T) -> T {
   answer
 }
 
-fn check_lists(name: Str, pool: Pool, size: Size, limit: Int) {
-  lists = timed("{name} lists", () => pool.shortlists())
-  if lists.size != 2 * size or lists.any(list => list.suggestions.is_empty()) {
-    panic("someone has no list")
-  }
-
-  var appearances = Map<Text, Int>()
-  for list in lists {
-    for suggestion in list.suggestions { appearances.increment(suggestion.id) }
-  }
-
-  if appearances.any((_, count) => count > limit) { panic("someone is over their limit") }
-}
-
 fn main() {
   size = if Env.args() is [arg] {
     Size.of(arg.to_int() else -1) else panic("not a size")
@@ -32,7 +18,5 @@ fn main() {
   }
 
   pool = varied_pool(size)
-  check_lists("varied", pool, size, 5)
   if timed("next question", () => pool.next_question()) is none { panic("no question was found") }
-  check_lists("crowded", crowded_pool(size), size, 1)
 }

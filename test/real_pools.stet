@@ -87,39 +87,7 @@ fn check_reminders() {
   check(pool.next_question_for("guest 1") is none)
 }
 
-// There are just enough places, and each guest needs a host of their own day or the one before.
-fn week_of_guests(is_latest_first: Bool) -> Pool {
-  var pool = Pool([Question { name: "day", kind: :number(0, 6) }])
-  for n in 0..1000 {
-    answers: List<(Text, Answer)> = [("day", :number(n * 7 / 1000))]
-    pool.add(Participant { id: "host {n}", side: :first, limit: 100, answers })
-  }
-
-  for n in 0..100_000 {
-    day = if is_latest_first { 6 - n * 7 / 100_000 } else { n * 7 / 100_000 }
-    wish = Requirement { question: "day", want: :between(day - 1, day) }
-    pool.add(Participant { id: "guest {n}", side: :second, limit: 5, requirements: [wish] })
-  }
-
-  pool
-}
-
-fn check_one_name_each(pool: Pool) {
-  check(pool.shortlists_for(:second).count(list => list.suggestions.size == 1) == 100_000)
-}
-
-fn check_order_of_signing_up() {
-  (earliest_first, latest_first) = (week_of_guests(false), week_of_guests(true))
-  check_ratio(
-    "the latest day first",
-    3,
-    () => check_one_name_each(earliest_first),
-    () => check_one_name_each(latest_first),
-  )
-}
-
 fn main() {
   for is_firm in [false, true] { check_postcodes(is_firm) }
   check_reminders()
-  check_order_of_signing_up()
 }

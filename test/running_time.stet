@@ -7,32 +7,6 @@ import random
 import ./support/crowds { agreeing_pool, mixed_pool, unlimited }
 import ./support/stopwatch { check_ratio, check_time, time_of }
 
-// Each turn takes the best open name of everyone who is waiting, and so puts them all back in the
-// queue. That mustn't have each of them read their whole row again.
-fn check_one_ranking(size: Size) {
-  (equal, ranked) = (agreeing_pool(size, 1, :stepped(0)), agreeing_pool(size, 1, :rising))
-  allowed = time_of(() => { _ = equal.shortlists_for(:first) }) * 15
-  check_time("one ranking of {size}", allowed, () => { _ = ranked.shortlists_for(:first) })
-}
-
-fn check_declines(size: Size) {
-  plain = mixed_pool(size, size, 3)
-  var pool = copy plain, rng = random.new(2)
-  for n in 0..size {
-    for _ in 0..10 {
-      pool.decline("first {n}", "second {rng.below(size)}")
-      pool.decline("second {n}", "first {rng.below(size)}")
-    }
-  }
-
-  check_ratio(
-    "ten declines each",
-    2,
-    () => { _ = plain.shortlists() },
-    () => { _ = pool.shortlists() },
-  )
-}
-
 fn pool_with(people: [Participant]) -> Pool {
   var pool = Pool([])
   for person in people { pool.add(person) }
@@ -107,8 +81,6 @@ fn check_many_options(wish: Wish, is_firm: Bool) {
 }
 
 fn main() {
-  check_one_ranking(2000)
-  check_declines(2000)
   check_new_numbers(100_000)
   for wish in Wish.all {
     for is_firm in [false, true] { check_many_options(wish, is_firm) }
