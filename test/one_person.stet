@@ -1,10 +1,8 @@
-// Times pools of many shapes, each against a pool or a call that has as much to do.
-import mutualfit {
-  Answer, Options, Participant, Pool, Preference, Question, Requirement, Side, Want,
-}
-import random { Rng }
-import ./support/crowds { Crowd, Order, Taste, orders, pool_of }
-import ./support/stopwatch { check_ratio, check_time, time_of }
+// Times the calls about one person or one pair, which mustn't slow down as the pool grows.
+import mutualfit { Participant, Pool, Preference, Question, Side }
+import random
+import ./support/checks { check }
+import ./support/stopwatch { check_ratio }
 
 fn wisher(id: Str, side: Side) -> Participant {
   wish = Preference { question: "x", want: :near(0, 9) }
@@ -32,11 +30,9 @@ fn pool_around_ann(side: Side, peers: Size) -> Pool {
 // Makes each call about Ann, or about her and Bo, except `remove`.
 fn ask_about_ann(edit pool: Pool) {
   for _ in 0..2000 {
-    if pool.next_question_for("Ann") is none or pool.next_question_between("Ann", "Bo") is none {
-      panic("there's no question")
-    }
-
-    if pool.fit("Ann", "Bo").score == 0 or pool.one_way("Ann", "Bo").score == 0 { panic("no fit") }
+    check("Ann has a question", pool.next_question_for("Ann") is not none)
+    check("the pair has a question", pool.next_question_between("Ann", "Bo") is not none)
+    check("they fit", pool.fit("Ann", "Bo").score > 0 and pool.one_way("Ann", "Bo").score > 0)
     pool.answer("Ann", "y", :number(0))
     pool.set_limit("Ann", pool.limit_of("Ann") + 1)
     pool.set_places("Ann", pool.places_of("Ann") + 1)
@@ -48,7 +44,7 @@ fn ask_about_ann(edit pool: Pool) {
 }
 
 // No call about one person slows down as their own side grows.
-fn check_one_person(side: Side) {
+fn check_many_peers(side: Side) {
   var few = pool_around_ann(side, 20), many = pool_around_ann(side, 50_000)
   check_ratio(
     "one of many on the {side.name} side",
@@ -58,6 +54,35 @@ fn check_one_person(side: Side) {
   )
 }
 
+fn pool_with(people: [Participant]) -> Pool {
+  var pool = Pool([])
+  for person in people { pool.add(person) }
+  pool
+}
+
+// People with no answers or wishes are the quickest to add, and matches make places slower to set.
+fn check_new_numbers(size: Size) {
+  people =
+    List.filled_by(size, n => Participant { id: "person {n}", side: Side.all[n % 2], limit: 3 })
+  var pool = pool_with(people)
+  for n in 1..size by 2 { pool.add_match(people[n - 1].id, people[n].id) }
+  check_ratio(
+    "new numbers for {size}",
+    2,
+    () => { _ = pool_with(people) },
+    () => {
+      for person in people {
+        pool.set_limit(person.id, 5)
+        pool.set_places(person.id, 2)
+      }
+    },
+  )
+
+  check("each limit was set", people.all(person => pool.limit_of(person.id) == 5))
+  check("each number of places was set", people.all(person => pool.places_of(person.id) == 2))
+}
+
 fn main() {
-  for side in Side.all { check_one_person(side) }
+  for side in Side.all { check_many_peers(side) }
+  check_new_numbers(100_000)
 }

@@ -1,0 +1,53 @@
+// Times the next question, for a whole pool and for each person in one.
+import mutualfit { Participant, Pool, Preference, Prompt, Question }
+import ./support/checks { check, check_equal }
+import ./support/large_pools { varied_pool }
+import ./support/stopwatch { check_ratio, print_time }
+
+pub fn measure_next_question(pool: Pool) {
+  print_time("next question", () => check("a question is found", pool.next_question() is not none))
+}
+
+fn check_asks_age(pool: Pool, id: Str, settles: Int) {
+  prompt = pool.next_question_for(id) else panic("{id} has no question")
+  check_equal("the next question", prompt, Prompt { id, question: "age", settles })
+}
+
+// Asking once for each guest takes no longer than asking about each of their pairs.
+fn check_reminders() {
+  var pool = Pool([Question { name: "age", kind: :number(0, 99) }])
+  hosts = List.filled_by(20, n => "host {n}")
+  guests = List.filled_by(100_000, n => "guest {n}")
+  for n, id in hosts {
+    preference = Preference { question: "age", want: :near(20 + n, 30) }
+    pool.add(Participant { id, side: :first, limit: 5, preferences: [preference] })
+  }
+
+  for id in guests { pool.add(Participant { id, side: :second, limit: 5 }) }
+  check_ratio(
+    "reminders",
+    2,
+    () => check(
+      "each pair has a question",
+      guests.all(a => hosts.all(b => pool.next_question_between(a, b) is not none)),
+    ),
+    () => {
+      for id in guests { check_asks_age(pool, id, 200_000) }
+    },
+  )
+
+  check("a host has no question", pool.next_question_for("host 0") is none)
+  pool.remove("host 0")
+  pool.add(Participant { id: "host 0", side: :second, limit: 5 })
+  for id in ["host 0", "guest 0"] { check_asks_age(pool, id, 190_000) }
+  pool.decline("guest 0", "host 1")
+  pool.add_match("guest 1", "host 2")
+  check_asks_age(pool, "guest 0", 170_000)
+  check_asks_age(pool, "guest 2", 180_000)
+  check("a full guest has no question", pool.next_question_for("guest 1") is none)
+}
+
+fn main() {
+  measure_next_question(varied_pool(1000))
+  check_reminders()
+}
