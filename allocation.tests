@@ -1,6 +1,6 @@
 import random
 import ./picker { candidates_per_viewer }
-import ./plain_lists { Market }
+import ./tests/support/list_model { Market }
 
 test "without competition, each viewer gets their best candidates" {
   expect allocate([[100, 300, 200], [300, 0, 100]], [2, 2, 2], 2, 0) == [[1, 2], [0, 2]]
@@ -22,6 +22,11 @@ test "spread shares out candidates who are nearly as good, but not those who are
 
 test "spread never leaves a place empty" {
   expect allocate([[1], [1]], [2], 1, 10_000) == [[0], [0]]
+}
+
+test "a name that's exactly ten times the spread below the best can still be picked" {
+  expect allocate(List.filled(12, [3000, 1000]), [12, 12], 1, 200).last() == [1]
+  expect allocate(List.filled(12, [3000, 999]), [12, 12], 1, 200).last() == [0]
 }
 
 test "there may be no viewers, no candidates or no places" {
@@ -81,6 +86,14 @@ test "a rescued viewer gets the best candidate who can be freed" {
   expect allocate(scores, [1, 1, 1], 1, 0) == [[0], [2], [1]]
 }
 
+// Viewer 0 has to leave candidate 0 for candidate 1, so viewer 1 or 2 has to go on to candidate 2.
+test "the last to move in a longer chain is whoever loses least" {
+  for (other, expected) in [(699, [1, 2, 1, 0]), (700, [1, 1, 2, 0])] {
+    scores: List<List<u16>> = [[900, 500, 0], [0, 800, 600], [0, 900, u16(other)], [400, 0, 0]]
+    expect allocate(scores, [1, 2, 1], 1, 0).map(list => Int(list[0])) == expected
+  }
+}
+
 test "nobody loses a name just to give another a second one" {
   scores: List<List<u16>> = [[900, 0, 800, 100], [0, 900, 700, 0]]
   expect allocate(scores, [1, 1, 1, 1], 2, 0) == [[0, 2], [1]]
@@ -124,9 +137,31 @@ test "the lists are as full as the rules say, under tight limits" (seed: u64) {
   }
 }
 
+// Without spread, people take their best open name, so the pairs are made from the best down. There
+// are places enough for all, and every pair is allowed, so nobody is moved.
+test "nobody loses the name that they'd rather have to someone that it fits worse" (seed: u64) {
+  var rng = random.new(seed)
+  limits = List<Size>.filled_by(2 + rng.below(6), _ => 1 + rng.below(2))
+  scores =
+    List.filled_by(limits.size, _ => List.filled_by(limits.size, _ => u16(1 + rng.below(99))))
+  lists = allocate(scores, limits, 1, 0)
+  for viewer, row in scores {
+    for holder, list in lists {
+      wanted = list[0]
+      expect row[wanted] <= row[lists[viewer][0]] or row[wanted] <= scores[holder][wanted]
+    }
+  }
+}
+
 fn market(scores: [List<u16>], limits: [Size], spread: Score) -> Market {
   rows = scores.map(row => row.map(score => if score == 0 { none } else { some(Int(score)) }))
   Market { scores: rows, limits, spread }
+}
+
+fn check_against_model(scores: [List<u16>], limits: [Size], length: Size, spread: Score) {
+  firsts = allocate(copy scores, limits, 1, spread)
+  lists = allocate(copy scores, limits, length, spread)
+  market(scores, limits, spread).check(firsts, lists, length)
 }
 
 // There are about as many places as viewers, and the early candidates suit everyone best. So the
@@ -144,9 +179,7 @@ test "the lists are the model's on crowded boards" (seed: u64) {
     row
   })
 
-  (length, spread) = (rng.below(4), rng.below(3))
-  firsts = allocate(scores, limits, 1, spread)
-  market(scores, limits, spread).check(firsts, allocate(scores, limits, length, spread), length)
+  check_against_model(scores, limits, length: rng.below(4), spread: rng.below(3))
 }
 
 // The rows span several of the picker's blocks. Few scores make for ties between blocks, and the
@@ -160,9 +193,7 @@ test "the lists are the model's on wide boards" (seed: u64) {
   })
 
   scores.push(scores[0].map(score => u16(score == 4)))
-  (length, spread) = (rng.below(12), rng.below(3))
-  firsts = allocate(scores, limits, 1, spread)
-  market(scores, limits, spread).check(firsts, allocate(scores, limits, length, spread), length)
+  check_against_model(scores, limits, length: rng.below(12), spread: rng.below(3))
 }
 
 // The lists are long enough for the picker to sort the rows partway, and the viewers nearly agree.
@@ -173,9 +204,7 @@ test "the lists are the model's when a few viewers share many names" (seed: u64)
   limits = List<Size>.filled_by(count, _ => 1 + rng.below(viewers))
   merits = limits.map(_ => 1 + rng.below(30))
   scores = List.filled_by(viewers, _ => merits.map(merit => u16(merit + rng.below(3))))
-  (length, spread) = (limits.size - rng.below(8), rng.below(3))
-  firsts = allocate(scores, limits, 1, spread)
-  market(scores, limits, spread).check(firsts, allocate(scores, limits, length, spread), length)
+  check_against_model(scores, limits, length: limits.size - rng.below(8), spread: rng.below(3))
 }
 
 // The length and the limits are on either side of being enough for everyone, so the rounds may end
@@ -185,25 +214,8 @@ test "the lists are the model's when there's little to compete for" (seed: u64) 
   (viewers, candidates) = (1 + rng.below(6), 1 + rng.below(8))
   limits = List<Size>.filled_by(candidates, _ => max(0, viewers - rng.below(4)))
   scores = List.filled_by(viewers, _ => List.filled_by(candidates, _ => u16(rng.below(5))))
-  (length, spread) = (max(0, candidates - rng.below(4)), rng.below(3))
-  firsts = allocate(scores, limits, 1, spread)
-  market(scores, limits, spread).check(firsts, allocate(scores, limits, length, spread), length)
-}
-
-// Without spread, people take their best open name, so the pairs are made from the best down. There
-// are places enough for all, and every pair is allowed, so nobody is moved.
-test "nobody loses the name that they'd rather have to someone that it fits worse" (seed: u64) {
-  var rng = random.new(seed)
-  limits = List<Size>.filled_by(2 + rng.below(6), _ => 1 + rng.below(2))
-  scores =
-    List.filled_by(limits.size, _ => List.filled_by(limits.size, _ => u16(1 + rng.below(99))))
-  lists = allocate(scores, limits, 1, 0)
-  for viewer, row in scores {
-    for holder, list in lists {
-      wanted = list[0]
-      expect row[wanted] <= row[lists[viewer][0]] or row[wanted] <= scores[holder][wanted]
-    }
-  }
+  length = max(0, candidates - rng.below(4))
+  check_against_model(scores, limits, length, spread: rng.below(3))
 }
 
 // The viewers nearly agree, and are so many that the spread on a favorite passes ten steps.
@@ -215,14 +227,7 @@ test "the lists are the model's when a crowd wants the same few" (seed: u64) {
     merits.map(merit => if rng.below(8) == 0 { 0 } else { u16(merit + rng.below(3)) })
   })
 
-  (length, spread) = (1 + rng.below(3), rng.below(3))
-  firsts = allocate(scores, limits, 1, spread)
-  market(scores, limits, spread).check(firsts, allocate(scores, limits, length, spread), length)
-}
-
-test "a name that's exactly ten times the spread below the best can still be picked" {
-  expect allocate(List.filled(12, [3000, 1000]), [12, 12], 1, 200).last() == [1]
-  expect allocate(List.filled(12, [3000, 999]), [12, 12], 1, 200).last() == [0]
+  check_against_model(scores, limits, length: 1 + rng.below(3), spread: rng.below(3))
 }
 
 // The last viewers can only have the first candidate, whom the first viewers fill. Its
@@ -241,15 +246,5 @@ test "the lists are the model's when many could be moved" (seed: u64) {
     })
   })
 
-  spread = rng.below(3)
-  firsts = allocate(scores, limits, 1, spread)
-  market(scores, limits, spread).check(firsts, allocate(scores, limits, 2, spread), 2)
-}
-
-// Viewer 0 has to leave candidate 0 for candidate 1, so viewer 1 or 2 has to go on to candidate 2.
-test "the last to move in a longer chain is whoever loses least" {
-  for (other, expected) in [(699, [1, 2, 1, 0]), (700, [1, 1, 2, 0])] {
-    scores: List<List<u16>> = [[900, 500, 0], [0, 800, 600], [0, 900, u16(other)], [400, 0, 0]]
-    expect allocate(scores, [1, 2, 1], 1, 0).map(list => Int(list[0])) == expected
-  }
+  check_against_model(scores, limits, length: 2, spread: rng.below(3))
 }

@@ -1,4 +1,4 @@
-import ./choosing { chose }
+import ./tests/support/values { chose }
 
 fn judge(criterion: Criterion, answer: Value) -> (Bool, Int) {
   (criterion.accepts(answer), criterion.credit(answer))

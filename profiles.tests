@@ -1,4 +1,4 @@
-import ./choosing { chose }
+import ./tests/support/values { chose }
 
 fn wisher() -> Profile {
   Profile {

@@ -1,7 +1,7 @@
 import random
 
 // Searches afresh for each empty list, and reads every holder of every name that it reaches. Unlike
-// the model in plain_lists.tests, it says which of several equally short chains is found first.
+// tests/support/list_model.tests, it says which of several equally short chains is found first.
 fn fill_plainly(edit board: Board) {
   for start in 0..board.lists.size {
     if not board.lists[start].is_empty() { continue }

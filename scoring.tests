@@ -1,4 +1,4 @@
-import ./choosing { chose }
+import ./tests/support/values { chose }
 import ./profiles { Preference, Requirement }
 
 // Someone who wants a 1 in answer to question 0, and a quarter as much in answer to question 1.

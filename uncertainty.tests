@@ -1,4 +1,4 @@
-import ./choosing { chose }
+import ./tests/support/values { chose }
 
 // Someone who wants a 1 in answer to each question, with these weights.
 fn wanting(weights: List<Int>) -> Profile {

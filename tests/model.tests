@@ -4,7 +4,7 @@ import mutualfit {
   Refusal, Requirement, Shortlist, Side, TooFewPlaces, Want,
 }
 import random { Rng }
-import ../plain_lists { Market }
+import ./support/list_model { Market }
 
 const colors: List<Text> = ["red", "green", "blue"]
 const question_names: List<Text> = ["favorite", "wears", "age"]
