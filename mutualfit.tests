@@ -1,3 +1,5 @@
+import ./tests/support/printing { names }
+
 fn empty_pool() -> Pool {
   Pool([
     Question { name: "field", kind: :pick_one(["law", "art"]) },
@@ -139,10 +141,6 @@ test "someone whose form has a fault isn't added" {
   }
 
   expect pool.add(cy) succeeds
-}
-
-fn names(lists: [Shortlist]) -> Text {
-  lists.map(list => "{list.id}: {list.suggestions.map(each => each.id).join(" ")}").join(", ")
 }
 
 test "a pair is held back until an answer meets the requirement" {

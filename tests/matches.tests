@@ -1,45 +1,7 @@
 // Places, matches, declines and proposals, as a user sees them.
-import mutualfit {
-  IdProblem, Participant, Pool, Preference, Prompt, Proposal, Question, Refusal, Requirement,
-  TooFewPlaces,
-}
-
-fn mentor(id: Str, x: Int?, places: Size = 1) -> Participant {
-  var person = Participant { id, side: :first, limit: 3, places }
-  if x is some(number) { person.answers.push(("x", :number(number))) }
-  person
-}
-
-fn student(id: Str, near: Int) -> Participant {
-  preference = Preference { question: "x", want: :near(near, 99) }
-  Participant { id, side: :second, limit: 3, preferences: [preference] }
-}
-
-fn gus() -> Participant {
-  requirement = Requirement { question: "x", want: :between(0, 20) }
-  Participant { ..student("Gus", 10), requirements: [requirement] }
-}
-
-fn students() -> List<Participant> { [student("Dev", 0), student("Eve", 10), student("Fay", 20)] }
-
-fn pool_of(people: [Participant]) -> Pool {
-  var pool = Pool([Question { name: "x", kind: :number(0, 100) }])
-  for person in people { pool.add(person) }
-  pool
-}
-
-// Ada scores 10,000 with Dev, 9473 with Eve and 8888 with Fay. Ben scores 6666, 7500 and 8235.
-fn five_people() -> Pool {
-  pool_of([mentor("Ada", 0, places: 2), mentor("Ben", 50)] + students())
-}
-
-fn lists(pool: Pool) -> Text {
-  pool.shortlists()
-    .map(list => "{list.id}: {list.suggestions.map(it => it.id).join(" ")}")
-    .join(", ")
-}
-
-fn names(proposals: [Proposal]) -> Text { proposals.map(it => "{it.first} {it.second}").join(", ") }
+import mutualfit { IdProblem, Participant, Prompt, Refusal, TooFewPlaces }
+import ./support/mentors { five_people, gus, mentor, pool_of, student, students }
+import ./support/printing { names, pairs }
 
 test "partners are read back from both sides, in the order that they were matched" {
   var pool = five_people()
@@ -89,7 +51,7 @@ test "only an eligible pair can be matched, but the match outlasts a later answe
 }
 
 test "places limit matches, and scores and limits don't" {
-  var pool = pool_of([Participant { ..mentor("Ada", 100), limit: 0 }, mentor("Ben", 0, places: 0)])
+  var pool = pool_of([mentor("Ada", 100, limit: 0), mentor("Ben", 0, places: 0)])
   pool.add(student("Dev", 0))
   expect pool.add_match("Dev", "Ben") fails Refusal.full("Ben")
   expect pool.fit("Ada", "Dev").score == 0 and pool.add_match("Ada", "Dev") succeeds
@@ -108,18 +70,19 @@ test "removing someone ends their matches, and no others" {
 test "a decline can be withdrawn only by whoever made it" {
   var pool = five_people()
   pool.decline("Eve", "Ada")
-  expect lists(pool) == "Ada: Dev Fay, Ben: Fay Eve Dev, Dev: Ada Ben, Eve: Ben, Fay: Ada Ben"
-  expect names(pool.proposals()) == "Ada Dev, Ada Fay, Ben Eve"
+  expect names(pool.shortlists())
+    == "Ada: Dev Fay, Ben: Fay Eve Dev, Dev: Ada Ben, Eve: Ben, Fay: Ada Ben"
+  expect pairs(pool.proposals()) == "Ada Dev, Ada Fay, Ben Eve"
   expect pool.withdraw_decline("Ada", "Eve") fails Refusal.not_declined("Ada", "Eve")
 
   pool.decline("Ada", "Eve")
   pool.withdraw_decline("Eve", "Ada")
   expect pool.withdraw_decline("Eve", "Ada") fails Refusal.not_declined("Eve", "Ada")
   expect pool.add_match("Eve", "Ada") fails Refusal.declined("Eve", "Ada")
-  expect names(pool.proposals()) == "Ada Dev, Ada Fay, Ben Eve"
+  expect pairs(pool.proposals()) == "Ada Dev, Ada Fay, Ben Eve"
 
   pool.withdraw_decline("Ada", "Eve")
-  expect names(pool.proposals()) == "Ada Dev, Ada Eve, Ben Fay"
+  expect pairs(pool.proposals()) == "Ada Dev, Ada Eve, Ben Fay"
   expect pool.add_match("Eve", "Ada") succeeds
 }
 
@@ -148,8 +111,8 @@ test "a decline ends a match, and outlasts a removal" {
   expect pool.declines_of("Dev").is_empty()
   pool.add(mentor("Ada", 0, places: 2))
   expect pool.declines_of("Dev") == ["Ada"]
-  expect lists(pool) == "Ada: Eve Fay, Dev: , Eve: Ada, Fay: Ada"
-  expect names(pool.proposals()) == "Ada Eve, Ada Fay"
+  expect names(pool.shortlists()) == "Ada: Eve Fay, Dev: , Eve: Ada, Fay: Ada"
+  expect pairs(pool.proposals()) == "Ada Eve, Ada Fay"
 }
 
 test "a decline holds whenever its two ids are on opposite sides" {
@@ -187,22 +150,22 @@ test "bad ids are refused before anything else" {
 test "nobody is suggested to their partner, and a full person is off the lists" {
   var pool = five_people()
   pool.add_match("Ada", "Dev")
-  expect lists(pool) == "Ada: Eve Fay, Ben: Fay Eve, Dev: , Eve: Ada Ben, Fay: Ada Ben"
-  expect names(pool.proposals()) == "Ada Eve, Ben Fay"
+  expect names(pool.shortlists()) == "Ada: Eve Fay, Ben: Fay Eve, Dev: , Eve: Ada Ben, Fay: Ada Ben"
+  expect pairs(pool.proposals()) == "Ada Eve, Ben Fay"
 
   pool.add_match("Eve", "Ada")
   expect pool.partners_of("Ada") == ["Dev", "Eve"] and pool.fit("Ada", "Dev").score == 10_000
-  expect lists(pool) == "Ada: , Ben: Fay, Dev: , Eve: , Fay: Ben"
+  expect names(pool.shortlists()) == "Ada: , Ben: Fay, Dev: , Eve: , Fay: Ben"
 
   pool.end_match("Dev", "Ada")
-  expect lists(pool) == "Ada: Dev Fay, Ben: Fay Dev, Dev: Ada Ben, Eve: , Fay: Ada Ben"
-  expect names(pool.proposals()) == "Ada Dev, Ben Fay"
+  expect names(pool.shortlists()) == "Ada: Dev Fay, Ben: Fay Dev, Dev: Ada Ben, Eve: , Fay: Ada Ben"
+  expect pairs(pool.proposals()) == "Ada Dev, Ben Fay"
 }
 
 test "partners who both have a free place aren't suggested or proposed to each other" {
   var pool = pool_of([mentor("Ada", 0, places: 2), Participant { ..student("Dev", 0), places: 2 }])
   pool.add_match("Ada", "Dev")
-  expect lists(pool) == "Ada: , Dev: " and pool.proposals().is_empty()
+  expect names(pool.shortlists()) == "Ada: , Dev: " and pool.proposals().is_empty()
 }
 
 test "the next question counts only the pairs in play" {
@@ -223,37 +186,37 @@ test "the next question counts only the pairs in play" {
 test "the best pairs are proposed first, and asking records nothing" {
   pool = five_people()
   proposals = pool.proposals()
-  expect names(proposals) == "Ada Dev, Ada Eve, Ben Fay"
+  expect pairs(proposals) == "Ada Dev, Ada Eve, Ben Fay"
   expect proposals.map(it => it.fit.score) == [10_000, 9473, 8235]
   expect pool.proposals() == proposals
   expect ["Ada", "Ben", "Dev", "Eve", "Fay"].all(id => pool.partners_of(id).is_empty())
 }
 
 test "a proposal has to reach the minimum score, which is 1 unless given" {
-  expect names(five_people().proposals(min_score: 9473)) == "Ada Dev, Ada Eve"
-  expect names(five_people().proposals(min_score: 9474)) == "Ada Dev"
+  expect pairs(five_people().proposals(min_score: 9473)) == "Ada Dev, Ada Eve"
+  expect pairs(five_people().proposals(min_score: 9474)) == "Ada Dev"
 
   hopeless = pool_of([mentor("Ada", 100), student("Dev", 0)])
-  expect hopeless.proposals().is_empty() and names(hopeless.proposals(min_score: 0)) == "Ada Dev"
+  expect hopeless.proposals().is_empty() and pairs(hopeless.proposals(min_score: 0)) == "Ada Dev"
 }
 
 test "someone has no more openings than their limit" {
-  ada = Participant { ..mentor("Ada", 0, places: 2), limit: 1 }
-  expect names(pool_of([ada, mentor("Ben", 50)] + students()).proposals()) == "Ada Dev, Ben Fay"
+  ada = mentor("Ada", 0, limit: 1, places: 2)
+  expect pairs(pool_of([ada, mentor("Ben", 50)] + students()).proposals()) == "Ada Dev, Ben Fay"
 }
 
 test "equal proposals go by the low end, and then by who was added first" {
   alike = pool_of([mentor("Ada", 0), mentor("Ben", 0), student("Dev", 0), student("Eve", 0)])
-  expect names(alike.proposals()) == "Ada Dev, Ben Eve"
+  expect pairs(alike.proposals()) == "Ada Dev, Ben Eve"
 
   unsure = pool_of([mentor("Cy", none), mentor("Ben", 50), student("Dev", 0)])
   expect unsure.fit("Cy", "Dev").score == 6666 and unsure.fit("Ben", "Dev").score == 6666
-  expect names(unsure.proposals()) == "Ben Dev"
+  expect pairs(unsure.proposals()) == "Ben Dev"
 }
 
 test "the proposals may place fewer people than possible" {
   var pool = pool_of([mentor("Ada", 0), mentor("Ben", 50), student("Dev", 0), gus()])
-  expect names(pool.proposals()) == "Ada Dev"
+  expect pairs(pool.proposals()) == "Ada Dev"
   expect pool.add_match("Ada", "Gus") succeeds and pool.add_match("Ben", "Dev") succeeds
 }
 
@@ -269,8 +232,9 @@ test "a new limit counts at once, and can be put back" {
   var pool = five_people()
   pool.set_limit("Ada", 1)
   expect pool.limit_of("Ada") == 1 and pool.places_of("Ada") == 2
-  expect lists(pool) == "Ada: Dev Eve Fay, Ben: Fay Eve Dev, Dev: Ada Ben, Eve: Ben, Fay: Ben"
-  expect names(pool.proposals()) == "Ada Dev, Ben Fay"
+  expect names(pool.shortlists())
+    == "Ada: Dev Eve Fay, Ben: Fay Eve Dev, Dev: Ada Ben, Eve: Ben, Fay: Ben"
+  expect pairs(pool.proposals()) == "Ada Dev, Ben Fay"
 
   pool.set_limit("Ada", 3)
   expect pool.shortlists() == five_people().shortlists()
@@ -283,7 +247,7 @@ test "a limit of 0 ends no match, and refuses none" {
   pool.set_limit("Ada", 0)
   expect pool.partners_of("Ada") == ["Dev"] and pool.partners_of("Dev") == ["Ada"]
   expect pool.shortlists().all(list => not list.has("Ada"))
-  expect names(pool.proposals()) == "Ben Fay"
+  expect pairs(pool.proposals()) == "Ben Fay"
   expect pool.add_match("Ada", "Eve") succeeds
 }
 
@@ -303,11 +267,11 @@ test "an unknown id, or the number that someone already has, changes nothing" {
 test "someone who was full and gains a place is back in play" {
   var pool = five_people()
   pool.add_match("Ben", "Fay")
-  expect lists(pool) == "Ada: Dev Eve, Ben: , Dev: Ada, Eve: Ada, Fay: "
+  expect names(pool.shortlists()) == "Ada: Dev Eve, Ben: , Dev: Ada, Eve: Ada, Fay: "
 
   pool.set_places("Ben", 2)
   expect pool.partners_of("Ben") == ["Fay"]
-  expect lists(pool) == "Ada: Dev Eve, Ben: Eve Dev, Dev: Ada Ben, Eve: Ada Ben, Fay: "
+  expect names(pool.shortlists()) == "Ada: Dev Eve, Ben: Eve Dev, Dev: Ada Ben, Eve: Ada Ben, Fay: "
   expect pool.limit_of("Ben") == 3 and pool.places_of("Ben") == 2
   expect pool.add_match("Ben", "Eve") succeeds
 }
@@ -315,11 +279,11 @@ test "someone who was full and gains a place is back in play" {
 test "places can go up, and down to 0" {
   var pool = five_people()
   pool.set_places("Ada", 3)
-  expect names(pool.proposals()) == "Ada Dev, Ada Eve, Ada Fay"
+  expect pairs(pool.proposals()) == "Ada Dev, Ada Eve, Ada Fay"
 
   pool.set_places("Ada", 0)
-  expect lists(pool) == "Ada: , Ben: Fay Eve Dev, Dev: Ben, Eve: Ben, Fay: Ben"
-  expect names(pool.proposals()) == "Ben Fay"
+  expect names(pool.shortlists()) == "Ada: , Ben: Fay Eve Dev, Dev: Ben, Eve: Ben, Fay: Ben"
+  expect pairs(pool.proposals()) == "Ben Fay"
   expect pool.add_match("Ada", "Dev") fails Refusal.full("Ada")
 }
 
@@ -365,15 +329,16 @@ test "new numbers keep a later answer and a decline" {
   pool.set_limit("Ben", 5)
   pool.set_places("Ben", 4)
   expect pool.fit("Ben", "Fay").score == 10_000 and pool.declines_of("Ben") == ["Eve"]
-  expect lists(pool) == "Ada: Dev Eve Fay, Ben: Fay Dev, Dev: Ada Ben, Eve: Ada, Fay: Ben Ada"
+  expect names(pool.shortlists())
+    == "Ada: Dev Eve Fay, Ben: Fay Dev, Dev: Ada Ben, Eve: Ada, Fay: Ben Ada"
 }
 
 test "new numbers keep someone's position in a tie" {
   var pool = pool_of([mentor("Ada", 0), mentor("Ben", 0), student("Dev", 0)])
   pool.set_limit("Ada", 2)
   pool.set_places("Ada", 2)
-  expect names(pool.proposals()) == "Ada Dev"
-  expect lists(pool) == "Ada: Dev, Ben: Dev, Dev: Ada Ben"
+  expect pairs(pool.proposals()) == "Ada Dev"
+  expect names(pool.shortlists()) == "Ada: Dev, Ben: Dev, Dev: Ada Ben"
 }
 
 test "a new place counts in the next question" {
@@ -391,5 +356,5 @@ test "the largest limit and places hold nobody back" {
   }
 
   expect pool.shortlists() == five_people().shortlists()
-  expect names(pool.proposals()) == "Ada Dev, Ada Eve, Ada Fay, Ben Fay, Ben Eve, Ben Dev"
+  expect pairs(pool.proposals()) == "Ada Dev, Ada Eve, Ada Fay, Ben Fay, Ben Eve, Ben Dev"
 }

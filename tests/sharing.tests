@@ -1,32 +1,23 @@
 // How students share out mentors, as a user sees it.
-import mutualfit { Options, Participant, Pool, Preference, Question, Requirement }
-
-fn mentor(id: Str, x: Int, limit: Size = 1) -> Participant {
-  Participant { id, side: :first, limit, answers: [("x", :number(x))] }
-}
-
-fn student(id: Str, near: Int) -> Participant {
-  preference = Preference { question: "x", want: :near(near, 99) }
-  Participant { id, side: :second, limit: 1, preferences: [preference] }
-}
+import mutualfit { Options, Participant }
+import ./support/mentors { mentor, pool_of, requiring, student }
+import ./support/printing { names_on }
 
 // Each student's mentor, or "" if they have none.
 fn mentors_given(people: [Participant]) -> List<Text> {
-  var pool = Pool([Question { name: "x", kind: :number(0, 100) }])
-  for person in people { pool.add(person) }
-  lists = pool.shortlists_for(:second, Options { length: 1 })
-  lists.map(list => list.suggestions.map(it => it.id).join(" "))
+  pool_of(people).shortlists_for(:second, Options { length: 1 }).map(list => names_on(list))
 }
 
 // Ben scores 392 for Eve, and 8888 for Fay.
 test "someone whose pick was taken waits until their next is the best one left" {
   students = [student("Dev", 0), student("Eve", 0), student("Fay", 78)]
-  expect mentors_given([mentor("Ada", 0), mentor("Ben", 98)] + students) == ["Ada", "", "Ben"]
+  mentors = [mentor("Ada", 0, limit: 1), mentor("Ben", 98, limit: 1)]
+  expect mentors_given(mentors[..] + students) == ["Ada", "", "Ben"]
 }
 
 // How many of 1,000 students, all near 0, get Ada and how many get Ben.
 fn shares(ada_limit: Size, ben_x: Int) -> (Int, Int) {
-  mentors = [mentor("Ada", 0, ada_limit), mentor("Ben", ben_x, 1000)]
+  mentors = [mentor("Ada", 0, ada_limit), mentor("Ben", ben_x, limit: 1000)]
   given = mentors_given(mentors + List.filled_by(1000, n => student("{n}", 0)))
   (given.count(id => id == "Ada"), given.count(id => id == "Ben"))
 }
@@ -45,13 +36,12 @@ test "mentors share any number of students if they're within ten times the sprea
 
 // Dev and Eve fill Ada's two places, and Fay can have nobody else.
 fn after_making_room(dev_near: Int, eve_near: Int) -> List<Text> {
-  only_ada = Requirement { question: "x", want: :between(0, 50) }
   mentors_given([
-    mentor("Ada", 0, 2),
-    mentor("Ben", 99),
+    mentor("Ada", 0, limit: 2),
+    mentor("Ben", 99, limit: 1),
     student("Dev", dev_near),
     student("Eve", eve_near),
-    Participant { ..student("Fay", 45), requirements: [only_ada] },
+    requiring(student("Fay", 45), "x", 0, 50),
   ])
 }
 
