@@ -113,6 +113,24 @@ test "each of a long list of options can meet a wish, or miss it" {
   }
 }
 
+test "an answer far down a long list of options counts like one near its top" {
+  slots = List.filled_by(5000, n => n.zero_pad(4))
+  var pool = Pool([Question { name: "slots", kind: :pick_many(slots) }])
+  all = Preference { question: "slots", want: :all_of(["0004", "4100"]) }
+  one = Preference { question: "slots", want: :any_of(["0004"]) }
+  firm = Requirement { question: "slots", want: :none_of(["4100"]) }
+  pool.add(Participant { id: "Bo", side: :second, limit: 5, answers: [("slots", :choice("4100"))] })
+  pool.add(Participant { id: "Ann", side: :first, limit: 5, preferences: [all] })
+  pool.add(Participant { id: "Cy", side: :first, limit: 5, preferences: [one] })
+  pool.add(Participant { id: "Di", side: :first, limit: 5, requirements: [firm] })
+  expect pool.fit("Bo", "Ann").score == 6666 and pool.fit("Bo", "Cy").score == 0
+  expect pool.fit("Bo", "Di").standing == :ruled_out
+
+  pool.answer("Bo", "slots", :choice("0004"))
+  expect pool.fit("Bo", "Ann").score == 6666
+  expect pool.fit("Bo", "Cy").score == 10_000 and pool.fit("Bo", "Di").score == 10_000
+}
+
 test "an option that's declared or wished for twice counts once, and an unknown one is refused" {
   var pool = Pool([Question { name: "topics", kind: :pick_many(["a", "b", "a", "c"]) }])
   all = Preference { question: "topics", want: :all_of(["a", "a", "b"]) }

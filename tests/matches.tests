@@ -1,6 +1,6 @@
 // Matches and declines, and the pairs that they take out of play, as a user sees them.
-import mutualfit { IdProblem, Participant, Prompt, Refusal }
-import ./support/mentors { five_people, gus, mentor, pool_of, student, students }
+import mutualfit { Fit, IdProblem, Options, Participant, Pool, Prompt, Refusal }
+import ./support/mentors { five_people, gus, mentor, pool_of, requiring, student, students }
 import ./support/printing { names, pairs }
 
 test "partners are read back from both sides, in the order that they were matched" {
@@ -35,6 +35,25 @@ test "a match is refused for the first reason that applies" {
   expect pool.add_match("Gus", "Ben") fails Refusal.declined("Gus", "Ben")
 }
 
+fn dev_with_ada() -> Pool {
+  var pool = pool_of([mentor("Ada", none), mentor("Ben", none)])
+  pool.add(Participant { id: "Dev", side: :second, limit: 5 })
+  pool.add_match("Dev", "Ada")
+  pool
+}
+
+test "each refusal says what was wrong" {
+  var pool = dev_with_ada()
+  expect pool.add_match("Ada", "Zed") fails e and "{e}" == `nobody has the id "Zed"`
+  expect pool.add_match("Ada", "Ben") fails e and "{e}" == `"Ada" and "Ben" are on the same side`
+  expect pool.add_match("Dev", "Ada") fails e and "{e}" == `"Dev" and "Ada" are already matched`
+  expect pool.add_match("Ben", "Dev") fails e and "{e}" == `"Dev" has no free place`
+  expect pool.end_match("Ben", "Dev") fails e and "{e}" == `"Ben" and "Dev" aren't matched`
+  expect pool.withdraw_decline("Ben", "Dev") fails e and "{e}" == `"Ben" hasn't declined "Dev"`
+  expect pool.set_places("Ada", 0) fails e
+    and "{e}" == `"Ada" can't have fewer places than their 1 match`
+}
+
 test "only an eligible pair can be matched, but the match outlasts a later answer" {
   var pool = five_people()
   pool.add(mentor("Cy", none))
@@ -48,6 +67,20 @@ test "only an eligible pair can be matched, but the match outlasts a later answe
   expect pool.partners_of("Gus") == ["Ada"] and pool.partners_of("Ada") == ["Gus"]
   expect pool.add_match("Gus", "Ada") fails Refusal.already_matched("Gus", "Ada")
   expect pool.add_match("Gus", "Ben") fails Refusal.not_eligible("Gus", "Ben")
+}
+
+test "a pair that scores 0 is held back for an answer that's never asked for" {
+  var pool = pool_of([mentor("Ada", 200), requiring(student("Dev", 0), "y", 0, 200)])
+  expect pool.fit("Ada", "Dev") == Fit { standing: :unconfirmed, low: 0, score: 0, high: 0 }
+  expect pool.next_question() is none
+  expect pool.add_match("Ada", "Dev") fails Refusal.not_eligible("Ada", "Dev")
+  expect names(pool.shortlists(Options { min_score: 0 })) == "Ada: , Dev: "
+
+  pool.answer("Ada", "y", :number(7))
+  expect pool.fit("Ada", "Dev") == Fit { standing: :eligible, low: 0, score: 0, high: 0 }
+  expect names(pool.shortlists(Options { min_score: 0 })) == "Ada: Dev, Dev: Ada"
+  expect names(pool.shortlists()) == "Ada: , Dev: "
+  expect pool.add_match("Ada", "Dev") succeeds
 }
 
 test "places limit matches, and scores and limits don't" {
@@ -84,6 +117,14 @@ test "a decline can be withdrawn only by whoever made it" {
   pool.withdraw_decline("Ada", "Eve")
   expect pairs(pool.proposals()) == "Ada Dev, Ada Eve, Ben Fay"
   expect pool.add_match("Eve", "Ada") succeeds
+}
+
+test "withdrawing a decline doesn't bring back the match that it ended" {
+  var pool = dev_with_ada()
+  pool.decline("Dev", "Ada")
+  pool.withdraw_decline("Dev", "Ada")
+  expect pool.partners_of("Ada").is_empty() and pool.partners_of("Dev").is_empty()
+  expect pairs(pool.proposals()) == "Ada Dev"
 }
 
 test "declines are read back in the order that they were first made" {

@@ -31,6 +31,19 @@ test "someone from the first of four ranked cities beats someone who didn't say"
   expect pool.shortlists(Options { length: 1 })[0].suggestions.map(it => it.id) == ["Bo"]
 }
 
+test "the best option may be one that no wish names" {
+  var pool = ann_and_cy(:pick_one(["a", "b", "c"]), [
+    (:none_of(["a"]), 3),
+    (:any_of(["a"]), 1),
+    (:none_of(["b"]), 1),
+  ])
+
+  expect pool.one_way("Ann", "Cy").score == 4000
+  expect pool.fit("Ann", "Cy") == Fit { standing: :eligible, low: 0, score: 5714, high: 10_000 }
+  pool.answer("Cy", "q", :choice("c"))
+  expect pool.fit("Ann", "Cy").score == 8888
+}
+
 test "a missing number earns half of what the best number would" {
   years = Kind.number(0, 60)
   expect scores(ann_and_cy(years, [(:between(10, 60), 3), (:between(5, 9), 1)])) == (3750, 5454)

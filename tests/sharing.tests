@@ -1,7 +1,7 @@
 // How students share out mentors, as a user sees it.
 import mutualfit { Options, Participant }
 import ./support/mentors { mentor, pool_of, requiring, student }
-import ./support/printing { names_on }
+import ./support/printing { names, names_on, pairs }
 
 // Each student's mentor, or "" if they have none.
 fn mentors_given(people: [Participant]) -> List<Text> {
@@ -13,6 +13,14 @@ test "someone whose pick was taken waits until their next is the best one left" 
   students = [student("Dev", 0), student("Eve", 0), student("Fay", 78)]
   mentors = [mentor("Ada", 0, limit: 1), mentor("Ben", 98, limit: 1)]
   expect mentors_given(mentors[..] + students) == ["Ada", "", "Ben"]
+}
+
+test "a tie for a pick goes to whoever was added first, even if they're less sure" {
+  pool = pool_of([mentor("Cy", none), mentor("Ben", 50), student("Dev", 0)])
+  expect pool.fit("Cy", "Dev").score == 6666 and pool.fit("Ben", "Dev").score == 6666
+  expect names(pool.shortlists_for(:second)) == "Dev: Ben Cy"
+  expect names(pool.shortlists_for(:second, Options { length: 1 })) == "Dev: Cy"
+  expect pairs(pool.proposals()) == "Ben Dev"
 }
 
 // How many of 1,000 students, all near 0, get Ada and how many get Ben.
@@ -53,4 +61,19 @@ test "whoever loses least is moved to fill an empty list" {
 
 test "of two who would lose the same, the one who was added last is moved" {
   expect after_making_room(0, 0) == ["Ada", "Ben", "Ada"]
+}
+
+test "a perfect fit is given up to fill an empty list, but is still proposed" {
+  pool = pool_of([
+    mentor("Ada", 99, limit: 1),
+    mentor("Ben", 198, limit: 1),
+    student("Dev", 99),
+    student("Eve", 0),
+  ])
+
+  lists = pool.shortlists_for(:second)
+  expect names(lists) == "Dev: Ben, Eve: Ada"
+  expect lists.all(list => list.suggestions[0].fit.score == 198)
+  expect pairs(pool.proposals()) == "Ada Dev" and pool.proposals()[0].fit.score == 10_000
+  expect names(pool.shortlists_for(:second, Options { min_score: 199 })) == "Dev: Ada, Eve: "
 }
