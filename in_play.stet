@@ -17,20 +17,16 @@ type Lineup {
   positions: Map<Text, Size>,  // Only of those who are in a match or a decline.
 }
 
-fn Pool.lineup_against(self, side: Side) -> Lineup {
-  claim result.describes(@members.values().filter(member => member.side != side), @ledger)
+fn Lineup.new(members: [read Member], ledger: Ledger) -> Lineup {
+  proved require has_distinct_ids(members)
+  claim result.describes(members, ledger)
 
   var has_place = List<Bool>(), positions = Map<Text, Size>()
-  for at in 0..@members.size {
-    invariant Lineup { has_place, positions }.describes(
-      @members.values()[..at].filter(member => member.side != side),
-      @ledger,
-    )
+  for at, member in members {
+    invariant Lineup { has_place, positions }.describes(members[..at], ledger)
 
-    member = @members.value_at(at)
-    if member.side == side { continue }
-    if @ledger.mentions(member.id) { positions[member.id] = has_place.size }
-    has_place.push(not member.is_full(@ledger))
+    if ledger.mentions(member.id) { positions[member.id] = at }
+    has_place.push(not member.is_full(ledger))
   }
 
   Lineup { has_place, positions }

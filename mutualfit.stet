@@ -4,6 +4,7 @@
 
 pub module
 
+part sides
 part shortlists
 part prompts
 part matches
@@ -81,14 +82,8 @@ type Member {
 
 // The questions, the participants of both sides, and what came of their lists. A call that fails
 // changes nothing.
-pub type Pool {
-  form: Questionnaire,
-  members: Map<Text, Member>,
-  // For each side, its people's positions in `members`, so that a call can skip the other side.
-  by_side: [List<Size>; 2],
-  ledger: Ledger,
-}
-  claim are_by_side(@by_side, @members.values())
+pub type Pool { form: Questionnaire, members: Map<Text, Member>, sides: Sides, ledger: Ledger }
+  claim @sides.describes(@members.values())
   claim every id, member in @members { member.id == id }
   claim every _, member in @members { is_stored(@form, member.given, member.profile) }
   claim every _, member in @members { are_attainable(member.profile.preferences, @form.questions) }
@@ -106,7 +101,7 @@ pub fn Pool.new(questions: [Question]) -> Pool fails Invalid {
     result.form.questions == questions and result.members.is_empty() and result.ledger.is_empty()
   }
 
-  Pool { form: Questionnaire(questions), members: Map(), by_side: [[], []], ledger: Ledger() }
+  Pool { form: Questionnaire(questions), members: Map(), sides: Sides {}, ledger: Ledger() }
 }
 
 pub fn Pool.add(edit self, participant: Participant) fails IdProblem | Invalid {
@@ -134,7 +129,7 @@ pub fn Pool.add(edit self, participant: Participant) fails IdProblem | Invalid {
   }
 
   profile = read_profile(@form, participant)
-  @by_side[Int(side)].push(@members.size)
+  @sides.add(side, @members.size)
   @members[id] = Member {
     id,
     side,
@@ -161,22 +156,8 @@ pub fn Pool.remove(edit self, id: Str) fails IdProblem {
   @members.retain((other, _) => other != id)
   prove identical(@members.values(), (old @members).values().filter(member => member.id != id))
   prove identical(@members.values(), (old @members).values().without(gone))
-  @by_side = [without_position(@by_side[0], gone), without_position(@by_side[1], gone)]
+  @sides.remove(gone)
   @ledger.end_matches_of(id)
-}
-
-// Those who came after the one who has gone each move up by one.
-fn without_position(positions: [Size], gone: Size) -> List<Size> {
-  proved require are_rising(positions)
-  claim are_rising(result)
-  claim every at in positions { at == gone or result.has(at - Int(at > gone)) }
-  claim every at in result {
-    any was in positions { was == at + Int(at >= gone) }
-  }
-
-  var kept = positions.filter(at => at != gone)
-  for edit at in kept { at -= Int(at > gone) }
-  kept
 }
 
 // Records an answer, in place of any earlier one to that question.
@@ -276,22 +257,6 @@ fn read_profile(form: Questionnaire, participant: Participant) -> Profile {
 }
 
 // The claims are written in terms of these definitions.
-
-// Whether each member's position is listed under just their own side, in order.
-spec fn are_by_side(by_side: [List<Size>; 2], members: [Member]) -> Bool {
-  opaque
-  (every at, member in members { by_side[Int(member.side)].has(at) })
-    and every side, positions in by_side {
-      are_rising(positions)
-        and every at in positions { at < members.size and Int(members[at].side) == side }
-    }
-}
-
-spec fn are_rising(positions: [Size]) -> Bool {
-  every later in 0..positions.size {
-    every earlier in 0..later { positions[earlier] < positions[later] }
-  }
-}
 
 pub spec fn Pool.is_pair(self, a: Str, b: Str) -> Bool {
   @members.has(a) and @members.has(b) and @members[a].side != @members[b].side

@@ -21,8 +21,7 @@ pub fn Pool.next_question_for(self, id: Str) -> Prompt? fails IdProblem {
 
   asked = @member(id)
   var judges = List<Judge>()
-  for at in @by_side[1 - Int(asked.side)] {
-    other = @members.value_at(at)
+  for other in @people_on(asked.side.other()) {
     if are_in_play(asked, other, @ledger) { judges.push(Judge(other.profile)) }
   }
 
@@ -46,24 +45,15 @@ pub fn Pool.next_question_between(self, a: Str, b: Str) -> Prompt? fails IdProbl
 fn Pool.best_prompt_on(self, side: Side) -> Prompt? {
   claim if result is some(prompt) { @is_worth_asking(prompt) }
 
-  judges = @judges_of(side)
-  lineup = @lineup_against(side)
+  others = @people_on(side.other())
+  judges = others.map(other => Judge(other.profile))
+  lineup = Lineup(others, @ledger)
   var best: Prompt? = none
-  for _, member in @members {
-    if member.side != side { continue }
+  for member in @people_on(side) {
     best = better(best, @prompt(member, judges, lineup.in_play_with(member, @ledger)))
   }
 
   best
-}
-
-fn Pool.judges_of(self, side: Side) -> List<Judge> {
-  var judges = List<Judge>()
-  for _, member in @members {
-    if member.side != side { judges.push(Judge(member.profile)) }
-  }
-
-  judges
 }
 
 fn Pool.prompt(self, asked: Member, judges: [Judge], in_play: [Bool]) -> Prompt? {

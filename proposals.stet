@@ -18,10 +18,9 @@ pub fn Pool.proposals(self, min_score: Score = 1) -> List<Proposal> {
   claim every id, member in @members { count_with(result, id) <= openings_of(member, @ledger) }
   claim @leaves_out_only_spent(result, min_score)
 
-  firsts = @members.values().filter(member => member.side == :first)
-  seconds = @members.values().filter(member => member.side != :first)
+  (firsts, seconds) = (@people_on(:first), @people_on(:second))
   prove @splits_into(:first, firsts, seconds) and @splits_into(:second, seconds, firsts)
-  grid = grid_of(firsts, seconds, @lineup_against(:first), @ledger, min_score)
+  grid = grid_of(firsts, seconds, @ledger, min_score)
   spec start = grid
   pairs = pair_up(grid)
   proposals = pairs.map(pair => proposal(firsts[pair.first], seconds[pair.second]))
@@ -33,15 +32,15 @@ pub fn Pool.proposals(self, min_score: Score = 1) -> List<Proposal> {
 }
 
 fn grid_of(
-  firsts: [Member],
-  seconds: [Member],
-  lineup: Lineup,
+  firsts: [read Member],
+  seconds: [read Member],
   ledger: Ledger,
   min_score: Score,
 ) -> Grid {
-  proved require lineup.describes(seconds, ledger)
+  proved require has_distinct_ids(seconds)
   claim is_grid_of(result, firsts, seconds, ledger, min_score)
 
+  lineup = Lineup(seconds, ledger)
   Grid {
     ranks: firsts.map(first => rank_row(first, seconds, lineup, ledger, min_score)),
     first_openings: firsts.map(member => member.openings(ledger)),
@@ -53,7 +52,7 @@ fn Member.openings(self, ledger: Ledger) -> Size { min(@free_places(ledger), @li
 
 fn rank_row(
   first: Member,
-  seconds: [Member],
+  seconds: [read Member],
   lineup: Lineup,
   ledger: Ledger,
   min_score: Score,
