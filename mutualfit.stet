@@ -25,7 +25,7 @@ import ./pairing { Grid, Pair, pair_up }
 import ./profiles { Profile, meets_requirements }
 import ./questionnaire { Questionnaire }
 import ./scoring { is_within, mutual_fit, one_way_fit }
-import ./uncertainty { Judge, best_question }
+import ./uncertainty { Judge, Survey }
 
 // A score is in hundredths of a percent, from 0 to `perfect`.
 pub const perfect = criteria.perfect

@@ -20,12 +20,12 @@ pub fn Pool.next_question_for(self, id: Str) -> Prompt? fails IdProblem {
   claim if succeeds and result is some(prompt) { prompt.id == id and @is_worth_asking(prompt) }
 
   asked = @member(id)
-  var judges = List<Judge>()
+  var survey = @survey_of(asked)
   for other in @people_on(asked.side.other()) {
-    if are_in_play(asked, other, @ledger) { judges.push(Judge(other.profile)) }
+    if are_in_play(asked, other, @ledger) { survey.add(Judge(other.profile)) }
   }
 
-  @prompt(asked, judges, List.filled(judges.size, true))
+  @prompt(asked, survey)
 }
 
 // The best question to ask either of two people, about just their own fit.
@@ -37,8 +37,8 @@ pub fn Pool.next_question_between(self, a: Str, b: Str) -> Prompt? fails IdProbl
 
   @check_pair(a, b)
   if not are_in_play(@members[a], @members[b], @ledger) { return none }
-  for_a = @prompt(@members[a], [Judge(@members[b].profile)], [true])
-  for_b = @prompt(@members[b], [Judge(@members[a].profile)], [true])
+  for_a = @prompt_about(@members[a], @members[b])
+  for_b = @prompt_about(@members[b], @members[a])
   if @members[a].side is :first { better(for_a, for_b) } else { better(for_b, for_a) }
 }
 
@@ -50,17 +50,35 @@ fn Pool.best_prompt_on(self, side: Side) -> Prompt? {
   lineup = Lineup(others, @ledger)
   var best: Prompt? = none
   for member in @people_on(side) {
-    best = better(best, @prompt(member, judges, lineup.in_play_with(member, @ledger)))
+    var survey = @survey_of(member)
+    for at, in_play in lineup.in_play_with(member, @ledger) {
+      if in_play { survey.add(judges[at]) }
+    }
+
+    best = better(best, @prompt(member, survey))
   }
 
   best
 }
 
-fn Pool.prompt(self, asked: Member, judges: [Judge], in_play: [Bool]) -> Prompt? {
+// The best question to ask someone about just their fit with the other.
+fn Pool.prompt_about(self, asked: Member, other: Member) -> Prompt? {
   proved require @members.has(asked.id), identical(@members[asked.id], asked)
   claim if result is some(prompt) { prompt.id == asked.id and @is_worth_asking(prompt) }
 
-  finding = try best_question(asked.profile, judges, in_play, @form.questions.size)
+  var survey = @survey_of(asked)
+  survey.add(Judge(other.profile))
+  @prompt(asked, survey)
+}
+
+fn Pool.survey_of(self, asked: Member) -> Survey { Survey(asked.profile, @form.questions.size) }
+
+fn Pool.prompt(self, asked: Member, survey: Survey) -> Prompt? {
+  proved require @members.has(asked.id), identical(@members[asked.id], asked)
+  proved require identical(survey.asked, asked.profile)
+  claim if result is some(prompt) { prompt.id == asked.id and @is_worth_asking(prompt) }
+
+  finding = try survey.best_question()
   Prompt {
     id: asked.id,
     question: @form.questions[finding.question].name,

@@ -27,49 +27,54 @@ pub fn Judge.new(profile: Profile) -> Judge {
 // `settles` is the width that the answer would take off the ranges, added up over the judges.
 pub data Finding { question: Size, settles: Int }
 
-// Only the judges who are marked in `counted` count. Returns none if no answer would narrow
-// any of their ranges. A tie goes to the first question.
-pub fn best_question(
-  asked: Profile,
-  judges: [Judge],
-  counted: [Bool],
-  question_count: Size,
-) -> Finding? {
-  claim if result is some(finding) {
-    asked.answer_to(finding.question) is none and finding.settles > 0
-  }
+// Adds up what each of one person's missing answers would settle, one judge at a time.
+pub type Survey {
+  pub readonly asked: read Profile,
+  // For each question, how much the ranges narrow in both cases together.
+  sums: List<Int>,
+}
 
-  var sums = List.filled(question_count, 0)
-  for at, judge in judges {
-    if counted[at] { add_narrowing(edit sums, asked, judge) }
+pub fn Survey.new(asked: Profile, question_count: Size) -> Survey {
+  claim identical(result.asked, asked)
+
+  Survey { asked, sums: List.filled(question_count, 0) }
+}
+
+// Counts the asked person's pair with this judge.
+pub fn Survey.add(edit self, judge: Judge) {
+  claim identical(@asked, old @asked)
+
+  tally = judge.profile.tally(@asked)
+  if tally.is_broken or (tally.open == 0 and tally.unchecked == 0) { return }
+
+  // The asked person's own view of the judge doesn't depend on what they answer.
+  own_view = rate(@asked.tally(judge.profile))
+  width = pair_width(own_view, tally)
+  if width == 0 { return }
+
+  for stake in judge.stakes {
+    if @asked.answer_to(stake.question) is not none { continue }
+    if_met = pair_width(own_view, suppose(tally, stake, is_met: true))
+    if_missed = pair_width(own_view, suppose(tally, stake, is_met: false))
+    @sums[stake.question] += (width - if_met) + (width - if_missed)
+  }
+}
+
+// Returns none if no answer would narrow any of the judges' ranges. A tie goes to the first
+// question.
+pub fn Survey.best_question(self) -> Finding? {
+  claim if result is some(finding) {
+    @asked.answer_to(finding.question) is none and finding.settles > 0
   }
 
   var best: Finding? = none
-  for question, sum in sums {
-    if asked.answer_to(question) is not none { continue }
+  for question, sum in @sums {
+    if @asked.answer_to(question) is not none { continue }
     settles = sum.ceil_div(2)
     if settles > (best?.settles else 0) { best = Finding { question, settles } }
   }
 
   best
-}
-
-// Adds, for each unanswered question, how much this pair's range narrows in both cases together.
-fn add_narrowing(edit sums: [Int], asked: Profile, judge: Judge) {
-  tally = judge.profile.tally(asked)
-  if tally.is_broken or (tally.open == 0 and tally.unchecked == 0) { return }
-
-  // The asked person's own view of the judge doesn't depend on what they answer.
-  own_view = rate(asked.tally(judge.profile))
-  width = pair_width(own_view, tally)
-  if width == 0 { return }
-
-  for stake in judge.stakes {
-    if asked.answer_to(stake.question) is not none { continue }
-    if_met = pair_width(own_view, suppose(tally, stake, is_met: true))
-    if_missed = pair_width(own_view, suppose(tally, stake, is_met: false))
-    sums[stake.question] += (width - if_met) + (width - if_missed)
-  }
 }
 
 fn pair_width(own_view: Fit, tally: Tally) -> Int { combine(own_view, rate(tally)).width() }

@@ -10,8 +10,9 @@ fn wanting(weights: List<Int>) -> Profile {
 }
 
 fn ask(asked: Profile, judges: [Profile]) -> Finding? {
-  everyone = List.filled(judges.size, true)
-  best_question(asked, judges.map(profile => Judge(profile)), everyone, 3)
+  var survey = Survey(asked, 3)
+  for profile in judges { survey.add(Judge(profile)) }
+  survey.best_question()
 }
 
 // The range is 0 to 10,000. It would become 8571 to 10,000, or 0 to 4000.
