@@ -17,16 +17,16 @@ type Lineup {
   positions: Map<Text, Size>,  // Only of those who are in a match or a decline.
 }
 
-fn Lineup.new(members: [read Member], ledger: Ledger) -> Lineup {
-  proved require has_distinct_ids(members)
-  claim result.describes(members, ledger)
+fn Pool.lineup_of(self, side: Side) -> Lineup {
+  claim result.describes(@members.values().filter(member => member.side == side), @ledger)
 
+  people = @people_on(side)
   var has_place = List<Bool>(), positions = Map<Text, Size>()
-  for at, member in members {
-    invariant Lineup { has_place, positions }.describes(members[..at], ledger)
+  for at, member in people {
+    invariant Lineup { has_place, positions }.describes(people[..at], @ledger)
 
-    if ledger.mentions(member.id) { positions[member.id] = at }
-    has_place.push(not member.is_full(ledger))
+    if @ledger.mentions(member.id) { positions[member.id] = at }
+    has_place.push(not member.is_full(@ledger))
   }
 
   Lineup { has_place, positions }

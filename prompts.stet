@@ -45,9 +45,8 @@ pub fn Pool.next_question_between(self, a: Str, b: Str) -> Prompt? fails IdProbl
 fn Pool.best_prompt_on(self, side: Side) -> Prompt? {
   claim if result is some(prompt) { @is_worth_asking(prompt) }
 
-  others = @people_on(side.other())
-  judges = others.map(other => Judge(other.profile))
-  lineup = Lineup(others, @ledger)
+  judges = @people_on(side.other()).map(other => Judge(other.profile))
+  lineup = @lineup_of(side.other())
   var best: Prompt? = none
   for member in @people_on(side) {
     var survey = @survey_of(member)

@@ -18,9 +18,9 @@ pub fn Pool.proposals(self, min_score: Score = 1) -> List<Proposal> {
   claim every id, member in @members { count_with(result, id) <= openings_of(member, @ledger) }
   claim @leaves_out_only_spent(result, min_score)
 
-  (firsts, seconds) = (@people_on(:first), @people_on(:second))
+  (firsts, seconds) = (@people_on(:first), @copies_of(:second))
   prove @splits_into(:first, firsts, seconds) and @splits_into(:second, seconds, firsts)
-  grid = grid_of(firsts, seconds, @ledger, min_score)
+  grid = grid_of(firsts, seconds, @lineup_of(:second), @ledger, min_score)
   spec start = grid
   pairs = pair_up(grid)
   proposals = pairs.map(pair => proposal(firsts[pair.first], seconds[pair.second]))
@@ -33,14 +33,14 @@ pub fn Pool.proposals(self, min_score: Score = 1) -> List<Proposal> {
 
 fn grid_of(
   firsts: [read Member],
-  seconds: [read Member],
+  seconds: [Member],
+  lineup: Lineup,
   ledger: Ledger,
   min_score: Score,
 ) -> Grid {
-  proved require has_distinct_ids(seconds)
+  proved require lineup.describes(seconds, ledger)
   claim is_grid_of(result, firsts, seconds, ledger, min_score)
 
-  lineup = Lineup(seconds, ledger)
   Grid {
     ranks: firsts.map(first => rank_row(first, seconds, lineup, ledger, min_score)),
     first_openings: firsts.map(member => member.openings(ledger)),
@@ -52,7 +52,7 @@ fn Member.openings(self, ledger: Ledger) -> Size { min(@free_places(ledger), @li
 
 fn rank_row(
   first: Member,
-  seconds: [read Member],
+  seconds: [Member],
   lineup: Lineup,
   ledger: Ledger,
   min_score: Score,

@@ -55,9 +55,9 @@ pub fn Pool.shortlists_for(self, side: Side, options: Options = Options {}) -> L
     }
   }
 
-  (viewers, candidates) = (@people_on(side), @people_on(side.other()))
+  (viewers, candidates) = (@people_on(side), @copies_of(side.other()))
   prove @splits_into(side, viewers, candidates)
-  lists = build_lists(viewers, candidates, @ledger, options)
+  lists = build_lists(viewers, candidates, @lineup_of(side.other()), @ledger, options)
   proof sound_by_id(self, side, viewers, candidates, lists)
   proof limited_by_id(self, side, viewers, candidates, lists)
   proof filled_by_id(self, side, viewers, candidates, lists, options)
@@ -75,11 +75,12 @@ pub fn Pool.shortlists_for(self, side: Side, options: Options = Options {}) -> L
 
 fn build_lists(
   viewers: [read Member],
-  candidates: [read Member],
+  candidates: [Member],
+  lineup: Lineup,
   ledger: Ledger,
   options: Options,
 ) -> List<Shortlist> {
-  proved require has_distinct_ids(candidates)
+  proved require has_distinct_ids(candidates), lineup.describes(candidates, ledger)
   claim are_sound(result, viewers, candidates, ledger)
   claim every list in result { list.keeps_to(options) }
   claim are_filled(result, viewers, candidates, ledger, options)
@@ -92,7 +93,6 @@ fn build_lists(
     result.count(list => list.has(candidate.id)) <= candidate.limit
   }
 
-  lineup = Lineup(candidates, ledger)
   scores = viewers.map(viewer => board_row(viewer, candidates, lineup, ledger, options.min_score))
   prove every at, row in scores {
     is_row_of(row, viewers[at], candidates, ledger, options.min_score)
@@ -122,7 +122,7 @@ fn build_lists(
 
 fn board_row(
   viewer: Member,
-  candidates: [read Member],
+  candidates: [Member],
   lineup: Lineup,
   ledger: Ledger,
   min_score: Score,
@@ -142,7 +142,7 @@ fn board_score(viewer: Member, candidate: Member, min_score: Score) -> u16 {
   if fit.standing is :eligible and fit.score >= min_score { u16(fit.score + 1) } else { 0 }
 }
 
-fn shortlist(viewer: Member, candidates: [read Member], chosen: [Size]) -> Shortlist {
+fn shortlist(viewer: Member, candidates: [Member], chosen: [Size]) -> Shortlist {
   proved require has_distinct_ids(candidates), has_no_repeats(chosen)
   claim result.id == viewer.id and result.suggestions.size == chosen.size
   claim every at in chosen { result.has(candidates[at].id) }
