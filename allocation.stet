@@ -1,6 +1,7 @@
 // Decides who goes on whose list. The lists grow in rounds of one name each, so that nobody uses up
 // the best candidates before the others have had a turn.
-import ./board { Board, by_score, has_no_repeats, is_allowed, served, serves_most }
+import ./board { Board, has_no_repeats, is_allowed, served, serves_most }
+import ./contest { Contest, add_the_rest }
 import ./criteria { Score }
 import ./picker { Picker }
 import ./rescue { fill_empty_lists }
@@ -50,45 +51,62 @@ pub fn allocate(
   // As many viewers as the limits allow get a name.
   claim if length > 0 { serves_most(result, old scores, limits) }
 
-  is_long_enough = scores.all(row => row.count(score => score > 0) <= length)
-  var scarce = scarce_candidates(scores, limits)
   var board = Board(scores, limits, spread)
+  if length > 0 and give_first_names(edit board) { lengthen_lists(edit board, length) }
+  board.lists
+}
+
+// Plays the first round, and returns whether anyone got a name.
+fn give_first_names(edit board: Board) -> Bool {
+  proved require every list in board.lists { list.is_empty() }
+  claim never panics
+  claim terminates
+  claim board.scores == old board.scores and board.limits == old board.limits
+  claim board.spread == old board.spread and board.has_close_names()
+  claim board.has_first_names() and serves_most(board.lists, board.scores, board.limits)
+  claim result or every viewer in 0..board.lists.size { board.is_stuck(viewer) }
+
   var picker = Picker(board)
-  for round in 0..length {
-    invariant board.scores == old scores and board.limits == limits
-    invariant board.spread == spread and board.has_close_names() and picker.describes(board)
+  if not play_round(edit board, edit picker) {
+    proof nobody_can_be_served(board)
+    return false
+  }
+
+  // Taking a name away from someone is worth it to fill an empty list, but not to lengthen one.
+  fill_empty_lists(edit board)
+  true
+}
+
+// Plays the other rounds, which only add names.
+fn lengthen_lists(edit board: Board, length: Size) {
+  proved require length > 0, board.has_first_names(), board.has_close_names()
+  claim never panics
+  claim terminates
+  claim board.scores == old board.scores and board.limits == old board.limits
+  claim board.spread == old board.spread and board.has_close_names()
+  claim served(board.lists) >= served(old board.lists)
+  claim every viewer, list in board.lists {
+    list.size == length or (list.size < length and board.is_stuck(viewer))
+  }
+
+  var picker = Picker(board), contest = Contest(board, length)
+  for round in 1..length {
+    invariant board.scores == old board.scores and board.limits == old board.limits
+    invariant board.spread == old board.spread and board.has_close_names()
+    invariant picker.describes(board) and contest.describes(board, length)
+    invariant served(board.lists) >= served(old board.lists)
     invariant every viewer, list in board.lists {
       list.size == round or (list.size < round and board.is_stuck(viewer))
     }
 
-    invariant every candidate in scarce { candidate < limits.size }
-    invariant round == 0 or serves_most(board.lists, board.scores, board.limits)
+    if contest.is_over(board) {
+      add_the_rest(edit board)
+      return
+    }
 
     if round >= short_length { picker.sort_if_slow(board) }
-    if not play_round(edit board, edit picker) {
-      if round == 0 {
-        proof nobody_can_be_served(board)
-      }
-
-      break
-    }
-
-    // Taking a name away from someone is worth it to fill an empty list, but not to lengthen one.
-    if round == 0 {
-      fill_empty_lists(edit board)
-      picker = Picker(board)
-    }
-
-    // With nothing left to compete for, more rounds would only add everyone, and far more slowly.
-    drop_full(edit scarce, board)
-    if is_long_enough and scarce.is_empty() {
-      add_the_rest(edit board)
-      proof lists_fit_rows(board)
-      break
-    }
+    if not play_round(edit board, edit picker) { return }
   }
-
-  board.lists
 }
 
 // Gives each viewer one more name, if there's one left for them. Returns whether any list grew.
@@ -142,58 +160,6 @@ fn take_turn(edit board: Board, edit picker: Picker, viewer: Size) {
 
   pick = picker.best_pick(board, viewer) else panic("the viewer has an open name")
   board.add(viewer, pick.candidate)
-}
-
-// The candidates who have fewer places than there are viewers who could have them.
-fn scarce_candidates(scores: [List<u16>], limits: [Size]) -> List<Size> {
-  proved require every row in scores { row.size == limits.size }
-  claim every candidate in result { candidate < limits.size }
-
-  var scarce = List<Size>()
-  for candidate, limit in limits {
-    if scores.count(row => row[candidate] > 0) > limit { scarce.push(candidate) }
-  }
-
-  scarce
-}
-
-// Drops candidates from the end until one has room. Nobody who is full gets room again, so they
-// needn't be looked at in every round.
-fn drop_full(edit candidates: List<Size>, board: Board) {
-  proved require every candidate in candidates { candidate < board.limits.size }
-  claim every candidate in candidates { candidate < board.limits.size }
-
-  while candidates.last() is some(last) and not board.has_room(last) { _ = candidates.pop() }
-}
-
-// Fills each list in one go, without taking turns or weighing the candidates.
-fn add_the_rest(edit board: Board) {
-  claim board.scores == old board.scores and board.limits == old board.limits
-  claim served(board.lists) >= served(old board.lists)
-  claim every viewer in 0..board.lists.size { board.is_stuck(viewer) }
-
-  for viewer in 0..board.lists.size {
-    for candidate in 0..board.limits.size {
-      if board.offer(viewer, candidate, by_score) is not none { board.add(viewer, candidate) }
-    }
-  }
-}
-
-// No list is longer than the number of candidates that its viewer could have.
-proof fn lists_fit_rows(board: Board) {
-  claim every viewer, list in board.lists {
-    list.size <= board.scores[viewer].count(score => score > 0)
-  } by {
-    list_fits_row(list, board.scores[viewer], board.limits.size)
-  }
-}
-
-proof fn list_fits_row(list: [Size], row: [u16], end: Int) {
-  require 0 <= end <= row.size, has_no_repeats(list)
-  require every candidate in list { candidate < row.size and row[candidate] > 0 }
-  claim list.count(candidate => candidate < end) <= row[..end].count(score => score > 0)
-
-  if end > 0 { list_fits_row(list, row, end - 1) }
 }
 
 proof fn nobody_can_be_served(board: Board) {
