@@ -7,9 +7,6 @@ import ./picker { Picker }
 import ./rescue { fill_empty_lists }
 import ./turns { Turns }
 
-// Lists up to this long are never worth the memory of sorted rows.
-const short_length = 16
-
 // Returns the candidates for each viewer, who has a row of scores. A score of 0 bars the pair.
 pub fn allocate(
   take scores: List<List<u16>>,
@@ -104,7 +101,7 @@ fn lengthen_lists(edit board: Board, length: Size) {
       return
     }
 
-    if round >= short_length { picker.sort_if_slow(board) }
+    picker.sort_if_worthwhile(board, round)
     if not play_round(edit board, edit picker) { return }
   }
 }

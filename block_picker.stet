@@ -7,17 +7,14 @@ import ./board { Board, Floor, Pick, Terms, by_score }
 
 const block_size = 128
 
-// Sorting a row takes about as long as reading it this many times.
-const reads_per_sort = 8
-
 // It only stays true of a board while names are added. Make a new one after any is withdrawn.
 pub type BlockPicker {
   // For each viewer, the best score of each block that had one, as of when that block was last
   // read.
   tops: List<Heap<Pick>>,
   windows: List<Window>,
-  // How many more blocks it can read before it has cost as much as sorting the rows would.
-  patience: i128,
+  // How many blocks it has read. It's only compared with a cut-off, so it may stop at its largest.
+  reads: u64,
 }
 
 // The part of a viewer's row that's at or above a floor, which falls as their best names close.
@@ -39,14 +36,15 @@ pub fn BlockPicker.new(board: Board) -> BlockPicker {
     below: List.filled(board.limits.size.ceil_div(block_size), u16.max_value()),
   }
 
-  BlockPicker {
-    tops: List.filled_by(board.lists.size, viewer => leaders_of(board, viewer, by_score)),
-    windows: List.filled(board.lists.size, closed),
-    patience: i128(board.lists.size) * closed.below.size * reads_per_sort,
-  }
+  var reads: u64 = 0
+  tops = List.filled_by(board.lists.size, viewer => leaders_of(board, viewer, by_score, edit reads))
+  BlockPicker { tops, windows: List.filled(board.lists.size, closed), reads }
 }
 
-pub fn BlockPicker.is_slower_than_sorting(self) -> Bool { @patience <= 0 }
+// Whether it has read as many blocks as it would take to read every row this many times.
+pub fn BlockPicker.has_read_rows(self, board: Board, times: u8) -> Bool {
+  @reads >= i128(board.lists.size) * board.limits.size.ceil_div(block_size) * times
+}
 
 // The viewer's open name that scores highest.
 pub fn BlockPicker.top_pick(edit self, board: Board, viewer: Size) -> Pick? {
@@ -54,7 +52,7 @@ pub fn BlockPicker.top_pick(edit self, board: Board, viewer: Size) -> Pick? {
   claim @describes(board)
   claim board.is_top_pick(viewer, result)
 
-  best_leader(edit @tops[viewer], board, viewer, by_score, edit @patience)
+  best_leader(edit @tops[viewer], board, viewer, by_score, edit @reads)
 }
 
 // Returns what `Board.best_pick` would.
@@ -67,17 +65,17 @@ pub fn BlockPicker.best_pick(edit self, board: Board, viewer: Size) -> Pick? {
   top = try @top_pick(board, viewer)
   if board.spread == 0 or board.audiences[top.candidate].is_empty() { return top }
   edit window = @windows[viewer]
-  pick = best_leader(edit window.leaders, board, viewer, window.terms(board), edit @patience)
+  pick = best_leader(edit window.leaders, board, viewer, window.terms(board), edit @reads)
   if pick is some(it) and it.worth >= window.floor { return pick }
 
-  window.lower_floor(board, viewer, board.terms_under(top.worth).floor, edit @patience)
-  best_leader(edit window.leaders, board, viewer, window.terms(board), edit @patience)
+  window.lower_floor(board, viewer, board.terms_under(top.worth).floor, edit @reads)
+  best_leader(edit window.leaders, board, viewer, window.terms(board), edit @reads)
 }
 
 fn Window.terms(self, board: Board) -> Terms { Terms { spread: board.spread, floor: @floor } }
 
 // Reads each block again that has a score between the old floor and the new one.
-fn Window.lower_floor(edit self, board: Board, viewer: Size, floor: Floor, edit patience: i128) {
+fn Window.lower_floor(edit self, board: Board, viewer: Size, floor: Floor, edit reads: u64) {
   proved require @describes(board, viewer), floor <= @floor
   proved require every candidate, score in board.scores[viewer] {
     if board.can_add(viewer, candidate) { score - floor <= 10 * board.spread }
@@ -99,8 +97,7 @@ fn Window.lower_floor(edit self, board: Board, viewer: Size, floor: Floor, edit 
     }
 
     if @below[block] < floor { continue }
-    read_block(edit @leaders, board, viewer, @terms(board), block)
-    if patience > 0 { patience -= 1 }
+    read_block(edit @leaders, board, viewer, @terms(board), block, edit reads)
     @below[block] =
       highest_under(floor, board.scores[viewer][block * block_size..].first_items(block_size))
   }
@@ -122,7 +119,7 @@ fn best_leader(
   board: Board,
   viewer: Size,
   terms: Terms,
-  edit patience: i128,
+  edit reads: u64,
 ) -> Pick? {
   proved require viewer < board.lists.size
   proved require are_leaders(leaders.items(), board, viewer, terms, board.limits.size)
@@ -148,12 +145,11 @@ fn best_leader(
         or is_covered(leaders.items(), board, viewer, terms, candidate)
     }
 
-    read_block(edit leaders, board, viewer, terms, leader.candidate / block_size)
-    if patience > 0 { patience -= 1 }
+    read_block(edit leaders, board, viewer, terms, leader.candidate / block_size, edit reads)
   }
 }
 
-fn leaders_of(board: Board, viewer: Size, terms: Terms) -> Heap<Pick> {
+fn leaders_of(board: Board, viewer: Size, terms: Terms, edit reads: u64) -> Heap<Pick> {
   proved require viewer < board.lists.size
   claim are_leaders(result.items(), board, viewer, terms, board.limits.size)
 
@@ -161,14 +157,21 @@ fn leaders_of(board: Board, viewer: Size, terms: Terms) -> Heap<Pick> {
   for block in 0..board.limits.size.ceil_div(block_size) {
     invariant are_leaders(leaders.items(), board, viewer, terms, block * block_size)
 
-    read_block(edit leaders, board, viewer, terms, block)
+    read_block(edit leaders, board, viewer, terms, block, edit reads)
   }
 
   leaders
 }
 
 // Adds the block's best pick to the leaders, if it has one.
-fn read_block(edit leaders: Heap<Pick>, board: Board, viewer: Size, terms: Terms, block: Size) {
+fn read_block(
+  edit leaders: Heap<Pick>,
+  board: Board,
+  viewer: Size,
+  terms: Terms,
+  block: Size,
+  edit reads: u64,
+) {
   proved require viewer < board.lists.size, block * block_size < board.limits.size
   proved require are_leaders(leaders.items(), board, viewer, terms, 0)
   claim are_leaders(leaders.items(), board, viewer, terms, 0)
@@ -181,6 +184,7 @@ fn read_block(edit leaders: Heap<Pick>, board: Board, viewer: Size, terms: Terms
     }
   }
 
+  reads = reads.saturating_add(1)
   from = block * block_size
   to = min(from + block_size, board.limits.size)
   pick = board.best_pick_among(viewer, terms, from, to) else return

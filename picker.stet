@@ -4,9 +4,15 @@ import ./block_picker { BlockPicker }
 import ./board { Board, Pick }
 import ./ranking { Ranking, most_people }
 
+// Lists up to this long are never worth the memory of sorted rows.
+const short_length = 16
+
 // With fewer candidates than this for each viewer, so many tiers go out of date between two turns
 // that rankings are no quicker.
 pub const candidates_per_viewer = 32
+
+// Sorting a row takes about as long as reading it this many times.
+const reads_per_sort = 8
 
 // It only stays true of a board while names are added. Make a new one after any is withdrawn.
 pub type Picker = by_blocks(BlockPicker) | by_rankings(List<Ranking>)
@@ -17,14 +23,23 @@ pub fn Picker.new(board: Board) -> Picker {
   :by_blocks(BlockPicker(board))
 }
 
-pub fn Picker.sort_if_slow(edit self, board: Board) {
+// Call it between rounds, with the length that the lists have reached.
+pub fn Picker.sort_if_worthwhile(edit self, board: Board, length: Size) {
   proved require @describes(board)
   claim @describes(board)
 
-  if not board.lists.size * candidates_per_viewer <= board.limits.size <= most_people { return }
-  if self is :by_blocks(blocks) and blocks.is_slower_than_sorting() {
+  if self is :by_blocks(blocks) and is_worth_sorting(board, blocks, length) {
     self = :by_rankings(List.filled_by(board.lists.size, viewer => Ranking(board, viewer)))
   }
+}
+
+// The whole rule for when the rows get sorted. It changes only the time and the memory.
+fn is_worth_sorting(board: Board, blocks: BlockPicker, length: Size) -> Bool {
+  (viewers, candidates) = (board.lists.size, board.limits.size)
+  length >= short_length
+    and candidates >= viewers * candidates_per_viewer
+    and candidates <= most_people  // A ranking can't number more than some 4 billion.
+    and blocks.has_read_rows(board, times: 1 + reads_per_sort)  // Any picker reads them once.
 }
 
 // Returns what `Board.top_pick` would.
