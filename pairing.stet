@@ -8,7 +8,15 @@ part pairing_laws
 // the whole first side likes best could put a block of every row out of date.
 const block_size = 16
 
-type Height = Int where it == block_size or it == block_size / 4
+// The rows of a low block. A quarter of the rows is read in a quarter of the time, but makes four
+// times as many leaders. That was enough to keep up with the lists when every pair is proposed.
+const low_height = block_size / 4
+
+// Blocks are low if more than one pair in this many may be taken. It's a rough cut-off. By then a
+// square block would be read 32 times, and the pairs would take more memory than the extra leaders.
+const pairs_per_taken = 8
+
+type Height = Int where it == block_size or it == low_height
 
 pub data Pair { first: Size, second: Size, rank: u32 }
 
@@ -89,7 +97,7 @@ fn Grid.block_height(self) -> Height {
   (firsts, seconds) = (@first_openings.size, @second_openings.size)
   most_taken =
     min(@first_openings.sum(it => min(it, seconds)), @second_openings.sum(it => min(it, firsts)))
-  if most_taken > firsts * seconds / 8 { block_size / 4 } else { block_size }
+  if most_taken > firsts * seconds / pairs_per_taken { low_height } else { block_size }
 }
 
 // Adds the block's best open pair to the leaders, if it has one.
