@@ -4,20 +4,21 @@ part best_answer_laws
 
 import ./criteria { Value }
 import ./profiles { Preference, earns_best }
-import ./questionnaire { Answer, Kind, OptionIndex, Question, Questionnaire }
+import ./questionnaire { Answer, IndexedQuestion, Kind, Question, Questionnaire }
 
 // Works out each preference's `best_credit`.
 pub fn set_best_credits(edit preferences: List<Preference>, form: Questionnaire) {
   proved require every wish in preferences {
-    wish.question < form.questions.size and names_options_of(wish, form.questions[wish.question])
+    wish.question < form.questions().size
+      and names_options_of(wish, form.questions()[wish.question])
   }
 
-  claim are_attainable(preferences, form.questions)
+  claim are_attainable(preferences, form.questions())
   claim preferences.size == old preferences.size and every at, wish in preferences {
     wish == Preference { ..(old preferences)[at], best_credit: wish.best_credit }
   }
 
-  questions = form.questions
+  spec questions = form.questions()
   var best = Map<Size, Value>()
   groups = preferences.group_by(wish => wish.question)
   for at, wishes in groups {
@@ -31,7 +32,7 @@ pub fn set_best_credits(edit preferences: List<Preference>, form: Questionnaire)
         or (done < questions.size and questions[done].kind is :pick_many(_))
     }
 
-    if best_answer(questions[at], form.indexes[at], wishes) is some(answer) { best[at] = answer }
+    if best_answer(form.indexed[at], wishes) is some(answer) { best[at] = answer }
   }
 
   for edit wish in preferences {
@@ -53,16 +54,16 @@ pub fn set_best_credits(edit preferences: List<Preference>, form: Questionnaire)
 }
 
 // Returns none for a pick_many, which has too many answers to try.
-fn best_answer(question: Question, index: OptionIndex, wishes: [Preference]) -> Value? {
-  proved require question.is_indexed_by(index),
-    every wish in wishes { names_options_of(wish, question) }
-  claim if result is some(value) { is_answer_to(question.kind, value) }
-  claim if question.can_be_answered() { (result is none) == (question.kind is :pick_many(_)) }
+fn best_answer(question: IndexedQuestion, wishes: [Preference]) -> Value? {
+  spec declared = question.declared
+  proved require every wish in wishes { names_options_of(wish, declared) }
+  claim if result is some(value) { is_answer_to(declared.kind, value) }
+  claim if declared.can_be_answered() { (result is none) == (declared.kind is :pick_many(_)) }
 
-  match question.kind {
+  match question.declared.kind {
     :pick_one(options) => {
-      prove if options.first() is some(first) { index.has(first) }
-      Value.choosing([try best_option(index, wishes)])
+      prove if options.first() is some(first) { question.positions.has(first) }
+      Value.choosing([try best_option(question, wishes)])
     }
     :number(low, high) => {
       answers = numbers_to_try(low, high, wishes).map(number => Value.number(number))
@@ -74,10 +75,10 @@ fn best_answer(question: Question, index: OptionIndex, wishes: [Preference]) -> 
 
 // Trying each option on each wish would take the square of the options that they name. But a wish
 // about a pick_one is either met or missed, so it's enough to add up the weights by option.
-fn best_option(index: OptionIndex, wishes: [Preference]) -> Size? {
-  claim result is not none or index.is_empty()
+fn best_option(question: IndexedQuestion, wishes: [Preference]) -> Size? {
+  claim result is not none or question.positions.is_empty()
   claim if result is some(at) {
-    (any _, position in index { position == at }) or is_named(at, wishes)
+    (any _, position in question.positions { position == at }) or is_named(at, wishes)
   }
 
   // How much more weight each option meets than one that no wish names.
@@ -89,7 +90,7 @@ fn best_option(index: OptionIndex, wishes: [Preference]) -> Size? {
     for at in wish.criterion.options() { gains.get_or_insert(at, 0) += gain }
   }
 
-  for _, at in index {
+  for _, at in question.positions {
     if gains.has(at) { continue }
     gains[at] = 0
     break

@@ -47,7 +47,7 @@ spec fn are_answers_stored(
   answers: [(Text, Answer)],
   profile: Profile,
 ) -> Bool {
-  every at, question in form.questions {
+  every at, question in form.questions() {
     if answer_in(answers, question.name) is some(answer) {
       profile.answer_to(at) is some(value) and form.stores_answer(at, answer, value)
     } else {

@@ -86,7 +86,9 @@ pub type Pool { form: Questionnaire, members: Map<Text, Member>, sides: Sides, l
   claim @sides.describes(@members.values())
   claim every id, member in @members { member.id == id }
   claim every _, member in @members { is_stored(@form, member.given, member.profile) }
-  claim every _, member in @members { are_attainable(member.profile.preferences, @form.questions) }
+  claim every _, member in @members {
+    are_attainable(member.profile.preferences, @form.questions())
+  }
   // Nobody has more matches than places, and partners are in the pool, on opposite sides.
   claim every id, member in @members { @ledger.partners.targets_of(id).size <= member.places }
   claim every a: Text, b: Text {
@@ -98,7 +100,7 @@ pub type Pool { form: Questionnaire, members: Map<Text, Member>, sides: Sides, l
 pub fn Pool.new(questions: [Question]) -> Pool fails Invalid {
   claim succeeds == questionnaire.are_usable(questions)
   claim if succeeds {
-    result.form.questions == questions and result.members.is_empty() and result.ledger.is_empty()
+    result.form.questions() == questions and result.members.is_empty() and result.ledger.is_empty()
   }
 
   Pool { form: Questionnaire(questions), members: Map(), sides: Sides {}, ledger: Ledger() }
@@ -228,7 +230,7 @@ fn Pool.check_pair(self, a: Str, b: Str) {
 fn read_profile(form: Questionnaire, participant: Participant) -> Profile {
   claim succeeds == is_valid(form, participant)
   claim if succeeds { is_stored(form, given_by(participant), result) }
-  claim if succeeds { are_attainable(result.preferences, form.questions) }
+  claim if succeeds { are_attainable(result.preferences, form.questions()) }
 
   var profile = Profile {}
   for at, (name, answer) in participant.answers {

@@ -40,9 +40,9 @@ pub proof fn answering_never_widens(
 // In an eligible pair, someone who hasn't answered a pick_one or a number could give an answer that
 // scores at least as much as their silence.
 pub proof fn silence_never_beats_every_answer(pool: Pool, id: Str, other: Str, at: Size) {
-  require pool.meet_each_others_requirements(id, other), at < pool.form.questions.size
+  require pool.meet_each_others_requirements(id, other), at < pool.form.questions().size
 
-  spec question = pool.form.questions[at]
+  spec question = pool.form.questions()[at]
 
   require question.kind is not :pick_many(_), not pool.has_answered(id, question.name)
 

@@ -70,7 +70,7 @@ fn Pool.prompt_about(self, asked: Member, other: Member) -> Prompt? {
   @prompt(asked, survey)
 }
 
-fn Pool.survey_of(self, asked: Member) -> Survey { Survey(asked.profile, @form.questions.size) }
+fn Pool.survey_of(self, asked: Member) -> Survey { Survey(asked.profile, @form.indexed.size) }
 
 fn Pool.prompt(self, asked: Member, survey: Survey) -> Prompt? {
   proved require @members.has(asked.id), identical(@members[asked.id], asked)
@@ -80,7 +80,7 @@ fn Pool.prompt(self, asked: Member, survey: Survey) -> Prompt? {
   finding = try survey.best_question()
   Prompt {
     id: asked.id,
-    question: @form.questions[finding.question].name,
+    question: @form.indexed[finding.question].declared.name,
     settles: finding.settles,
   }
 }

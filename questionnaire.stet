@@ -55,25 +55,24 @@ Invalid is Shown {
   }
 }
 
-// The position of each of a question's options. One that's declared twice has its first.
-pub type OptionIndex = Map<Text, Size>
-
-pub type Questionnaire {
-  pub readonly questions: List<Question>,
-  pub readonly indexes: List<OptionIndex>,  // One for each question.
-  positions: Map<Text, Size>,
+// A question, with a quick way to find its options by name.
+pub type IndexedQuestion {
+  pub readonly declared: Question,
+  // The position of each option. One that's declared twice has its first.
+  pub readonly positions: Map<Text, Size>,
 }
-  claim @indexes.size == @questions.size
-    and every position, question in @questions { question.is_indexed_by(@indexes[position]) }
+  claim every name: Text { @positions.get(name) == @declared.options().find(name) }
+
+pub type Questionnaire { pub readonly indexed: List<IndexedQuestion>, positions: Map<Text, Size> }
   claim every name, position in @positions {
-    position < @questions.size and @questions[position].name == name
+    position < @questions().size and @questions()[position].name == name
   }
-  claim every position, question in @questions { @positions.get(question.name) == position }
-  claim every question in @questions { question.can_be_answered() }
+  claim every position, question in @questions() { @positions.get(question.name) == position }
+  claim every question in @questions() { question.can_be_answered() }
 
 pub fn Questionnaire.new(questions: [Question]) -> Questionnaire {
   claim succeeds == are_usable(questions)
-  claim if succeeds { result.questions == questions }
+  claim if succeeds { result.questions() == questions }
 
   var positions = Map<Text, Size>()
   for position, question in questions {
@@ -91,22 +90,22 @@ pub fn Questionnaire.new(questions: [Question]) -> Questionnaire {
     positions[question.name] = position
   }
 
-  indexes = questions.map(question => question.index())
-  Questionnaire { questions: copy questions, indexes, positions }
+  Questionnaire { indexed: questions.map(question => IndexedQuestion(question)), positions }
 }
 
-fn Question.index(self) -> OptionIndex {
-  claim @is_indexed_by(result)
+fn IndexedQuestion.new(declared: Question) -> IndexedQuestion {
+  claim result.declared == declared
 
-  var index = OptionIndex()
-  :pick_one(options) | :pick_many(options) = @kind else return index
-  for position, option in options {
-    invariant every name: Text { index.get(name) == options[..position].find(name) }
+  var positions = Map<Text, Size>()
+  if declared.kind is :pick_one(options) | :pick_many(options) {
+    for position, option in options {
+      invariant every name: Text { positions.get(name) == options[..position].find(name) }
 
-    if not index.has(option) { index[option] = position }
+      if not positions.has(option) { positions[option] = position }
+    }
   }
 
-  index
+  IndexedQuestion { declared, positions }
 }
 
 pub fn Questionnaire.position_of(self, name: Str) -> Size {
@@ -121,10 +120,10 @@ pub fn Questionnaire.read_answer(self, name: Str, answer: Answer) -> (Size, Valu
   }
 
   position = @position_of(name)
-  question = @questions[position]
+  question = @indexed[position]
   value = match answer {
-    :choice(option) => question.read_choices([option], @indexes[position])
-    :choices(options) => question.read_choices(options, @indexes[position])
+    :choice(option) => question.read_choices([option])
+    :choices(options) => question.read_choices(options)
     :number(number) => question.read_number(number)
   }
 
@@ -139,56 +138,55 @@ pub fn Questionnaire.read_want(self, name: Str, want: Want) -> (Size, Criterion)
   }
 
   position = @position_of(name)
-  (position, @questions[position].read_want(want, @indexes[position]))
+  (position, @indexed[position].read_want(want))
 }
 
-fn Question.read_want(self, want: Want, index: OptionIndex) -> Criterion {
-  proved require @is_indexed_by(index)
-  claim succeeds == @allows_want(want)
-  claim if succeeds { @stores_want(want, result) }
+fn IndexedQuestion.read_want(self, want: Want) -> Criterion {
+  claim succeeds == @declared.allows_want(want)
+  claim if succeeds { @declared.stores_want(want, result) }
 
   match want {
-    :any_of(options) => :any_of(@read_wanted_options(options, index))
-    :none_of(options) => :none_of(@read_wanted_options(options, index))
+    :any_of(options) => :any_of(@read_wanted_options(options))
+    :none_of(options) => :none_of(@read_wanted_options(options))
     :all_of(options) => {
-      wanted = @read_wanted_options(options, index)
-      if @kind is :pick_one(_) and wanted.size > 1 { @refuse(:needs_one_option) }
+      wanted = @read_wanted_options(options)
+      if @declared.kind is :pick_one(_) and wanted.size > 1 { @declared.refuse(:needs_one_option) }
       :all_of(wanted)
     }
     :between(low, high) => {
-      if @kind is not :number(_, _) { @refuse(:needs_options) }
-      if low > high { @refuse(:empty_range) }
+      if @declared.kind is not :number(_, _) { @declared.refuse(:needs_options) }
+      if low > high { @declared.refuse(:empty_range) }
       :between(low, high)
     }
     :near(target, reach) => {
-      if @kind is not :number(_, _) { @refuse(:needs_options) }
+      if @declared.kind is not :number(_, _) { @declared.refuse(:needs_options) }
       :near(target, reach)
     }
   }
 }
 
 // An empty list could mean "anyone" or "nobody", and a wrong guess would change who is suggested.
-fn Question.read_wanted_options(self, names: [Text], index: OptionIndex) -> List<Size> {
-  proved require @is_indexed_by(index)
-
-  wanted = @read_options(names, index)
-  if wanted.is_empty() { @refuse(:no_options) }
+fn IndexedQuestion.read_wanted_options(self, names: [Text]) -> List<Size> {
+  wanted = @read_options(names)
+  if wanted.is_empty() { @declared.refuse(:no_options) }
   wanted
 }
 
 // An option that's named twice counts once.
-fn Question.read_options(self, names: [Text], index: OptionIndex) -> List<Size> {
-  proved require @is_indexed_by(index)
-  claim succeeds == @offers(names)
-  claim if succeeds { @stores_options(names, result) and result.is_sorted() }
+fn IndexedQuestion.read_options(self, names: [Text]) -> List<Size> {
+  claim succeeds == @declared.offers(names)
+  claim if succeeds {
+    @declared.stores_options(names, result) and result.is_sorted()
+  }
+
   claim if succeeds {
     (result.size == 0) == (names.size == 0) and (result.size == 1) == is_one_option(names)
   }
 
-  if @kind is :number(_, _) { @refuse(:needs_number) }
+  if @declared.kind is :number(_, _) { @declared.refuse(:needs_number) }
   var positions = List<Size>()
   for name in names {
-    positions.push(index.get(name) else @refuse(:unknown_option(name)))
+    positions.push(@positions.get(name) else @declared.refuse(:unknown_option(name)))
   }
 
   positions.sort()
@@ -196,17 +194,15 @@ fn Question.read_options(self, names: [Text], index: OptionIndex) -> List<Size> 
   positions
 }
 
-fn Question.read_choices(self, names: [Text], index: OptionIndex) -> Value {
-  proved require @is_indexed_by(index)
-
-  positions = @read_options(names, index)
-  if @kind is :pick_one(_) and positions.size != 1 { @refuse(:needs_one_option) }
+fn IndexedQuestion.read_choices(self, names: [Text]) -> Value {
+  positions = @read_options(names)
+  if @declared.kind is :pick_one(_) and positions.size != 1 { @declared.refuse(:needs_one_option) }
   Value.choosing(positions)
 }
 
-fn Question.read_number(self, number: Int) -> Value {
-  :number(low, high) = @kind else @refuse(:needs_options)
-  if not low <= number <= high { @refuse(:out_of_range(number)) }
+fn IndexedQuestion.read_number(self, number: Int) -> Value {
+  :number(low, high) = @declared.kind else @declared.refuse(:needs_options)
+  if not low <= number <= high { @declared.refuse(:out_of_range(number)) }
   :number(number)
 }
 
@@ -219,20 +215,22 @@ pub spec fn are_usable(questions: [Question]) -> Bool {
     and every question in questions { question.can_be_answered() }
 }
 
+pub spec fn Questionnaire.questions(self) -> [Question] { @indexed.map(it => it.declared) }
+
 pub spec fn Questionnaire.find(self, name: Str) -> Size? { @positions.get(name) }
 
 pub spec fn Questionnaire.allows_answer(self, name: Str, answer: Answer) -> Bool {
-  any question in @questions { question.name == name and question.allows_answer(answer) }
+  any question in @questions() { question.name == name and question.allows_answer(answer) }
 }
 
 pub spec fn Questionnaire.allows_want(self, name: Str, want: Want) -> Bool {
-  any question in @questions { question.name == name and question.allows_want(want) }
+  any question in @questions() { question.name == name and question.allows_want(want) }
 }
 
 pub spec fn Questionnaire.stores_answer(self, at: Size, answer: Answer, value: Value) -> Bool {
-  at < @questions.size and @questions[at].stores_answer(answer, value)
+  at < @questions().size and @questions()[at].stores_answer(answer, value)
 }
 
 pub spec fn Questionnaire.stores_want(self, at: Size, want: Want, criterion: Criterion) -> Bool {
-  at < @questions.size and @questions[at].stores_want(want, criterion)
+  at < @questions().size and @questions()[at].stores_want(want, criterion)
 }

@@ -61,10 +61,6 @@ spec fn is_one_option(names: [Text]) -> Bool {
 
 // How answers and wishes are stored.
 
-internal spec fn Question.is_indexed_by(self, index: OptionIndex) -> Bool {
-  every name: Text { index.get(name) == @options().find(name) }
-}
-
 internal spec fn Question.stores_answer(self, answer: Answer, value: Value) -> Bool {
   if answer is :number(number) {
     return @kind is :number(_, _) and value is :number(stored) and stored == number
