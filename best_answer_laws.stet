@@ -66,10 +66,19 @@ proof fn value_is_attained(value: Value, question: Question, at: Int, preference
         prove is_only(stored, chosen)
         prove every wish in preferences {
           wish.criterion.credit(stored) == wish.criterion.credit(value)
+        } by {
+          same_options_earn_alike(wish, stored, value, chosen)
         }
       }
     }
   }
+}
+
+proof fn same_options_earn_alike(wish: Preference, a: Value, b: Value, chosen: Int) {
+  require is_only(a, chosen), is_only(b, chosen)
+  claim wish.criterion.credit(a) == wish.criterion.credit(b)
+
+  prove every option in wish.criterion.options() { a.has(option) == b.has(option) }
 }
 
 // A question that no preference is about can be given any answer.

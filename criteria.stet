@@ -9,10 +9,13 @@ pub const perfect = 10_000
 pub type Score = Int where 0 <= it <= perfect
 
 // An answer. Its options are a set of positions, so that a wish never has to search them.
-pub type Value = options(BitSet) | few_options(Box<SparseSet>) | number(Int)
+pub type Value =
+  | dense_options(BitSet)           // A bit for each option, up to the last that's chosen.
+  | sparse_options(Box<SparseSet>)  // Just the chosen positions, where they're few and far apart.
+  | number(Int)
 
-// A BitSet has a bit for each option up to the last that's chosen. With more than this many for
-// each choice, it would take time and memory by the size of the question.
+// With more bits than this for each choice, dense options would take time and memory by the size of
+// the question.
 const most_bits_per_choice = 1024
 
 // The answer that chooses the options at these positions.
@@ -22,20 +25,18 @@ pub fn Value.choosing(take positions: List<Size>) -> Value {
   claim every option: Size { result.has(option) == (old positions).has(option) }
 
   if positions.last() is some(last) and last / most_bits_per_choice >= positions.size {
-    return :few_options(Box.of(SparseSet(positions)))
+    return :sparse_options(Box.of(SparseSet(positions)))
   }
 
-  :options(BitSet.of(positions))
+  :dense_options(BitSet.of(positions))
 }
 
-pub inline fn Value.has(self, option: Size) -> Bool {
-  if self is :options(chosen) { return chosen.has(option) }
-  self is :few_options(chosen) and chosen.has_any([option])
-}
+pub inline fn Value.has(self, option: Size) -> Bool { @has_any([option]) }
 
 inline fn Value.has_any(self, options: [Size]) -> Bool {
-  if self is :options(chosen) { return options.any(option => chosen.has(option)) }
-  self is :few_options(chosen) and chosen.has_any(options)
+  // A `match` here made all_of a few percent slower on sparse options.
+  if self is :dense_options(chosen) { return options.any(option => chosen.has(option)) }
+  self is :sparse_options(chosen) and chosen.has_any(options)
 }
 
 pub type Criterion =
