@@ -90,13 +90,24 @@ fn best_option(question: IndexedQuestion, wishes: [Preference]) -> Size? {
     for at in wish.criterion.options() { gains.get_or_insert(at, 0) += gain }
   }
 
-  for _, at in question.positions {
-    if gains.has(at) { continue }
-    gains[at] = 0
-    break
+  // An option that no wish names can be the best, if each named one loses more to a none_of than it
+  // gains. All such options earn the same, and there may be thousands, so one stands for them all.
+  if first_unnamed(question, gains) is some(at) { gains[at] = 0 }
+  gains.keys().max_by(at => gains[at])
+}
+
+fn first_unnamed(question: IndexedQuestion, gains: Map<Size, Int>) -> Size? {
+  claim if result is some(at) {
+    any _, position in question.positions { position == at }
+  } else {
+    every _, position in question.positions { gains.has(position) }
   }
 
-  gains.keys().max_by(at => gains[at])
+  for _, at in question.positions {
+    if not gains.has(at) { return at }
+  }
+
+  none
 }
 
 // What the wishes earn together can only peak at an end or a target.
