@@ -151,7 +151,7 @@ fn take_turn(edit board: Board, edit picker: Picker, viewer: Size) {
   claim every each, list in board.lists {
     list.size == (old board.lists)[each].size + Int(each == viewer)
       and every candidate in 0..board.limits.size {
-        if board.can_add(each, candidate) { (old board).can_add(each, candidate) }
+        if board.is_open(each, candidate) { (old board).is_open(each, candidate) }
       }
   }
 
@@ -167,7 +167,7 @@ proof fn nobody_can_be_served(board: Board) {
     if is_allowed(rival, board.scores, board.limits) { served(rival) == 0 }
   } by {
     prove every viewer, list in rival { list.size == 0 } by {
-      if list.first() is some(candidate) { prove not board.can_add(viewer, candidate) }
+      if list.first() is some(candidate) { prove not board.is_open(viewer, candidate) }
     }
   }
 }

@@ -20,7 +20,7 @@ test "spread shares out candidates who are nearly as good, but not those who are
   expect allocate(scores, [9, 9, 9], 1, 200) == [[0], [1], [0], [1]]
 }
 
-test "spread never leaves a place empty" {
+test "spread never leaves a list short" {
   expect allocate([[1], [1]], [2], 1, 10_000) == [[0], [0]]
 }
 
@@ -29,7 +29,7 @@ test "a name that's exactly ten times the spread below the best can still be pic
   expect allocate(List.filled(12, [3000, 999]), [12, 12], 1, 200).last() == [0]
 }
 
-test "there may be no viewers, no candidates or no places" {
+test "there may be no viewers, no candidates or a length of 0" {
   expect allocate([], [1], 3, 0).is_empty()
   expect allocate([[]], [], 3, 0) == [[]]
   expect allocate([[500]], [1], 0, 0) == [[]]
@@ -113,7 +113,7 @@ fn most_served(scores: [List<u16>], edit room: List<Int>) -> Int {
   most
 }
 
-test "the lists are as full as the rules say, under tight limits" (seed: u64) {
+test "the lists are as long as the rules say, under tight limits" (seed: u64) {
   var rng = random.new(seed)
   limits = List<Size>.filled_by(rng.below(7), _ => rng.below(3))
   scores = List.filled_by(rng.below(8), _ => {
@@ -138,7 +138,7 @@ test "the lists are as full as the rules say, under tight limits" (seed: u64) {
 }
 
 // Without spread, people take their best open name, so the pairs are made from the best down. There
-// are places enough for all, and every pair is allowed, so nobody is moved.
+// is room enough for all, and every pair is allowed, so nobody is moved.
 test "nobody loses the name that they'd rather have to someone that it fits worse" (seed: u64) {
   var rng = random.new(seed)
   limits = List<Size>.filled_by(2 + rng.below(6), _ => 1 + rng.below(2))
@@ -164,7 +164,7 @@ fn check_against_model(scores: [List<u16>], limits: [Size], length: Size, spread
   market(scores, limits, spread).check(firsts, lists, length)
 }
 
-// There are about as many places as viewers, and the early candidates suit everyone best. So the
+// There are about as many spots as viewers, and the early candidates suit everyone best. So the
 // first round uses those up, and many searches follow, of which some fail and some succeed.
 test "the lists are the model's on crowded boards" (seed: u64) {
   var rng = random.new(seed)

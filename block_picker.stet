@@ -78,7 +78,7 @@ fn Window.terms(self, board: Board) -> Terms { Terms { spread: board.spread, flo
 fn Window.lower_floor(edit self, board: Board, viewer: Size, floor: Floor, edit reads: u64) {
   proved require @describes(board, viewer), floor <= @floor
   proved require every candidate, score in board.scores[viewer] {
-    if board.can_add(viewer, candidate) { score - floor <= 10 * board.spread }
+    if board.is_open(viewer, candidate) { score - floor <= 10 * board.spread }
   }
 
   claim @describes(board, viewer) and @floor == floor
@@ -124,7 +124,7 @@ fn best_leader(
   proved require viewer < board.lists.size
   proved require are_leaders(leaders.items(), board, viewer, terms, board.limits.size)
   claim are_leaders(leaders.items(), board, viewer, terms, board.limits.size)
-  claim board.is_open(viewer, result, terms)
+  claim board.is_offered(viewer, result, terms)
     and board.is_unbeaten(viewer, result, terms, 0, board.limits.size)
 
   loop {
@@ -211,7 +211,7 @@ spec fn Window.describes(self, board: Board, viewer: Size) -> Bool {
     and are_leaders(@leaders.items(), board, viewer, @terms(board), board.limits.size)
     and every candidate, score in board.scores[viewer] {
       (score >= @floor or score <= @below[candidate / block_size])
-        and if board.can_add(viewer, candidate) { score - @floor <= 10 * board.spread }
+        and if board.is_open(viewer, candidate) { score - @floor <= 10 * board.spread }
     }
 }
 
@@ -240,5 +240,5 @@ spec fn is_covered(
 }
 
 spec fn count_stale(leaders: [Pick], board: Board, viewer: Size, terms: Terms) -> Int {
-  leaders.count(leader => not board.is_open(viewer, leader, terms))
+  leaders.count(leader => not board.is_offered(viewer, leader, terms))
 }

@@ -1,5 +1,6 @@
 // The lists of one side while they're being filled. A viewer is someone who gets a list, and a
 // candidate is someone from the other side who may be put on it. Both are known by position.
+// A candidate has as many spots on the lists as their limit, and has room while one is left.
 import bitset { BitSet }
 import ./criteria { Score }
 
@@ -127,14 +128,15 @@ pub fn Board.pick_close_to(self, top: Pick) -> Pick {
 pub fn Board.best_pick_among(self, viewer: Size, terms: Terms, from: Size, to: Size) -> Pick? {
   proved require viewer < @lists.size, from <= to <= @limits.size
   claim if result is some(pick) { from <= pick.candidate < to }
-  claim @is_open(viewer, result, terms) and @is_unbeaten(viewer, result, terms, from, to)
+  claim @is_offered(viewer, result, terms) and @is_unbeaten(viewer, result, terms, from, to)
 
   // Nobody is worth more than their score, so most of a row can be passed over on that alone.
   var best: Pick? = none, needed: Int = terms.floor
   row = @scores[viewer][..to]
   for candidate in from..to {
     // It's the best of those that have been read so far.
-    invariant @is_open(viewer, best, terms) and @is_unbeaten(viewer, best, terms, from, candidate)
+    invariant @is_offered(viewer, best, terms)
+      and @is_unbeaten(viewer, best, terms, from, candidate)
     invariant needed == terms.floor or (best is some(it) and needed <= it.worth + 1)
     invariant if best is some(it) { from <= it.candidate < candidate }
 
@@ -149,7 +151,7 @@ pub fn Board.best_pick_among(self, viewer: Size, terms: Terms, from: Size, to: S
 }
 
 pub fn Board.add(edit self, viewer: Size, candidate: Size) {
-  proved require @can_add(viewer, candidate)
+  proved require @is_open(viewer, candidate)
   claim @lists == (old @lists).with_item_at(viewer, old @lists[viewer] + [candidate])
   claim every other, audience in @audiences {
     audience.size == (old @audiences)[other].size + Int(other == candidate)
@@ -173,12 +175,13 @@ pub fn Board.withdraw(edit self, viewer: Size) -> Size? {
 
   candidate = try @lists[viewer].pop()
   @listed[viewer].remove(candidate)
-  seat = @audiences[candidate].find(viewer) else panic("the audiences mirror the lists")
-  _ = @audiences[candidate].swap_remove(seat)
+  at = @audiences[candidate].find(viewer) else panic("the audiences mirror the lists")
+  _ = @audiences[candidate].swap_remove(at)
   candidate
 }
 
-pub spec fn Board.can_add(self, viewer: Size, candidate: Int) -> Bool {
+// Whether the candidate may be suggested to the viewer, isn't on their list and has room.
+pub spec fn Board.is_open(self, viewer: Size, candidate: Int) -> Bool {
   viewer < @lists.size
     and 0 <= candidate < @limits.size
     and @scores[viewer][candidate] > 0
@@ -187,15 +190,15 @@ pub spec fn Board.can_add(self, viewer: Size, candidate: Int) -> Bool {
 }
 
 pub spec fn Board.can_pick(self, viewer: Size, candidate: Int, terms: Terms) -> Bool {
-  @can_add(viewer, candidate) and @scores[viewer][candidate] >= terms.floor
+  @is_open(viewer, candidate) and @scores[viewer][candidate] >= terms.floor
 }
 
 pub spec fn Board.worth(self, viewer: Size, candidate: Int, terms: Terms) -> Int {
   @scores[viewer][candidate] - terms.spread * @audiences[candidate].size
 }
 
-// Whether the pick, if there is one, is open to this viewer on these terms and worth what it says.
-pub spec fn Board.is_open(self, viewer: Size, pick: Pick?, terms: Terms) -> Bool {
+// Whether the pick, if there is one, is what `offer` gives this viewer on these terms.
+pub spec fn Board.is_offered(self, viewer: Size, pick: Pick?, terms: Terms) -> Bool {
   if pick is some(it) {
     it.viewer == viewer
       and @can_pick(viewer, it.candidate, terms)
@@ -221,13 +224,13 @@ pub spec fn Board.is_unbeaten(
 }
 
 pub spec fn Board.is_top_pick(self, viewer: Size, pick: Pick?) -> Bool {
-  @is_open(viewer, pick, by_score) and @is_unbeaten(viewer, pick, by_score, 0, @limits.size)
+  @is_offered(viewer, pick, by_score) and @is_unbeaten(viewer, pick, by_score, 0, @limits.size)
 }
 
 // Whether the candidate scores at most ten times the spread below each of the viewer's open names.
 pub spec fn Board.is_close(self, viewer: Size, candidate: Int) -> Bool {
   every other in 0..@limits.size {
-    if @can_add(viewer, other) {
+    if @is_open(viewer, other) {
       @scores[viewer][other] - @scores[viewer][candidate] <= 10 * @spread
     }
   }
@@ -244,10 +247,10 @@ pub spec fn Board.has_close_names(self) -> Bool {
 pub spec fn Board.is_best_pick(self, viewer: Size, pick: Pick?) -> Bool {
   it = pick else return @is_stuck(viewer)
   terms = Terms { spread: @spread, floor: 1 }
-  @is_open(viewer, it, terms)
+  @is_offered(viewer, it, terms)
     and @is_close(viewer, it.candidate)
     and every candidate in 0..@limits.size {
-      if @can_add(viewer, candidate) and @is_close(viewer, candidate) {
+      if @is_open(viewer, candidate) and @is_close(viewer, candidate) {
         @worth(viewer, candidate, terms) + Int(candidate < it.candidate) <= it.worth
       }
     }
@@ -255,7 +258,7 @@ pub spec fn Board.is_best_pick(self, viewer: Size, pick: Pick?) -> Bool {
 
 // Whether nobody can be added to the viewer's list.
 pub spec fn Board.is_stuck(self, viewer: Size) -> Bool {
-  every candidate in 0..@limits.size { not @can_add(viewer, candidate) }
+  every candidate in 0..@limits.size { not @is_open(viewer, candidate) }
 }
 
 // Whether everyone that the viewer could have is at their limit.

@@ -1,4 +1,4 @@
-test "the best pick is the highest score that isn't barred, full or on the list already" {
+test "the best pick is the highest score that isn't barred, at their limit or listed already" {
   var board = Board([[0, 900, 700, 800]], [1, 0, 2, 2], 0)
   expect board.best_pick(0) == Pick { viewer: 0, candidate: 3, worth: 800 }
   board.add(0, 3)

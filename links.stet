@@ -28,7 +28,7 @@ pub fn Links.list(self, id: Str) -> List<Text> {
   targets.keys()
 }
 
-// A link that's already there keeps its place.
+// A link that's already there keeps its position.
 pub fn Links.add(edit self, id: Str, target: Str) {
   claim @targets_of(id)
     == (old self).targets_of(id) + if (old self).has(id, target) { [] } else { [target] }

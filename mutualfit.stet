@@ -173,7 +173,7 @@ pub fn Pool.answer(edit self, id: Str, question: Str, answer: Answer) fails IdPr
       and identical(@members[id].given, was.given.with_answer(question, answer))
   }
 
-  // Nobody else changes, and nor does anyone's place in the order.
+  // Nobody else changes, and nor does anyone's position in the order.
   claim @members.keys() == (old @members).keys()
   claim every other, member in old @members { other == id or identical(@members[other], member) }
   claim identical(@form, old @form) and identical(@ledger, old @ledger)

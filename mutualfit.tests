@@ -144,7 +144,7 @@ test "an option that's declared or wished for twice counts once, and an unknown 
   expect pool.limit_of("Cy") fails IdProblem.unknown("Cy")
 }
 
-test "someone whose form has a fault isn't added" {
+test "someone with a faulty answer or wish isn't added" {
   var pool = empty_pool()
   cy = Participant { id: "cy", side: :first, limit: 1 }
   expect pool.add(Participant {
@@ -285,7 +285,7 @@ test "of two equal scores on a list, the higher low comes first, and then whoeve
     == [(6666, 6666), (6666, 6666), (6666, 0)]
 }
 
-test "a tie for a place goes to whoever was added first" {
+test "a tie for a spot on a list goes to whoever was added first" {
   var pool = empty_pool()
   for id in ["cy", "al", "bo"] { pool.add(Participant { id, side: :first, limit: 1 }) }
   for id in ["ed", "di"] { pool.add(Participant { id, side: :second, limit: 1 }) }

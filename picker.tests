@@ -1,6 +1,6 @@
 import random
 
-// Some candidates have places enough for the spread on them to pass ten steps. The scores
+// Some candidates have limits high enough for the spread on them to pass ten steps. The scores
 // are far apart or nearly equal, so a floor may fall through one block or all of them at once. The
 // rows may be sorted at any turn, or never.
 test "the picker agrees with a reading of the whole row as the lists fill" (seed: u64) {

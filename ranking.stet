@@ -45,7 +45,7 @@ pub fn Ranking.new(board: Board, viewer: Size) -> Ranking {
     }
 
     invariant every each in 0..candidate {
-      if board.can_add(viewer, each) { names.has(u32(each)) }
+      if board.is_open(viewer, each) { names.has(u32(each)) }
     }
 
     if board.offer(viewer, candidate, by_score) is not none { names.push(u32(candidate)) }
@@ -165,7 +165,7 @@ fn Tier.updated(self, names: [u32], board: Board, viewer: Size) -> Tier? {
   }
 
   claim if result is none {
-    every at in @from..@to { not board.can_add(viewer, names[at]) }
+    every at in @from..@to { not board.is_open(viewer, names[at]) }
   }
 
   for at in @at..@to {
@@ -181,12 +181,12 @@ fn Tier.updated(self, names: [u32], board: Board, viewer: Size) -> Tier? {
   for at in @from..@to {
     invariant if best is some(it) {
       @from <= it < at
-        and board.can_add(viewer, names[it])
+        and board.is_open(viewer, names[it])
         and fewest == board.audiences[names[it]].size
         and @is_least_listed(names, board, viewer, fewest, it, at)
     } else {
       fewest == Int.max_value()
-        and every each in @from..at { not board.can_add(viewer, names[each]) }
+        and every each in @from..at { not board.is_open(viewer, names[each]) }
     }
 
     appearances = board.audiences[names[at]].size

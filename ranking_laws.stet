@@ -5,14 +5,14 @@ pub spec fn Ranking.describes(self, board: Board, viewer: Size) -> Bool {
   are_ranked(@names, board, viewer)
     and @top <= @names.size
     and @close <= @names.size
-    and (every at in 0..@top { not board.can_add(viewer, @names[at]) })
+    and (every at in 0..@top { not board.is_open(viewer, @names[at]) })
     and (every at in 0..@close { board.is_close(viewer, @names[at]) })
     and is_heap(@tiers.items(), comes_before)
     and (every tier in @tiers.items() {
       tier.to <= @close and tier.describes(@names, board, viewer)
     })
     and every at in 0..@close {
-      if board.can_add(viewer, @names[at]) {
+      if board.is_open(viewer, @names[at]) {
         any tier in @tiers.items() { tier.from <= at < tier.to }
       }
     }
@@ -30,7 +30,7 @@ spec fn are_ranked(names: [u32], board: Board, viewer: Size) -> Bool {
       }
     })
     and every candidate in 0..board.limits.size {
-      if board.can_add(viewer, candidate) {
+      if board.is_open(viewer, candidate) {
         any name in names { name == candidate }
       }
     }
@@ -57,7 +57,7 @@ spec fn Tier.is_least_listed(
   end: Int,
 ) -> Bool {
   every at in @from..end {
-    if board.can_add(viewer, names[at]) {
+    if board.is_open(viewer, names[at]) {
       board.audiences[names[at]].size >= appearances + Int(at < first)
     }
   }
@@ -65,15 +65,15 @@ spec fn Tier.is_least_listed(
 
 // Whether the pick is the best of the open names that have been put in tiers.
 spec fn Ranking.is_best_of_close(self, pick: Pick?, board: Board, viewer: Size) -> Bool {
-  it = pick else return every at in 0..@close { not board.can_add(viewer, @names[at]) }
-  board.is_open(viewer, it, Terms { spread: board.spread, floor: 1 })
+  it = pick else return every at in 0..@close { not board.is_open(viewer, @names[at]) }
+  board.is_offered(viewer, it, Terms { spread: board.spread, floor: 1 })
     and board.is_close(viewer, it.candidate)
     and every at in 0..@close { is_no_better(@names[at], it, board) }
 }
 
 // Whether a name is closed to the pick's viewer, or wouldn't beat the pick.
 spec fn is_no_better(name: u32, pick: Pick, board: Board) -> Bool {
-  if board.can_add(pick.viewer, name) {
+  if board.is_open(pick.viewer, name) {
     board.worth(pick.viewer, name, Terms { spread: board.spread, floor: 1 })
         + Int(name < pick.candidate)
       <= pick.worth

@@ -12,7 +12,7 @@ type Search {
   // rows.
   allowed: List<BitSet>,
   reached: BitSet,
-  // For each candidate that has been reached, the viewer who would take over one of their places.
+  // For each candidate that has been reached, the viewer who would take over one of their spots.
   wanted_by: List<Size?>,
   // For each viewer, no candidate with room scores more than this. Nothing here makes more room.
   ceilings: List<u16>,
@@ -56,10 +56,10 @@ pub fn fill_empty_lists(edit board: Board) {
     spec before = board
     search.follow_chain(edit board, last_move)
 
-    // Each name that was given up is full again, so no name has opened to anyone.
+    // Each name that was given up is at its limit again, so no name has opened to anyone.
     prove every each in 0..board.lists.size {
       every candidate in 0..board.limits.size {
-        if board.can_add(each, candidate) { before.can_add(each, candidate) }
+        if board.is_open(each, candidate) { before.is_open(each, candidate) }
       }
     }
 
@@ -133,12 +133,12 @@ fn Search.find_chain(edit self, board: Board, start: Size) -> Pick? {
     }
 
     spec tried = @trail.candidates.size - waiting.size
-    for seat, holder in board.audiences[held] {
+    for spot, holder in board.audiences[held] {
       invariant @describes(board) and @trail.start == start and @has_trail_beyond(board, dead_ends)
       invariant @are_passed(waiting.items()) and is_confined(board, start, @reached)
       invariant @trail.candidates.has(held) and @trail.candidates.size - waiting.size == tried
       invariant every other in board.audiences[held] { board.is_cornered(other) }
-      invariant every other in board.audiences[held][..seat] { is_confined(board, other, @reached) }
+      invariant every other in board.audiences[held][..spot] { is_confined(board, other, @reached) }
       invariant every other, list in board.lists {
         every name in list {
           if @reached.has(name) and name != held {
@@ -299,11 +299,11 @@ fn Search.unreached_candidates(self, viewer: Size, row: [u16]) -> List<Size> {
   candidates
 }
 
-// Works back from the end of the chain, so that each move frees the place that the next one takes.
+// Works back from the end of the chain, so that each move frees the spot that the next one takes.
 fn Search.follow_chain(edit self, edit board: Board, last_move: Pick) {
   proved require board.has_first_names(), @trail.is_recorded_in(board, @wanted_by)
   proved require @onward.size == board.limits.size
-  proved require board.can_add(last_move.viewer, last_move.candidate)
+  proved require board.is_open(last_move.viewer, last_move.candidate)
   proved require @trail.leads_to(board, last_move.viewer, @trail.candidates.size)
   claim never panics
   claim terminates

@@ -40,7 +40,7 @@ fn find_plainly(board: Board, start: Size, edit wanted_by: Map<Size, Size>) -> P
 }
 
 // Each viewer can have some of a few candidates in a row, and the latest choose first. So the
-// free places are far from the empty lists, and many long chains go through the same names.
+// names with room are far from the empty lists, and many long chains go through the same names.
 test "empty lists are filled by the chains that a plain search finds" (seed: u64) {
   var rng = random.new(seed)
   limits = List<Size>.filled_by(3 + rng.below(14), _ => rng.below(6))

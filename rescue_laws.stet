@@ -90,7 +90,7 @@ spec fn is_set_of(allowed: BitSet, row: [u16]) -> Bool {
 spec fn Search.has_trail_beyond(self, board: Board, dead_ends: BitSet) -> Bool {
   @trail.is_recorded_in(board, @wanted_by)
     and @trail.candidates.all_distinct(candidate => candidate)
-    and are_full(board, @reached)
+    and are_at_limit(board, @reached)
     and every candidate in 0..board.limits.size {
       (@reached.has(candidate) or not dead_ends.has(candidate))
         and @trail.candidates.has(candidate)
@@ -98,7 +98,7 @@ spec fn Search.has_trail_beyond(self, board: Board, dead_ends: BitSet) -> Bool {
     }
 }
 
-spec fn are_full(board: Board, candidates: BitSet) -> Bool {
+spec fn are_at_limit(board: Board, candidates: BitSet) -> Bool {
   every candidate in 0..board.limits.size {
     if candidates.has(candidate) { not board.has_room(candidate) }
   }
@@ -115,15 +115,15 @@ spec fn holds_one_of(board: Board, viewer: Size, candidates: BitSet) -> Bool {
   any held in board.lists[viewer] { candidates.has(held) }
 }
 
-// No chain can free a place of these candidates: they're full, and their holders have no others.
+// No chain can free a spot of these candidates: none has room, and their holders have no others.
 spec fn are_dead_ends(board: Board, candidates: BitSet) -> Bool {
-  are_full(board, candidates) and every viewer in 0..board.lists.size {
+  are_at_limit(board, candidates) and every viewer in 0..board.lists.size {
     if holds_one_of(board, viewer, candidates) { is_confined(board, viewer, candidates) }
   }
 }
 
 // If every empty list is confined to dead ends, no other arrangement leaves fewer lists empty. To
-// serve one of those viewers it needs a place at a dead end, and whoever loses that place has
+// serve one of those viewers it needs a spot at a dead end, and whoever loses that spot has
 // nowhere else to go.
 proof fn dead_ends_limit_rivals(board: Board, dead_ends: BitSet, rival: [List<Size>]) {
   require board.has_first_names(), are_dead_ends(board, dead_ends)
@@ -136,53 +136,53 @@ proof fn dead_ends_limit_rivals(board: Board, dead_ends: BitSet, rival: [List<Si
 
   spec width = board.limits.size
 
-  // A viewer whom only the rival serves takes a place at a dead end, and one who gives up such a
-  // place goes unserved.
+  // A viewer whom only the rival serves takes a spot at a dead end, and one who gives up such a
+  // spot goes unserved.
   prove every viewer in 0..rival.size {
-    Int(rival[viewer].size > 0) + places(board.lists[viewer], dead_ends, width)
-      <= Int(board.lists[viewer].size > 0) + places(rival[viewer], dead_ends, width)
+    Int(rival[viewer].size > 0) + spots(board.lists[viewer], dead_ends, width)
+      <= Int(board.lists[viewer].size > 0) + spots(rival[viewer], dead_ends, width)
   } by {
-    places_of_first(rival[viewer], dead_ends, width)
-    places_of_first(board.lists[viewer], dead_ends, width)
+    spots_of_first(rival[viewer], dead_ends, width)
+    spots_of_first(board.lists[viewer], dead_ends, width)
   }
 
-  prove served(rival) + board.lists.sum(list => places(list, dead_ends, width))
-    <= served(board.lists) + rival.sum(list => places(list, dead_ends, width))
+  prove served(rival) + board.lists.sum(list => spots(list, dead_ends, width))
+    <= served(board.lists) + rival.sum(list => spots(list, dead_ends, width))
 
-  // The dead ends are full, so the rival has no more of their places to hand out.
-  places_by_candidate(rival, dead_ends, width)
-  places_by_candidate(board.lists, dead_ends, width)
+  // The dead ends are at their limits, so the rival has no more of their spots to hand out.
+  spots_by_candidate(rival, dead_ends, width)
+  spots_by_candidate(board.lists, dead_ends, width)
   prove every candidate in 0..width {
     holders(rival, dead_ends, candidate) <= holders(board.lists, dead_ends, candidate)
   }
 
-  prove rival.sum(list => places(list, dead_ends, width))
-    <= board.lists.sum(list => places(list, dead_ends, width))
+  prove rival.sum(list => spots(list, dead_ends, width))
+    <= board.lists.sum(list => spots(list, dead_ends, width))
 }
 
-// How many places at dead ends a list takes.
-spec fn places(list: [Size], dead_ends: BitSet, width: Int) -> Int {
+// How many spots at dead ends a list takes.
+spec fn spots(list: [Size], dead_ends: BitSet, width: Int) -> Int {
   range_list(0, width).sum(candidate => takes(list, dead_ends, candidate))
 }
 
 spec fn takes(list: [Size], dead_ends: BitSet, candidate: Int) -> Int {
-  Int(is_place(dead_ends, candidate) and list.has(Size(candidate)))
+  Int(is_dead_end(dead_ends, candidate) and list.has(Size(candidate)))
 }
 
-spec fn is_place(dead_ends: BitSet, candidate: Int) -> Bool {
+spec fn is_dead_end(dead_ends: BitSet, candidate: Int) -> Bool {
   0 <= candidate <= 1 << 56 and dead_ends.has(candidate)
 }
 
 spec fn holders(lists: [List<Size>], dead_ends: BitSet, candidate: Int) -> Int {
-  if is_place(dead_ends, candidate) { lists.count(list => list.has(Size(candidate))) } else { 0 }
+  if is_dead_end(dead_ends, candidate) { lists.count(list => list.has(Size(candidate))) } else { 0 }
 }
 
-proof fn places_of_first(list: [Size], dead_ends: BitSet, width: Int) {
+proof fn spots_of_first(list: [Size], dead_ends: BitSet, width: Int) {
   require every candidate in list { candidate < width }
 
   spec first = Int(list.size > 0 and dead_ends.has(list[0]))
-  claim places(list, dead_ends, width) >= first
-  claim if list.size <= 1 { places(list, dead_ends, width) == first }
+  claim spots(list, dead_ends, width) >= first
+  claim if list.size <= 1 { spots(list, dead_ends, width) == first }
 
   if list.first() is some(head) {
     sum_differs_at(
@@ -194,15 +194,15 @@ proof fn places_of_first(list: [Size], dead_ends: BitSet, width: Int) {
   }
 }
 
-proof fn places_by_candidate(lists: [List<Size>], dead_ends: BitSet, width: Int) {
-  claim lists.sum(list => places(list, dead_ends, width))
+proof fn spots_by_candidate(lists: [List<Size>], dead_ends: BitSet, width: Int) {
+  claim lists.sum(list => spots(list, dead_ends, width))
     == range_list(0, width).sum(candidate => holders(lists, dead_ends, candidate))
 
   sum_by_rows_or_columns(
     lists,
     range_list(0, width),
     (list, candidate) => takes(list, dead_ends, candidate),
-    list => places(list, dead_ends, width),
+    list => spots(list, dead_ends, width),
     candidate => holders(lists, dead_ends, candidate),
   )
 }

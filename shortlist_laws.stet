@@ -95,13 +95,13 @@ spec fn is_possible(
 ) -> Bool {
   rival.size == viewers.size
     and (every at, list in rival {
-      every place in list {
-        place < candidates.size
-          and is_suggestible(viewers[at], candidates[place], ledger, min_score)
+      every position in list {
+        position < candidates.size
+          and is_suggestible(viewers[at], candidates[position], ledger, min_score)
       }
     })
-    and every place, candidate in candidates {
-      rival.count(list => list.has(place)) <= candidate.limit
+    and every position, candidate in candidates {
+      rival.count(list => list.has(position)) <= candidate.limit
     }
 }
 
@@ -237,7 +237,7 @@ proof fn most_served_by_id(
   require pool.could_give(side, names, options)
   claim names.count(name => name is not none) <= count
 
-  spec rival = names.map(name => places_of(name, candidates))
+  spec rival = names.map(name => position_as_list(name, candidates))
   prove every at, name in names {
     if name is some(id) {
       rival[at].size == 1
@@ -254,7 +254,8 @@ proof fn most_served_by_id(
   prove is_possible(rival, viewers, candidates, pool.ledger, options.min_score)
 }
 
-spec fn places_of(name: Text?, candidates: [Member]) -> List<Size> {
-  place = candidates.find_where(each => name == each.id) else return []
-  [Size.of(place) else 0]
+// A list of just this name's position among the candidates, or an empty one.
+spec fn position_as_list(name: Text?, candidates: [Member]) -> List<Size> {
+  position = candidates.find_where(each => name == each.id) else return []
+  [Size.of(position) else 0]
 }

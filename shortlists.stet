@@ -1,4 +1,4 @@
-// Builds everyone's list: scores the pairs, shares out the places, and puts the names back.
+// Builds everyone's list: scores the pairs, chooses who goes on each, and puts the names back.
 part of mutualfit
 
 pub data Options {
@@ -48,7 +48,7 @@ pub fn Pool.shortlists_for(self, side: Side, options: Options = Options {}) -> L
   claim @are_filled(result, options)
   claim @are_close(result, options)
 
-  // However else the places were shared out, no more people would get a name.
+  // However else the lists were filled, no more people would get a name.
   claim every names: List<Text?> {
     if options.length > 0 and @could_give(side, names, options) {
       names.count(name => name is not none) <= count_served(result)
@@ -107,12 +107,12 @@ fn build_lists(
 
   chosen = allocate(scores, limits, options.length, options.spread)
   lists = List.filled_by(viewers.size, at => shortlist(viewers[at], candidates, chosen[at]))
-  prove every place, candidate in candidates {
-    every at in 0..lists.size { lists[at].has(candidate.id) == chosen[at].has(place) }
+  prove every position, candidate in candidates {
+    every at in 0..lists.size { lists[at].has(candidate.id) == chosen[at].has(position) }
   }
 
-  prove every place, candidate in candidates {
-    lists.count(list => list.has(candidate.id)) == chosen.count(list => list.has(place))
+  prove every position, candidate in candidates {
+    lists.count(list => list.has(candidate.id)) == chosen.count(list => list.has(position))
   }
 
   prove count_served(lists) == served(chosen)

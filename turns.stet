@@ -31,7 +31,7 @@ pub fn Turns.next(edit self, board: Board, edit picker: Picker) -> Pick? {
   proved require @describes(board), picker.describes(board)
   claim @describes(board) and picker.describes(board)
   claim if result is some(top) {
-    board.is_open(top.viewer, top, by_score)
+    board.is_offered(top.viewer, top, by_score)
       and (old self).waits(top.viewer)
       and not @waits(top.viewer)
       and @count() < (old self).count()
@@ -43,10 +43,10 @@ pub fn Turns.next(edit self, board: Board, edit picker: Picker) -> Pick? {
       or (not @waits(viewer) and (board.is_stuck(viewer) or result?.viewer == viewer))
   }
 
-  // Nobody who was waiting has a better open name, or one as good and an earlier place.
+  // Nobody who was waiting has a better open name, or one as good and an earlier position.
   claim every viewer in 0..board.lists.size {
     every candidate in 0..board.limits.size {
-      if (old self).waits(viewer) and board.can_add(viewer, candidate) {
+      if (old self).waits(viewer) and board.is_open(viewer, candidate) {
         result is some(top)
           and board.scores[viewer][candidate] + Int(viewer < top.viewer) <= top.worth
       }
@@ -100,7 +100,7 @@ pub spec fn Turns.count(self) -> Int { @tops.items().size }
 spec fn are_tops(tops: [Pick], board: Board) -> Bool {
   is_heap(tops, goes_before) and every top in tops {
     top.viewer < board.lists.size and top.worth > 0 and every candidate in 0..board.limits.size {
-      if board.can_add(top.viewer, candidate) { board.scores[top.viewer][candidate] <= top.worth }
+      if board.is_open(top.viewer, candidate) { board.scores[top.viewer][candidate] <= top.worth }
     }
   }
 }

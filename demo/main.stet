@@ -1,4 +1,5 @@
-// Matches three mentors with four students, asks the most useful question, and matches them again.
+// Prints the lists of three mentors and four students, answers the most useful question, and prints
+// the lists again.
 import mutualfit { Options, Participant, Pool, Preference, Question, Requirement, Score }
 
 fn mentors() -> List<Participant> {

@@ -13,7 +13,7 @@ test "every pair's fit and next question are the model's" (seed: u64) {
   check_pairs(pool_of(people), people)
 }
 
-test "everyone gets a list that's allowed, in order and as full as it can be" (seed: u64) {
+test "everyone gets a list that's allowed, in order and as long as it can be" (seed: u64) {
   var rng = random.new(seed)
   people = random_people(edit rng)
   check_lists(pool_of(people), people, random_options(edit rng))

@@ -42,7 +42,7 @@ test "mentors share any number of students if they're within ten times the sprea
   expect shares(1000, 34) == (1000, 0)
 }
 
-// Dev and Eve fill Ada's two places, and Fay can have nobody else.
+// Dev and Eve use up Ada's limit of 2, and Fay can have nobody else.
 fn after_making_room(dev_near: Int, eve_near: Int) -> List<Text> {
   mentors_given([
     mentor("Ada", 0, limit: 2),

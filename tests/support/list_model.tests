@@ -1,4 +1,4 @@
-// A slow model of how the places on the lists are shared out, written from NOTES.md. Each viewer
+// A slow model of who goes on which list, written from README.md and NOTES.md. Each viewer
 // has a row with a score for each candidate, or none if the pair can't be suggested.
 
 pub data Market { scores: List<List<Int?>>, limits: List<Size>, spread: Int }
@@ -115,7 +115,7 @@ fn Market.ways_to_give(
   ways
 }
 
-// For each name that someone holds, the fewest moves that would free a place, if any would.
+// For each name that someone holds, the fewest moves that would free a spot, if any would.
 fn Market.moves_to_free(self, lists: [List<Size>]) -> Map<Size, Int> {
   var moves = Map<Size, Int>()
   for count in 1..=lists.size {
@@ -158,9 +158,9 @@ fn Market.seat(self, viewer: Size, edit holders: List<List<Size>>, edit tried: S
       return true
     }
 
-    for place in 0..limit {
-      if @seat(holders[candidate][place], edit holders, edit tried) {
-        holders[candidate][place] = viewer
+    for spot in 0..limit {
+      if @seat(holders[candidate][spot], edit holders, edit tried) {
+        holders[candidate][spot] = viewer
         return true
       }
     }
