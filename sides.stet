@@ -29,6 +29,9 @@ fn Sides.add(edit self, side: Side, position: Size) { @positions[Int(side)].push
 
 fn Sides.remove(edit self, gone: Size) {
   proved require every positions in @positions { are_rising(positions) }
+  claim every members: List<Member> {
+    if (old self).describes(members) and gone < members.size { @describes(members.without(gone)) }
+  }
 
   @positions = [without_position(@positions[0], gone), without_position(@positions[1], gone)]
 }
