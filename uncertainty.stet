@@ -40,8 +40,8 @@ pub fn Survey.new(asked: Profile, question_count: Size) -> Survey {
   Survey { asked, sums: List.filled(question_count, 0) }
 }
 
-// Counts the asked person's pair with this judge.
-pub fn Survey.add(edit self, judge: Judge) {
+// Counts the asked person's pair with this judge. It's inline because it runs for every pair.
+pub inline fn Survey.add(edit self, judge: Judge) {
   claim identical(@asked, old @asked)
 
   tally = judge.profile.tally(@asked)
