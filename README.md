@@ -1,7 +1,18 @@
 # mutualfit
-A Stet package that ranks pairs from two sides, such as mentors and students, by how well each meets the other's wishes. It builds a short list for everyone, and names the missing answer that would settle the most. It records matches and declines, and proposes matches for the rest. It uses no files, clock or network.
+This Stet package helps a program introduce people from two sides, such as mentors and students, or hosts and guests. Each person answers questions about themselves, and says what they wish for in the other. The package scores each pair by how well it suits both, and builds a short list for everyone without suggesting anyone too often. It also names the missing answer that would settle the most, records matches and declines, and proposes matches for the rest.
 
-Add it to your program with `stet add DIR scope/mutualfit`, where DIR is this folder.
+It uses no files, clock or network, so your program keeps the data and fills a `Pool` with it.
+
+## A first program
+Run these commands, where DIR is the path of this folder.
+
+```sh
+stet new mentoring tool empty
+cd mentoring
+stet add DIR scope/mutualfit
+```
+
+Replace src/main.stet with this program, and run it with `stet run src/main.stet`.
 
 ```stet
 import scope/mutualfit { Participant, Pool, Preference, Question, Requirement }
@@ -34,13 +45,18 @@ fn main() {
   Console.print("Ada is matched to {pool.partners_of("Ada").join(", ")}")
 }
 ```
+It prints:
 ```text
 Ada: Dev 6666 (0 to 10000)
 Dev: Ada 6666 (0 to 10000)
 Ask Ada: years
 Ada is matched to Dev
 ```
-demo/main.stet is a longer example, which `stet run demo/main.stet` builds and runs.
+Dev *requires* a mentor who knows code, which Ada does, and *prefers* one with ten years or more. She hasn't said how many she has, so their score of 6666 out of 10,000 could still end up anywhere in its range, and that's the question to ask.
+
+Each person has two numbers. Their `limit` is the most lists that they may appear on, and their `places` are the most matches that they can have at once.
+
+For a longer example, run `stet run demo/main.stet` in this folder.
 
 ## Calls
 | On a Pool | What it does |
@@ -69,16 +85,16 @@ A misspelled name, or an answer or a wish that doesn't suit its question, fails 
 Any wish can be a firm `Requirement`, or a `Preference` with a weight from 1 to 1,000,000. As preferences, `:all_of` earns the share of its options that were chosen, and `:near` earns less for each step from its target, down to nothing beyond its reach.
 
 ## How it ranks
-- **Scores** run from 0 to 10,000. One direction is the weighted mean of that person's preferences. The pair's score is the harmonic mean of the two, so 100% one way and 10% the other make 18%.
+- **Scores** run from 0 to 10,000. One direction is the weighted mean of that person's preferences, or 10,000 if they have none. The pair's score is the harmonic mean of the two, so 100% one way and 10% the other make 18%.
 - **A missing answer** counts as missed in `low` and as met in `high`. In `score` it earns half of the most that one answer could earn from all of the wisher's preferences on that question. For a `:number`, that's the best of the question's ends, and the `:between` ends and `:near` targets that lie between them. For a `:pick_many` it's every preference met in full, even if they conflict, so there silence can score as much as the best real answer.
 - **A pair's standing** is `:ruled_out` if a requirement is broken, `:unconfirmed` if one rests on a missing answer, and otherwise `:eligible`. Only eligible pairs that are in play, as described below, are suggested.
-- **Lists** grow by one name each in a round, in which the next turn goes to whoever's best open name scores highest. A name is open if it may be suggested, isn't on the list and has room. If the first round leaves someone without a name, others are moved to another candidate to make room: as few as it takes, and of those who could give up a place for an open name, the one who loses least. A list can still be short or empty when requirements or limits leave nobody.
+- **Lists** grow by one name each in a round, in which the next turn goes to whoever's best open name scores highest at that moment, whatever the `spread`. A name is open if it may be suggested, isn't on the list and has room. If the first round leaves someone without a name, others are moved to another candidate to make room: as few as it takes, and of those who could take an open name instead, the one who loses least. A list can still be short or empty when requirements or limits leave nobody.
 - **The next question** is the one whose answer narrows the ranges of the pairs in play most, as the mean of two cases: it meets all of the other person's wishes on that question, or none.
 
 | In `Options` | Default | Meaning |
 |-|-|-|
 | `length` | 5 | The most names on a list. |
-| `min_score` | 1 | Pairs that score less aren't suggested. |
+| `min_score` | 1 | Pairs that score less aren't suggested. By default, that leaves out someone who misses all of a person's preferences. |
 | `spread` | 200 | In choosing a name, each list that it's already on counts this much against its score. The choice is only among the open names that score at most ten times this below the best open one. |
 
 ## Matches, declines and proposals
@@ -102,44 +118,38 @@ Console.print("Ada has {pool.places_of("Ada")} places and a limit of {pool.limit
 Ada has 2 places and a limit of 1
 ```
 
-**Places can't go below the matches that someone has.** That fails with `TooFewPlaces`, which gives their `id` and their number of `matches`. Nothing changes, and the package never chooses a match to end.
+**Places can't go below the matches that someone has.** That fails with `TooFewPlaces`, which gives their `id` and their number of `matches`. Nothing changes, the number isn't remembered for later, and the package never chooses a match to end.
 
-**To wind down, set the limit to 0.** That keeps a mentor off others' lists and out of the proposals as her matches end, and she can lower her places once they have.
+**To wind down, set the limit to 0.** That keeps a mentor off others' lists and out of the proposals as her matches end, and she can lower her places once they have. She can still be matched by hand.
 
 ## Time and memory
-These were measured on one core of a shared machine. They're its slower times, and other runs took up to a third less.
+Lists, proposals and `next_question()` score every pair, even of people who are full, so twice the people on each side take four times as long. These are the slower times from one core of a shared machine, where everyone has ten preferences.
 
-**Scoring.** Lists, proposals and `next_question()` take time by the number of pairs, and lists and proposals take memory by it too. That includes people who are full. With ten preferences each, all the lists took about 1 s for 1,000 people a side, and 25 s and 125 MB for 5,000. `next_question()` takes about as long. Each option in a wish is tried for each pair, so with 500 postcodes each, the lists for 2,500 a side took 12 s. Ten declines each add little, or up to about half if one side is very small.
+| People on each side | All the lists, or `next_question()` | Proposals | Memory |
+|-|-|-|-|
+| 1,000 | 1 s | 0.5 s | 15 MB |
+| 5,000 | 25 s | 12 s | 145 MB |
 
-**Adding someone,** or recording an answer, takes time by the options that they name, and hardly more for the number that the question has. Adding those 5,000 people, where the question had 40,000 postcodes, took 0.15 s.
+Adding people and the calls about one person are quick. For example, asking for the next question of each of 100,000 guests, who have 20 hosts, takes 0.3 s in all.
 
-**The calls about one person** look only at that person's pairs, apart from `remove`. The next question for each of 100,000 guests, who have 20 hosts, took 0.3 s in all. Setting both numbers for each of them took about 10 ms, which is less than adding them did.
+These are the known limits:
 
-**Proposals** took half the time of the lists for those 5,000 a side, and 145 MB. Where one side of 10,000 ranks the other alike, they took 10 s and 425 MB, and the lists 13 s and 290 MB. With any ranking, limits and order of adding that was tried, they took less time than all the lists, and less than twice their memory. That leaves out the proposals themselves, which outgrow short lists if people have hundreds of openings: two million took 1.6 s and 270 MB.
-
-**Long lists** take some 90 bytes a name. They're slower if `length` or the limits leave anyone out, since the names are then picked in turns. Here 100 hosts have lists of 100,000 guests:
-
-| The hosts' lists | Time | Memory |
-|-|-|-|
-| Lists of five | 0.5 s | 80 MB |
-| A full ranking | 3 s | 870 MB |
-| Lists of 99,999 | 7 s | 870 MB |
-| No cap on the length, and limits of 50 | 4 s | 460 MB |
-
-Those guests gave 1,000 different answers. If they nearly all differ, the lists of 99,999 take 11 s, or 22 s with a `spread` of 2,000, and limits of 50 take 14 s if the hosts also agree. So allow 50 times as long as lists of five. Two hosts who share 400,000 equally good guests took 0.3 s, and four times the guests take about four times as long. Once a small side's lists pass 16 names, they may take some 4 bytes more for each pair.
-
-Each pick takes longer as more people compete for the names. Lists of 500 took 4 s for 1,000 people a side, and 500 hosts took 25 s to share 20,000 guests with limits of 100. Lists of 99 of 100 hosts, for each of 100,000 guests, took 20 s. Even lists of five take some four times as long if everyone ranks the other side alike and the limits are low, since each name that fills changes the order of turns.
-
-**Filling empty lists** is needed when requirements or declines are strict and the limits are nearly used up, and how many there are depends on the order of adding. For 100,000 guests who each need one of two days, the slow order took 5 s against 4.5 s with 1,000 hosts whose limits are 100. It took 10 s if each guest also ruled out most hosts at random, and 1.1 s against 0.6 s with 100 hosts whose limits are 1,000.
-
-**Four things grow faster than the pairs.**
-- Filling empty lists goes through a name's holders for each move, which shows when limits are in the thousands. With 20 hosts, the slow order took 0.4 s for 25,000 guests and 6.5 s for 100,000, where the quick one took 0.2 s.
-- Each `remove` goes through the whole pool, which took 2 ms for 100,000 people. Build a new one to drop thousands.
-- Ending a match or withdrawing a decline goes through those two people's other matches or declines, which took 1 ms for 100,000.
-- Adding someone takes time by the square of their preferences about one `:number` question, which was 0.5 s for 10,000.
+| What costs more | For example |
+|-|-|
+| Each option in a wish is tried for each pair. | With 500 postcodes each, the lists for 2,500 a side take 12 s. |
+| Proposals keep about 4 bytes for each pair. | For 10,000 a side, that's 425 MB. |
+| Each name on a list takes some 90 bytes, and each proposal some 135. | Ranking all of 100,000 guests for 100 hosts takes 3 s and 870 MB. |
+| Long lists are slower if `length` or the limits leave anyone out. | Those hosts' lists of 99,999 take 7 to 22 s, against 0.5 s for lists of five. |
+| Long lists are slower when many people compete for the names. | For 500 hosts to share 20,000 guests whose limits are 100 takes 25 s. |
+| Everyone ranks the other side alike, and the limits are low. | Lists of five take four times as long. |
+| One side is very small, and everyone has ten declines. | The lists take up to half as long again. |
+| Requirements are strict and the limits are nearly used up, so many people are moved to fill empty lists. | For 100,000 guests and 20 hosts, the lists take up to 6.5 s in place of 0.2 s. |
+| Each `remove` goes through the whole pool, so build a new one to drop thousands. | One takes 2 ms among 100,000 people. |
+| Ending a match or withdrawing a decline goes through those two people's others. | One takes 1 ms for someone who has 100,000. |
+| Adding someone takes time by the square of their preferences about one `:number`. | Someone with 10,000 takes 0.5 s. |
 
 ## What's proved
-These hold for every call that returns. They rely on the claims of Stet's own libraries, a few of which those libraries assume.
+Stet's prover has shown that these hold for every input, in every call that returns. They rely on the claims of Stet's own libraries, a few of which those libraries assume.
 
 **The pool**
 - It keeps every answer, requirement and preference that it's given, and each person's side, limit and places.
@@ -182,7 +192,7 @@ These hold for every call that returns. They rely on the claims of Stet's own li
 **The next question,** if there is one, is a declared question that the person hasn't answered. `next_question_between` names none for a pair that isn't in play.
 
 ## What's only tested
-Against a plain model, on random pools in which people come, go, change their answers, limits and places, match and decline:
+These are compared with a slow, plain model, on random pools in which people come, go, change their answers, limits and places, match and decline:
 - The partial credit of `:near` and `:all_of`, what a missing answer earns, a pair's exact score, and the exact ends of a range.
 - Whether a pair that isn't `:eligible` is called `:ruled_out` or `:unconfirmed`, and the standing that `one_way` gives.
 - Which names go on which list: the order of turns in a round, the effect of `spread`, who is moved to fill an empty list, and the ties. The steps that choose the next turn and the next pick are each proved, but the lists that they add up to are only tested.
@@ -190,11 +200,16 @@ Against a plain model, on random pools in which people come, go, change their an
 - Which of two pairs with the same score is proposed, and the order of those that also have the same `low`.
 - Which `Refusal` is given, and the id and number in a `TooFewPlaces`.
 
-By examples:
+These are tested by examples:
 - The defaults in `Options`, of `places` and of the proposals' minimum score.
-- Which failure any other refused call gives.
+- Which failure any other refused call gives, and the wording of some of the messages.
 - That these don't take too long, on fixed and drawn pools: adding and answering with many options, scoring such wishes, the calls about one person, proposals, long lists, filling empty lists, a side that all rank the other alike, ten declines each, and new limits and places for 100,000 people. Memory was only measured by hand.
 
 Except in choosing who goes on which list, sums and indexes that aren't proved safe are checked at run time. A score overflows only if one person has some 900 million preferences of the highest weight.
 
 The lists aren't meant to have the highest possible total score.
+
+## Working on the package
+Start reading at mutualfit.stet. NOTES.md has the rules that must always hold, and the finer ones that this page leaves out.
+
+`stet prove --thorough` checks the proofs, and `stet test --thorough --scripts` runs the tests. A module's own tests are beside it, and those in tests/ use the package as a caller would. The slow models and shared helpers are in tests/support/. Each script in test/ times one kind of call, and those in slow/ are larger and are run by hand.
