@@ -88,10 +88,7 @@ fn lengthen_lists(edit board: Board, length: Size) {
 
   var picker = Picker(board), contest = Contest(board, length)
   for round in 1..length {
-    invariant board.scores == old board.scores and board.limits == old board.limits
-    invariant board.spread == old board.spread and board.has_close_names()
-    invariant picker.describes(board) and contest.describes(board, length)
-    invariant served(board.lists) >= served(old board.lists)
+    // Each list has had a name in every round, or can't have any more.
     invariant every viewer, list in board.lists {
       list.size == round or (list.size < round and board.is_stuck(viewer))
     }

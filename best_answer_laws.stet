@@ -63,7 +63,6 @@ proof fn value_is_attained(value: Value, question: Question, at: Int, preference
           earns_best(stored, at, preferences)
         }
       } by {
-        prove is_only(stored, chosen)
         prove every wish in preferences {
           wish.criterion.credit(stored) == wish.criterion.credit(value)
         } by {
