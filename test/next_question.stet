@@ -47,7 +47,42 @@ fn check_reminders() {
   check("a full guest has no question", pool.next_question_for("guest 1") is none)
 }
 
+// No mentor has answered. After the first few, each is matched to the student of the same number.
+fn mentoring_pool(size: Size, unmatched: Size) -> Pool {
+  var pool = Pool([Question { name: "years", kind: :number(0, 60) }])
+  wish = Preference { question: "years", want: :between(10, 60) }
+  for n in 0..size { pool.add(Participant { id: "m{n}", side: :first, limit: 5 }) }
+  for n in 0..size {
+    pool.add(Participant { id: "s{n}", side: :second, limit: 5, preferences: [copy wish] })
+  }
+
+  for n in unmatched..size { pool.add_match("m{n}", "s{n}") }
+  pool
+}
+
+// Gets the next question and answers it, ten times.
+fn ask_ten(take pool: Pool, settles: Int) {
+  for n in 0..10 {
+    prompt = pool.next_question() else panic("the pool has no question")
+    check_equal("the next question", prompt, Prompt { id: "m{n}", question: "years", settles })
+    pool.answer(prompt.id, prompt.question, :number(20))
+  }
+}
+
+// Settling the last few pairs of a large pool takes little longer than building it.
+fn check_late_in_a_round() {
+  check_ratio(
+    "ten questions late in a round",
+    4,
+    () => { _ = mentoring_pool(20_000, unmatched: 50) },
+    () => ask_ten(mentoring_pool(20_000, unmatched: 50), settles: 500_000),
+  )
+}
+
 fn main() {
   measure_next_question(varied_pool(1000))
   check_reminders()
+  ask_ten(mentoring_pool(2000, unmatched: 2000), settles: 20_000_000)
+  ask_ten(mentoring_pool(5000, unmatched: 500), settles: 5_000_000)
+  check_late_in_a_round()
 }

@@ -1,5 +1,7 @@
 // Matches and declines, and the pairs that they take out of play, as a user sees them.
-import mutualfit { Fit, IdProblem, Options, Participant, Pool, Prompt, Refusal }
+import mutualfit {
+  Fit, IdProblem, Options, Participant, Pool, Preference, Prompt, Question, Refusal,
+}
 import ./support/mentors { five_people, gus, mentor, pool_of, requiring, student, students }
 import ./support/printing { names, pairs }
 
@@ -222,4 +224,38 @@ test "the next question counts only the pairs in play" {
   pool.add_match("Cy", "Eve")
   expect pool.next_question() is none and pool.next_question_for("Cy") is none
   expect pool.next_question_between("Cy", "Fay") is none
+}
+
+// Three mentors who haven't given their years, and three students who care. m0 is matched to s0.
+fn three_a_side() -> Pool {
+  var pool = Pool([Question { name: "years", kind: :number(0, 60) }])
+  wish = Preference { question: "years", want: :between(10, 60) }
+  for n in 0..3 { pool.add(Participant { id: "m{n}", side: :first, limit: 5 }) }
+  for n in 0..3 {
+    pool.add(Participant { id: "s{n}", side: :second, limit: 5, preferences: [copy wish] })
+  }
+
+  pool.add_match("m0", "s0")
+  pool
+}
+
+test "the next question passes over someone who is full, until they have a free place" {
+  var pool = three_a_side()
+  expect pool.next_question() == Prompt { id: "m1", question: "years", settles: 20_000 }
+
+  pool.set_places("m0", 2)
+  expect pool.next_question() == Prompt { id: "m0", question: "years", settles: 20_000 }
+
+  pool.set_places("m0", 1)
+  pool.end_match("m0", "s0")
+  expect pool.next_question() == Prompt { id: "m0", question: "years", settles: 30_000 }
+}
+
+test "a decline takes the right pair out of the next question when earlier people are full" {
+  var pool = three_a_side()
+  pool.decline("s1", "m1")
+  expect pool.next_question() == Prompt { id: "m2", question: "years", settles: 20_000 }
+
+  pool.add_match("m2", "s2")
+  expect pool.next_question() is none
 }
