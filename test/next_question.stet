@@ -1,6 +1,8 @@
 // Times the next question, for a whole pool and for each person in one.
-import mutualfit { Participant, Pool, Preference, Prompt, Question }
+import mutualfit { Participant, Pool, Preference, Prompt, Question, Refusal, Side }
+import random { Rng }
 import ./support/checks { check, check_equal }
+import ./support/crowds { Order }
 import ./support/large_pools { varied_pool }
 import ./support/stopwatch { check_ratio, print_time }
 
@@ -79,10 +81,78 @@ fn check_late_in_a_round() {
   )
 }
 
+// Someone who has a wish about each of `x` and `y`, and may have answered either.
+fn drawn_person(edit rng: Rng, id: Str, side: Side) -> Participant {
+  var person = Participant { id, side, limit: 5, places: 3 }
+  for question in ["x", "y"] {
+    person.preferences.push(Preference { question, want: :near(rng.below(100), 99) })
+    if rng.below(2) == 0 { person.answers.push((question, :number(rng.below(100)))) }
+  }
+
+  person
+}
+
+fn pool_with(people: [Participant]) -> Pool {
+  var pool = Pool(["x", "y"].map(name => Question { name, kind: :number(0, 99) }))
+  for person in people { pool.add(person) }
+  pool
+}
+
+// Leaves each of these people full, with no places or with up to three matches among themselves.
+fn fill_up(edit pool: Pool, edit rng: Rng, people: [Participant]) {
+  for _ in 0..people.size {
+    (a, b) = (people[rng.below(people.size)], people[rng.below(people.size)])
+    if a.side != b.side {
+      pool.add_match(a.id, b.id) catch Refusal(_) {}
+    }
+  }
+
+  for person in people { pool.set_places(person.id, pool.partners_of(person.id).size) }
+}
+
+// Of the 10,000 on each side, just this many have a free place. Those who are full change nothing
+// in the next question, and add no more to its time than it took to add them.
+fn check_full_people(edit rng: Rng, free_counts: [Size; 2]) {
+  var everyone = List<Participant>(), free = List<Participant>(), full = List<Participant>()
+  for side in Side.all {
+    for n in Order.shuffled.numbers(edit rng, 10_000) {
+      person = drawn_person(edit rng, "{side.name} {n}", side)
+      everyone.push(person)
+      if n < free_counts[Int(side)] { free.push(person) } else { full.push(person) }
+    }
+  }
+
+  var pool = pool_with(everyone)
+  fill_up(edit pool, edit rng, full)
+  just_free = pool_with(free)
+  check("full people change nothing", pool.next_question() == just_free.next_question())
+  check_ratio(
+    "{free_counts[0]} and {free_counts[1]} with a free place",
+    2,
+    () => {
+      _ = just_free.next_question()
+      _ = pool_with(full)
+    },
+    () => { _ = pool.next_question() },
+  )
+}
+
+// Either side, or both, may be all full or nearly so.
+fn check_drawn_rounds() {
+  var rng = random.new(1)
+  for few in [0, 1 + rng.below(4), 5 + rng.below(100)] {
+    for other in [few, 1 + rng.below(10_000), 10_000] {
+      check_full_people(edit rng, [few, other])
+      check_full_people(edit rng, [other, few])
+    }
+  }
+}
+
 fn main() {
   measure_next_question(varied_pool(1000))
   check_reminders()
   ask_ten(mentoring_pool(2000, unmatched: 2000), settles: 20_000_000)
   ask_ten(mentoring_pool(5000, unmatched: 500), settles: 5_000_000)
+  check_drawn_rounds()
   check_late_in_a_round()
 }
