@@ -123,12 +123,14 @@ Ada has 2 places and a limit of 1
 **To wind down, set the limit to 0.** That keeps a mentor off others' lists and out of the proposals as her matches end, and she can lower her places once they have. She can still be matched by hand.
 
 ## Time and memory
-Lists, proposals and `next_question()` score every pair, even of people who are full, so twice the people on each side take four times as long. These are the slower times from one core of a shared machine, where everyone has ten preferences.
+Lists and proposals go through every pair, even of people who are full, and `next_question()` through every pair in which neither is full. So twice the people on each side take four times as long. These are the slower times from one core of a shared machine, where everyone has ten preferences and nobody is full.
 
 | People on each side | All the lists, or `next_question()` | Proposals | Memory |
 |-|-|-|-|
 | 1,000 | 1 s | 0.5 s | 15 MB |
 | 5,000 | 25 s | 12 s | 145 MB |
+
+`next_question()` gets quicker as people become full. With 20,000 a side, of whom 50 on each side have a free place, it takes about 5 ms.
 
 Adding people and the calls about one person are quick. For example, asking for the next question of each of 100,000 guests, who have 20 hosts, takes 0.3 s in all.
 
@@ -203,7 +205,7 @@ These are compared with a slow, plain model, on random pools in which people com
 These are tested by examples:
 - The defaults in `Options`, of `places` and of the proposals' minimum score.
 - Which failure any other refused call gives, and the wording of some of the messages.
-- That these don't take too long, on fixed and drawn pools: adding and answering with many options, scoring such wishes, the calls about one person, proposals, long lists, filling empty lists, a side that all rank the other alike, ten declines each, and new limits and places for 100,000 people. Memory was only measured by hand.
+- That these don't take too long, on fixed and drawn pools: adding and answering with many options, scoring such wishes, the calls about one person, the next question when most people are full, proposals, long lists, filling empty lists, a side that all rank the other alike, ten declines each, and new limits and places for 100,000 people. Memory was only measured by hand.
 
 Except in choosing who goes on which list, sums and indexes that aren't proved safe are checked at run time. A score overflows only if one person has some 900 million preferences of the highest weight.
 

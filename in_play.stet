@@ -10,26 +10,56 @@ fn are_in_play(a: Member, b: Member, ledger: Ledger) -> Bool {
     and not b.is_full(ledger)
 }
 
-// The people of one side, who are known by their position in the order that they were added. It
+// People from one side, who are known by their position in the order that they were added. It
 // finds all of someone's pairs at once, since `are_in_play` can take longer than scoring a pair.
 type Lineup {
-  has_place: List<Bool>,       // Whether each has a free place.
-  positions: Map<Text, Size>,  // Only of those who are in a match or a decline.
+  has_place: List<Bool> = [],          // Whether each has a free place.
+  positions: Map<Text, Size> = Map(),  // Only of those who are in a match or a decline.
 }
 
 fn Pool.lineup_of(self, side: Side) -> Lineup {
   claim result.describes(@members.values().filter(member => member.side == side), @ledger)
 
   people = @people_on(side)
-  var has_place = List<Bool>(), positions = Map<Text, Size>()
+  var lineup = Lineup {}
   for at, member in people {
-    invariant Lineup { has_place, positions }.describes(people[..at], @ledger)
+    invariant lineup.describes(people[..at], @ledger)
 
-    if @ledger.mentions(member.id) { positions[member.id] = at }
-    has_place.push(not member.is_full(@ledger))
+    lineup.add(member, @ledger, has_place: not member.is_full(@ledger))
   }
 
-  Lineup { has_place, positions }
+  lineup
+}
+
+// Those on one side who aren't full, and a lineup of just them. Nobody else is in any pair in play.
+type Available { people: List<read Member>, lineup: Lineup }
+
+// It builds both in one pass. Looking everyone up in the ledger a second time made the next
+// question up to a fifth slower where the other side is small.
+fn Pool.available_on(self, side: Side) -> Available {
+  spec on_side = @members.values().filter(member => member.side == side)
+  claim identical(result.people, on_side.filter(member => places_left(member, @ledger) > 0))
+  claim result.lineup.describes(result.people, @ledger)
+
+  everyone = @people_on(side)
+  var people = List<read Member>(), lineup = Lineup {}
+  for at, member in everyone {
+    invariant identical(people, everyone[..at].filter(each => places_left(each, @ledger) > 0))
+    invariant lineup.describes(people, @ledger)
+
+    if member.is_full(@ledger) { continue }
+    people.push(member)
+    lineup.add(member, @ledger, has_place: true)
+  }
+
+  Available { people, lineup }
+}
+
+inline fn Lineup.add(edit self, member: Member, ledger: Ledger, has_place: Bool) {
+  proved require has_place == (places_left(member, ledger) > 0)
+
+  if ledger.mentions(member.id) { @positions[member.id] = @has_place.size }
+  @has_place.push(has_place)
 }
 
 // Whether each of them is in play with someone from the other side.

@@ -11,7 +11,8 @@ pub data Prompt { id: Text, question: Text, settles: Int }
 pub fn Pool.next_question(self) -> Prompt? {
   claim if result is some(prompt) { @is_worth_asking(prompt) }
 
-  better(@best_prompt_on(:first), @best_prompt_on(:second))
+  (firsts, seconds) = (@available_on(:first), @available_on(:second))
+  better(@best_prompt_among(firsts.people, seconds), @best_prompt_among(seconds.people, firsts))
 }
 
 // The best question to ask one participant, over all of their pairs.
@@ -42,15 +43,19 @@ pub fn Pool.next_question_between(self, a: Str, b: Str) -> Prompt? fails IdProbl
   if @members[a].side is :first { better(for_a, for_b) } else { better(for_b, for_a) }
 }
 
-fn Pool.best_prompt_on(self, side: Side) -> Prompt? {
+// The best question to ask any of these people, over their pairs with the others.
+fn Pool.best_prompt_among(self, people: [read Member], others: Available) -> Prompt? {
+  proved require every member in people {
+    @members.has(member.id) and identical(@members[member.id], member)
+  }
+
   claim if result is some(prompt) { @is_worth_asking(prompt) }
 
-  judges = @people_on(side.other()).map(other => Judge(other.profile))
-  lineup = @lineup_of(side.other())
+  judges = others.people.map(other => Judge(other.profile))
   var best: Prompt? = none
-  for member in @people_on(side) {
+  for member in people {
     var survey = @survey_of(member)
-    for at, in_play in lineup.in_play_with(member, @ledger) {
+    for at, in_play in others.lineup.in_play_with(member, @ledger) {
       if in_play { survey.add(judges[at]) }
     }
 
