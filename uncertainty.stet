@@ -6,7 +6,7 @@ import ./profiles { Preference, Profile, Requirement, Tally }
 import ./scoring { Fit, combine, rate }
 
 // All that one person wishes about one question.
-type Stake { question: Size, requirements: Int = 0, weight: Int = 0 }
+type Stake { question: Size, requirements: Size = 0, weight: Size = 0 }
 
 // Someone whose wishes an answer would be judged by.
 pub type Judge { profile: read Profile, stakes: List<Stake> }
@@ -44,6 +44,7 @@ pub fn Survey.new(asked: Profile, question_count: Size) -> Survey {
 pub inline fn Survey.add(edit self, judge: Judge) {
   claim identical(@asked, old @asked)
 
+  if judge.stakes.is_empty() { return }
   tally = judge.profile.tally(@asked)
   if tally.is_broken or (tally.open == 0 and tally.unchecked == 0) { return }
 
@@ -56,7 +57,7 @@ pub inline fn Survey.add(edit self, judge: Judge) {
     if @asked.answer_to(stake.question) is not none { continue }
     if_met = pair_width(own_view, suppose(tally, stake, is_met: true))
     if_missed = pair_width(own_view, suppose(tally, stake, is_met: false))
-    @sums[stake.question] += (width - if_met) + (width - if_missed)
+    @sums[stake.question] += 2 * width - if_met - if_missed
   }
 }
 
